@@ -1,0 +1,137 @@
+// Reads a questionnaire file, whose format README.md describes. Every mistake is found here, so
+// that none can turn up halfway through an interview.
+import scan { ParseError, Scanner }
+import unicode
+import ./questionnaire { Bounds, Choice, Kind, Node, Question, Questionnaire, yes_or_no }
+
+const name_bytes = ascii_set_where(c => c is 'a'..='z' | 'A'..='Z' | '0'..='9' | '_')
+const digits = ascii_set("0123456789")
+const reserved_names: List<Text> = ["and", "or", "not"]
+
+type Parser { input: Scanner, questions: Map<Text, Question> = Map() }
+
+pub fn parse(source: Str) -> Questionnaire fails ParseError {
+  text = source.trim_prefix("\u{feff}")
+  var parser = Parser { input: scan.new(text, scan.Comments { line: "#" }) }
+  parser.expect_keyword("survey")
+  title = parser.string()
+
+  var body = List<Node>()
+  while parser.input.skip_to_token() is not none { body.push(parser.node()) }
+  if parser.questions.is_empty() { fail parser.input.error("expected a question") }
+
+  Questionnaire { title, questions: parser.questions, body }
+}
+
+fn Parser.node(edit self) -> Node {
+  start = @next_offset()
+  keyword = @input.eat_word(name_bytes)
+  if keyword is "text" | "number" | "yesno" | "choice" { return :ask(@question(keyword)) }
+  fail @input.error_at(start, "expected text, number, yesno or choice")
+}
+
+// Adds a question, and returns its name.
+fn Parser.question(edit self, keyword: Str) -> Text {
+  name = @new_name()
+  wording = @string()
+  kind: Kind = match keyword {
+    "number" => :number(@bounds())
+    "yesno" => :choice(yes_or_no)
+    "choice" => :choice(@choices())
+    else => :text
+  }
+
+  @questions[name] = Question { kind, wording }
+  name
+}
+
+fn Parser.bounds(edit self) -> Bounds {
+  start = @next_offset()
+  var bounds = Bounds {}
+  if @eat_keyword("from") { bounds.low = @number() }
+  if @eat_keyword("to") { bounds.high = @number() }
+  if bounds.low is some(low) and not bounds.has(low) {
+    fail @input.error_at(start, "no number is in this range")
+  }
+
+  bounds
+}
+
+fn Parser.choices(edit self) -> List<Choice> {
+  @input.expect_token("\{")
+  var choices = List<Choice>()
+  loop {
+    start = @next_offset()
+    code = @word("a choice's code")
+    if choices.any(choice => choice.code == code) {
+      fail @input.error_at(start, "there's already a choice called {code}")
+    }
+
+    choices.push(Choice { code, label: @string() })
+    if @input.eat_token("}") { return choices }
+  }
+}
+
+fn Parser.new_name(edit self) -> Text {
+  start = @next_offset()
+  name = @word("a name")
+  if name[0].is_digit() or reserved_names.has(name) {
+    fail @input.error_at(start, "{name} can't be used as a name")
+  }
+
+  if @questions.has(name) {
+    fail @input.error_at(start, "the name {name} is already in use")
+  }
+
+  name
+}
+
+fn Parser.word(edit self, expected: Str) -> Text {
+  word = @input.eat_word(name_bytes)
+  if word.is_empty() { fail @input.error("expected {expected}") }
+  word
+}
+
+fn Parser.number(edit self) -> Int {
+  start = @next_offset()
+  _ = @input.eat("-")
+  if @input.eat_while(digits).is_empty() { fail @input.error_at(start, "expected a whole number") }
+  @input.text_since(start).to_int() else fail @input.error_at(start, "this number is too large")
+}
+
+fn Parser.string(edit self) -> Text {
+  start = @open_quote()
+  var text = ""
+  while not @input.eat(`"`) { text.push_char(@quoted_char()) }
+  if unicode.trim(text).is_empty() { fail @input.error_at(start, "this text is blank") }
+  text
+}
+
+// Returns the offset of the quote.
+fn Parser.open_quote(edit self) -> Size {
+  start = @next_offset()
+  if not @input.eat(`"`) { fail @input.error("expected text in double quotes") }
+  start
+}
+
+// A backslash makes the next character an ordinary one.
+fn Parser.quoted_char(edit self) -> Char {
+  _ = @input.eat(`\`)
+  start = @input.offset()
+  match @input.next() {
+    none | some('\n' | '\r') => fail @input.error_at(start, "the closing quote is missing")
+    some(char) => char
+  }
+}
+
+fn Parser.eat_keyword(edit self, keyword: Str) -> Bool { @input.eat_keyword(keyword, name_bytes) }
+
+fn Parser.expect_keyword(edit self, keyword: Str) {
+  if not @eat_keyword(keyword) { fail @input.error("expected the word {keyword}") }
+}
+
+// Where the next token begins, for a message about it.
+fn Parser.next_offset(edit self) -> Size {
+  _ = @input.skip_to_token()
+  @input.offset()
+}
