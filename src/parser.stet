@@ -1,8 +1,13 @@
 // Reads a questionnaire file, whose format README.md describes. Every mistake is found here, so
 // that none can turn up halfway through an interview.
+part condition_parser
+
 import scan { ParseError, Scanner }
 import unicode
-import ./questionnaire { Bounds, Choice, Kind, Node, Question, Questionnaire, yes_or_no }
+import ./questionnaire {
+  Bounds, Branch, Choice, Comparison, Condition, Kind, Node, Outcome, Question, Questionnaire,
+  Reference, Term, yes_or_no,
+}
 
 const name_bytes = ascii_set_where(c => c is 'a'..='z' | 'A'..='Z' | '0'..='9' | '_')
 const digits = ascii_set("0123456789")
@@ -17,17 +22,57 @@ pub fn parse(source: Str) -> Questionnaire fails ParseError {
   title = parser.string()
 
   var body = List<Node>()
-  while parser.input.skip_to_token() is not none { body.push(parser.node()) }
+  while parser.input.skip_to_token() is not none {
+    body.push(parser.node() catch TooDeep(_) {
+      fail parser.input.error("this is nested too deeply")
+    })
+  }
+
   if parser.questions.is_empty() { fail parser.input.error("expected a question") }
 
   Questionnaire { title, questions: parser.questions, body }
 }
 
 fn Parser.node(edit self) -> Node {
+  max_depth 1000
+
   start = @next_offset()
   keyword = @input.eat_word(name_bytes)
   if keyword is "text" | "number" | "yesno" | "choice" { return :ask(@question(keyword)) }
-  fail @input.error_at(start, "expected text, number, yesno or choice")
+  if keyword == "if" { return @branch() }
+  fail @input.error_at(start, "expected text, number, yesno, choice or if")
+}
+
+fn Parser.block(edit self) -> List<Node> {
+  start = @next_offset()
+  @input.expect_token("\{")
+  var nodes = List<Node>()
+  while not @input.eat_token("}") {
+    if @input.is_at_end() { fail @input.error_at(start, "this brace is never closed") }
+    nodes.push(@node())
+  }
+
+  nodes
+}
+
+fn Parser.branch(edit self) -> Node {
+  condition = @condition()
+  if_true = @block()
+  var if_false = List<Node>()
+  if @eat_keyword("else") {
+    if_false = if @is_keyword_next("if") { [@node()] } else { @block() }
+  }
+
+  :branch(Branch { condition, if_true, if_false })
+}
+
+// Only an earlier question can be mentioned, so no answer can depend on itself.
+fn Parser.reference(edit self) -> (Reference, Kind) {
+  start = @next_offset()
+  name = @word("the name of a question")
+  question =
+    @questions.get(name) else fail @input.error_at(start, "no earlier question is called {name}")
+  (Reference { question: name }, question.kind)
 }
 
 // Adds a question, and returns its name.
@@ -125,6 +170,11 @@ fn Parser.quoted_char(edit self) -> Char {
 }
 
 fn Parser.eat_keyword(edit self, keyword: Str) -> Bool { @input.eat_keyword(keyword, name_bytes) }
+
+fn Parser.is_keyword_next(self, keyword: Str) -> Bool {
+  var ahead = @input
+  ahead.eat_keyword(keyword, name_bytes)
+}
 
 fn Parser.expect_keyword(edit self, keyword: Str) {
   if not @eat_keyword(keyword) { fail @input.error("expected the word {keyword}") }

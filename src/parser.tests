@@ -41,3 +41,39 @@ test "a mistake in a question is reported where it is" {
   expect mistake(`choice a "A?" { }`) == "2:17 expected a choice's code"
   expect mistake(`choice a "A?" { x "X" x "Y" }`) == "2:23 there's already a choice called x"
 }
+
+const asked = `number n "N?" text t "T?" yesno y "Y?"` + "\n"
+
+fn condition_of(text: Str) -> Condition {
+  parsed = parse("survey \"Test\" {asked} if {text} \{ }")
+  :branch(branch) = parsed.body[3] else panic("it's an if")
+  branch.condition
+}
+
+test "not binds tighter than and, which binds tighter than or" {
+  expect condition_of("not n < 1 and y = yes or t is refused")
+    == condition_of("((not (n < 1)) and y = yes) or t is refused")
+  expect condition_of("n <= -1")
+    == :compare(:answer(Reference { question: "n" }), :at_most, :constant(:number(-1)))
+}
+
+test "a mistake in a condition is reported where it is" {
+  expect mistake(asked + `if z = 1 { } number z "Z?"`) == "3:4 no earlier question is called z"
+  expect mistake(asked + `if y = maybe { }`) == "3:8 expected one of: yes, no"
+  expect mistake(asked + `if y < no { }`) == "3:6 only numbers can be compared with <"
+  expect mistake(asked + `if t = 1 { }`) == "3:8 expected text in double quotes"
+  expect mistake(asked + `if n = t { }`) == "3:8 expected a number"
+  expect mistake(asked + `if y { }`) == "3:6 expected is, =, !=, <, <=, > or >="
+  expect mistake(asked + `if y is blue { }`) == "3:9 expected answered, refused or skipped"
+  expect mistake(asked + `if y = no { text a "A?"`) == "3:11 this brace is never closed"
+}
+
+test "endless nesting is refused" {
+  for opening in [
+    "if n = 1 \{ ".repeat(2000),
+    "if " + "(".repeat(2000),
+    "if " + "not ".repeat(2000),
+  ] {
+    expect mistake(asked + opening).ends_with("this is nested too deeply")
+  }
+}
