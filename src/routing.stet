@@ -1,0 +1,69 @@
+// Finds the route through a questionnaire. It's found from the start after every change, so it
+// depends on the answers alone, and not on the order in which they were given or corrected.
+import ./conditions { Truth, both, evaluate, opposite }
+import ./questionnaire { Node, Questionnaire }
+import ./route { Route, Status, Step }
+import ./sheet { Entry, Sheet, Slot }
+
+// A question that the walk has come to.
+data Place { slot: Slot, applies: Truth }
+
+// The rest of a block.
+data Task { nodes: [Node], applies: Truth }
+
+// A Walk never sees the sheet. It stops at each question, and `follow` tells it the reply.
+type Walk { route: Route, tasks: List<Task>, place: Place? = none }
+
+pub fn follow(questionnaire: Questionnaire, sheet: Sheet) -> Route {
+  var walk = Walk.new(questionnaire)
+  while walk.place is some(place) { walk = walk.past(visible_entry(place, sheet)) }
+  walk.route
+}
+
+// This is where answers are shelved: the sheet isn't read for a question that doesn't apply.
+fn visible_entry(place: Place, sheet: Sheet) -> Entry {
+  if place.applies is :yes { sheet.entry(place.slot) } else { Entry {} }
+}
+
+fn Walk.new(questionnaire: Questionnaire) -> Walk {
+  var walk = Walk { route: Route.new(), tasks: [Task { nodes: questionnaire.body, applies: :yes }] }
+  walk.place = next_place(edit walk.tasks, walk.route)
+  walk
+}
+
+// Records the question that the walk is at, and moves on to the next.
+fn Walk.past(take self, take entry: Entry) -> Walk {
+  place = @place else panic("the walk hasn't ended")
+  @route.push(step_at(place, entry))
+  @place = next_place(edit @tasks, @route)
+  self
+}
+
+fn step_at(place: Place, entry: Entry) -> Step {
+  status: Status = match (place.applies, entry.reply) {
+    (:no, _) => :skipped
+    (:unknown, _) => :waiting
+    (:yes, :answered(value)) => :answered(value)
+    (:yes, :refused) => :refused
+    (:yes, :unanswered) => :unanswered
+  }
+
+  Step { slot: place.slot, status }
+}
+
+fn next_place(edit tasks: List<Task>, route: Route) -> Place? {
+  while tasks.pop() is some(task) {
+    if task.nodes.is_empty() { continue }
+    tasks.push(Task { ..task, nodes: task.nodes[1..] })
+    match task.nodes[0] {
+      :ask(question) => return Place { slot: Slot { question }, applies: task.applies }
+      :branch(branch) => {
+        truth = evaluate(branch.condition, route)
+        tasks.push(Task { nodes: branch.if_false, applies: both(task.applies, opposite(truth)) })
+        tasks.push(Task { nodes: branch.if_true, applies: both(task.applies, truth) })
+      }
+    }
+  }
+
+  none
+}

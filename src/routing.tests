@@ -1,0 +1,111 @@
+import ./parser
+import ./sheet { Reply }
+
+const yes = Reply.answered(:choice("yes"))
+const no = Reply.answered(:choice("no"))
+
+fn number(n: Int) -> Reply { :answered(:number(n)) }
+
+fn statuses(source: Str, replies: [(Str, Reply)]) -> List<Status> {
+  var sheet = Sheet.new()
+  for (question, reply) in replies { sheet.set_reply(Slot { question }, reply) }
+  follow(parser.parse("survey \"Test\" {source}"), sheet).steps.map(step => step.status)
+}
+
+const work = `
+  yesno works "Do you work?"
+  if works = yes { number hours "How many hours?" }
+  if hours > 40 { text why "Why so many?" } else { text hobby "What else do you do?" }
+  `
+
+test "a shelved answer doesn't open the questions that hung on it" {
+  expect statuses(work, [("works", yes), ("hours", number(50))])[1..]
+    == [Status.answered(:number(50)), :unanswered, :skipped]
+  expect statuses(work, [("works", no), ("hours", number(50))])[1..]
+    == [Status.skipped, :skipped, :unanswered]
+}
+
+test "neither branch is taken or skipped while the deciding question is unanswered" {
+  expect statuses(work, [("hours", number(50))])
+    == [Status.unanswered, :waiting, :waiting, :waiting]
+}
+
+test "a refusal that doesn't apply is shelved like any other reply" {
+  expect statuses(work, [("works", yes), ("hours", :refused)])[1] == :refused
+  expect statuses(work, [("works", no), ("hours", :refused)])[1] == :skipped
+}
+
+// What becomes of a question under this condition.
+fn under(condition: Str) -> Status {
+  source = `
+    number two "?" number three "?" number secret "?" number gap "?" text town "?"
+    if two = 0 { number passed "?" }
+    `
+  statuses("{source} if {condition} \{ text probe \"?\" }", [
+    ("two", number(2)),
+    ("three", number(3)),
+    ("secret", :refused),
+    ("town", :answered(:text("ÅRHUS"))),
+    ("passed", number(1)),
+  ])[6]
+}
+
+test "conditions that hold" {
+  expect under(
+    each(
+      "two = 2",
+      "two != 3",
+      "two < three",
+      "two <= 2",
+      "2 >= two",
+      "three > two",
+      `town = "Århus"`,
+      "two is answered",
+      "secret is refused",
+      "passed is skipped",
+      "not secret = 1",
+      "gap = 1 or two = 2",
+      "two = 2 and three = 3",
+    )
+  ) == :unanswered
+}
+
+test "conditions that don't hold" {
+  expect under(
+    each(
+      "two = 3",
+      "two != 2",
+      "two < 2",
+      "three <= two",
+      "two >= 3",
+      "two > 2",
+      `town != "århus"`,
+      "secret = 1",
+      "secret != 1",
+      "passed = 1",
+      "two > passed",
+      "gap = secret",
+      "secret is skipped",
+      "secret is answered",
+      "passed is refused",
+      "passed is answered",
+      "gap = 1 and two = 3",
+      "two = 3 or three = 2",
+    )
+  ) == :skipped
+}
+
+test "conditions that can't be decided yet" {
+  expect under(
+    each(
+      "gap = 1",
+      "not gap = 1",
+      "two < gap",
+      "gap is answered",
+      "gap is refused",
+      "gap is skipped",
+      "gap = 1 and two = 2",
+      "gap = 1 or two = 3",
+    )
+  ) == :waiting
+}
