@@ -54,6 +54,13 @@ fn Parser.term(edit self) -> (Term, Kind) {
     return (:constant(:number(@number())), :number(Bounds {}))
   }
 
+  if @eat_keyword("count") {
+    @input.expect_token("(")
+    list = @list_reference()
+    @input.expect_token(")")
+    return (:count(list), :number(Bounds {}))
+  }
+
   (reference, kind) = @reference()
   (:answer(reference), kind)
 }
@@ -62,6 +69,7 @@ fn Parser.term(edit self) -> (Term, Kind) {
 fn Parser.term_like(edit self, kind: Kind) -> Term {
   start = @next_offset()
   match kind {
+    :list => fail @input.error_at(start, "a list can't be compared, but its count(…) can")
     :text => :constant(:text(@string()))
     :number(_) => {
       (term, :number(_)) = @term() else fail @input.error_at(start, "expected a number")

@@ -1,7 +1,7 @@
 // Works out whether a condition holds on the route so far.
 import unicode
 import ./questionnaire { Comparison, Condition, Outcome, Term }
-import ./route { Route, Status }
+import ./route { Round, Route, Status }
 import ./sheet { Value }
 
 // A condition is `unknown` while it hangs on a question that hasn't been answered yet.
@@ -26,29 +26,34 @@ fn truth_of(holds: Bool) -> Truth {
   if holds { :yes } else { :no }
 }
 
-pub fn evaluate(condition: Condition, route: Route) -> Truth {
+pub fn evaluate(condition: Condition, route: Route, rounds: [Round]) -> Truth {
   match condition {
     :compare(left, comparison, right) =>
-      compare(term_status(left, route), comparison, term_status(right, route))
-    :has_outcome(reference, outcome) => has_outcome(route.look_up(reference).status, outcome)
-    :negated(inner) => opposite(evaluate(inner, route))
+      compare(term_status(left, route, rounds), comparison, term_status(right, route, rounds))
+    :has_outcome(reference, outcome) =>
+      has_outcome(route.look_up(reference, rounds).status, outcome)
+    :negated(inner) => opposite(evaluate(inner, route, rounds))
     :all_of(parts) => {
       var truth = Truth.yes
-      for part in parts { truth = both(truth, evaluate(part, route)) }
+      for part in parts { truth = both(truth, evaluate(part, route, rounds)) }
       truth
     }
     :any_of(parts) => {
       var truth = Truth.no
-      for part in parts { truth = either(truth, evaluate(part, route)) }
+      for part in parts { truth = either(truth, evaluate(part, route, rounds)) }
       truth
     }
   }
 }
 
-fn term_status(term: Term, route: Route) -> Status {
+fn term_status(term: Term, route: Route, rounds: [Round]) -> Status {
   match term {
     :constant(value) => :answered(value)
-    :answer(reference) => route.look_up(reference).status
+    :answer(reference) => route.look_up(reference, rounds).status
+    :count(reference) => {
+      list = route.look_up(reference, rounds)
+      if list.status is :answered(_) { :answered(:number(list.items.size)) } else { list.status }
+    }
   }
 }
 

@@ -11,9 +11,12 @@ import ./questionnaire {
 
 const name_bytes = ascii_set_where(c => c is 'a'..='z' | 'A'..='Z' | '0'..='9' | '_')
 const digits = ascii_set("0123456789")
-const reserved_names: List<Text> = ["and", "or", "not"]
+const reserved_names: List<Text> = ["and", "or", "not", "count"]
 
-type Parser { input: Scanner, questions: Map<Text, Question> = Map() }
+type Parser { input: Scanner, questions: Map<Text, Question> = Map(), sections: List<Section> = [] }
+
+// A repeating section that the parser is inside: `for item in list`.
+data Section { item: Text, list: Text }
 
 pub fn parse(source: Str) -> Questionnaire fails ParseError {
   text = source.trim_prefix("\u{feff}")
@@ -38,9 +41,10 @@ fn Parser.node(edit self) -> Node {
 
   start = @next_offset()
   keyword = @input.eat_word(name_bytes)
-  if keyword is "text" | "number" | "yesno" | "choice" { return :ask(@question(keyword)) }
+  if keyword is "text" | "number" | "yesno" | "choice" | "list" { return :ask(@question(keyword)) }
   if keyword == "if" { return @branch() }
-  fail @input.error_at(start, "expected text, number, yesno, choice or if")
+  if keyword == "for" { return @repeat() }
+  fail @input.error_at(start, "expected text, number, yesno, choice, list, if or for")
 }
 
 fn Parser.block(edit self) -> List<Node> {
@@ -66,13 +70,47 @@ fn Parser.branch(edit self) -> Node {
   :branch(Branch { condition, if_true, if_false })
 }
 
+fn Parser.repeat(edit self) -> Node {
+  item = @new_name()
+  @expect_keyword("in")
+  start = @next_offset()
+  list = @list_reference()
+  if @depth_of(list.question) is not none {
+    fail @input.error_at(start, "this is already inside a section that repeats for {list.question}")
+  }
+
+  @sections.push(Section { item, list: list.question })
+  body = @block()
+  _ = @sections.pop()
+  :repeat(list, body)
+}
+
+fn Parser.depth_of(self, list: Str) -> Size? {
+  @sections.find_where(section => section.list == list)
+}
+
+fn Parser.list_reference(edit self) -> Reference {
+  start = @next_offset()
+  (reference, :list) = @reference() else fail @input.error_at(start, "expected a list question")
+  reference
+}
+
 // Only an earlier question can be mentioned, so no answer can depend on itself.
 fn Parser.reference(edit self) -> (Reference, Kind) {
   start = @next_offset()
   name = @word("the name of a question")
   question =
     @questions.get(name) else fail @input.error_at(start, "no earlier question is called {name}")
-  (Reference { question: name }, question.kind)
+  var depths = List<Size>()
+  for list in question.lists {
+    depth = @depth_of(list) else fail @input.error_at(
+      start,
+      "{name} can only be used in a section that repeats for {list}",
+    )
+    depths.push(depth)
+  }
+
+  (Reference { question: name, depths }, question.kind)
 }
 
 // Adds a question, and returns its name.
@@ -83,10 +121,11 @@ fn Parser.question(edit self, keyword: Str) -> Text {
     "number" => :number(@bounds())
     "yesno" => :choice(yes_or_no)
     "choice" => :choice(@choices())
+    "list" => :list
     else => :text
   }
 
-  @questions[name] = Question { kind, wording }
+  @questions[name] = Question { kind, wording, lists: @sections.map(section => section.list) }
   name
 }
 
@@ -124,7 +163,7 @@ fn Parser.new_name(edit self) -> Text {
     fail @input.error_at(start, "{name} can't be used as a name")
   }
 
-  if @questions.has(name) {
+  if @questions.has(name) or @sections.any(section => section.item == name) {
     fail @input.error_at(start, "the name {name} is already in use")
   }
 

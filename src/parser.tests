@@ -77,3 +77,15 @@ test "endless nesting is refused" {
     expect mistake(asked + opening).ends_with("this is nested too deeply")
   }
 }
+
+test "a mistake in a repeating section is reported where it is" {
+  cars = `list cars "?" for car in cars { number year "?" }` + "\n"
+  expect mistake(cars + `for car in cars { if year > count(cars) { } }`) == "none"
+  expect mistake(cars + `if year > 1 { }`)
+    == "3:4 year can only be used in a section that repeats for cars"
+  expect mistake(cars + `for a in cars { for b in cars { } }`)
+    == "3:26 this is already inside a section that repeats for cars"
+  expect mistake(cars + `for car in cars { text car "?" }`) == "3:24 the name car is already in use"
+  expect mistake(cars + `if cars = 1 { }`) == "3:11 a list can't be compared, but its count(…) can"
+  expect mistake(asked + `for x in n { }`) == "3:10 expected a list question"
+}

@@ -3,13 +3,14 @@ import ./sheet { Value }
 
 pub data Questionnaire { title: Text, questions: Map<Text, Question>, body: List<Node> }
 
-pub type Node = ask(name: Text) | branch(Branch)
+pub type Node = ask(name: Text) | branch(Branch) | repeat(list: Reference, body: List<Node>)
 
 pub data Branch { condition: Condition, if_true: List<Node>, if_false: List<Node> }
 
-pub data Question { kind: Kind, wording: Text }
+// `lists` has the list of each repeating section around the question, outermost first.
+pub data Question { kind: Kind, wording: Text, lists: List<Text> }
 
-pub type Kind = text | number(Bounds) | choice(List<Choice>)
+pub type Kind = text | number(Bounds) | choice(List<Choice>) | list
 
 // Both ends are included, and one that's missing sets no limit.
 pub data Bounds { low: Int? = none, high: Int? = none }
@@ -24,8 +25,9 @@ pub const yes_or_no: List<Choice> = [
 
 pub fn Bounds.has(self, number: Int) -> Bool { (@low else number) <= number <= (@high else number) }
 
-// A mention of an earlier question.
-pub data Reference { question: Text }
+// A mention of an earlier question. If that's a repeated one, `depths` says for each of its lists
+// which of the sections around the mention supplies the item, where 0 is the outermost.
+pub data Reference { question: Text, depths: List<Size> = [] }
 
 pub type Condition =
   | compare(Term, Comparison, Term)
@@ -34,7 +36,7 @@ pub type Condition =
   | all_of(List<Condition>)
   | any_of(List<Condition>)
 
-pub type Term = constant(Value) | answer(Reference)
+pub type Term = constant(Value) | answer(Reference) | count(Reference)
 
 pub type Outcome = answered | refused | skipped
 

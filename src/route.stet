@@ -1,14 +1,19 @@
 // Where each question stands, given the answers. Conditions, wording and the export all read a
 // Route and never the sheet, and a Route has no room for a shelved answer.
 import ./questionnaire { Reference }
-import ./sheet { Slot, Value }
+import ./sheet { Item, Slot, Value }
 
 // A question is `waiting` while an unanswered one leaves it open whether it applies.
 pub type Status = answered(Value) | refused | unanswered | skipped | waiting
 
 pub fn Status.applies(self) -> Bool { self is not :skipped | :waiting }
 
-pub data Step { slot: Slot, status: Status }
+// One time through a repeating section. `number` is the item's place in its list, from 1.
+pub data Round { item: Item, number: Int }
+
+// `rounds` has one for each section around the question, outermost first. `items` has the answer to
+// a list question, and is empty unless that's answered.
+pub data Step { slot: Slot, rounds: List<Round>, status: Status, items: List<Item> }
 
 // The steps are in the order of asking, and include those that don't apply.
 pub type Route { pub readonly steps: List<Step> = [], positions: Map<Slot, Size> = Map() }
@@ -22,7 +27,12 @@ pub fn Route.push(edit self, take step: Step) {
 
 pub fn Route.position(self, slot: Slot) -> Size? { @positions.get(slot) }
 
-pub fn Route.look_up(self, reference: Reference) -> read Step {
-  slot = Slot { question: reference.question }
+// Returns the step that a reference means, when it's made inside these rounds.
+pub fn Route.look_up(self, reference: Reference, rounds: [Round]) -> read Step {
+  slot = Slot {
+    question: reference.question,
+    items: reference.depths.map(depth => rounds[depth].item.id),
+  }
+
   @steps[@position(slot) else panic("the parser only lets an earlier question be mentioned")]
 }

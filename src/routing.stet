@@ -2,14 +2,14 @@
 // depends on the answers alone, and not on the order in which they were given or corrected.
 import ./conditions { Truth, both, evaluate, opposite }
 import ./questionnaire { Node, Questionnaire }
-import ./route { Route, Status, Step }
-import ./sheet { Entry, Sheet, Slot }
+import ./route { Round, Route, Status, Step }
+import ./sheet { Entry, Item, Sheet, Slot }
 
 // A question that the walk has come to.
-data Place { slot: Slot, applies: Truth }
+data Place { slot: Slot, rounds: List<Round>, applies: Truth }
 
 // The rest of a block.
-data Task { nodes: [Node], applies: Truth }
+data Task { nodes: [Node], rounds: List<Round> = [], applies: Truth }
 
 // A Walk never sees the sheet. It stops at each question, and `follow` tells it the reply.
 type Walk { route: Route, tasks: List<Task>, place: Place? = none }
@@ -48,7 +48,8 @@ fn step_at(place: Place, entry: Entry) -> Step {
     (:yes, :unanswered) => :unanswered
   }
 
-  Step { slot: place.slot, status }
+  items: List<Item> = if status is :answered(_) { entry.items } else { [] }
+  Step { slot: place.slot, rounds: place.rounds, status, items }
 }
 
 fn next_place(edit tasks: List<Task>, route: Route) -> Place? {
@@ -56,11 +57,26 @@ fn next_place(edit tasks: List<Task>, route: Route) -> Place? {
     if task.nodes.is_empty() { continue }
     tasks.push(Task { ..task, nodes: task.nodes[1..] })
     match task.nodes[0] {
-      :ask(question) => return Place { slot: Slot { question }, applies: task.applies }
+      :ask(question) => {
+        slot = Slot { question, items: task.rounds.map(round => round.item.id) }
+        return Place { slot, rounds: task.rounds, applies: task.applies }
+      }
       :branch(branch) => {
-        truth = evaluate(branch.condition, route)
-        tasks.push(Task { nodes: branch.if_false, applies: both(task.applies, opposite(truth)) })
-        tasks.push(Task { nodes: branch.if_true, applies: both(task.applies, truth) })
+        truth = evaluate(branch.condition, route, task.rounds)
+        tasks.push(Task {
+          ..task,
+          nodes: branch.if_false,
+          applies: both(task.applies, opposite(truth)),
+        })
+
+        tasks.push(Task { ..task, nodes: branch.if_true, applies: both(task.applies, truth) })
+      }
+      :repeat(list, body) => for at, item in reverse route.look_up(list, task.rounds).items {
+        tasks.push(Task {
+          ..task,
+          nodes: body,
+          rounds: task.rounds + [Round { item, number: at + 1 }],
+        })
       }
     }
   }

@@ -109,3 +109,51 @@ test "conditions that can't be decided yet" {
     )
   ) == :waiting
 }
+
+const garage = `
+  survey "Garage"
+  list people "?"
+  for person in people { number age "?" }
+  list cars "?"
+  for car in cars {
+    list trips "?"
+    for trip in trips { number miles "?" }
+    for person in people { if age >= 17 { yesno drives "?" } }
+  }
+  if count(cars) > 1 { text favorite "?" }
+  `
+
+fn give_list(edit sheet: Sheet, list: Slot, names: [Str]) {
+  for name in names { sheet.add_item(list, name) }
+  sheet.set_reply(list, :answered(:listed))
+}
+
+// Ann, who's 40, and Bo, who's 9, have a Fiat, which has made one trip, and a Saab.
+fn family() -> Sheet {
+  var sheet = Sheet.new()
+  give_list(edit sheet, Slot { question: "people" }, ["Ann", "Bo"])
+  sheet.set_reply(Slot { question: "age", items: [0] }, number(40))
+  sheet.set_reply(Slot { question: "age", items: [1] }, number(9))
+  give_list(edit sheet, Slot { question: "cars" }, ["Fiat", "Saab"])
+  give_list(edit sheet, Slot { question: "trips", items: [2] }, ["Rome"])
+  sheet
+}
+
+fn asked(sheet: Sheet) -> Text {
+  follow(parser.parse(garage), sheet).steps
+    .filter(step => step.status.applies())
+    .map(step => ([step.slot.question] + step.rounds.map(round => round.item.name)).join("/"))
+    .join(" ")
+}
+
+test "sections repeat and nest, and a condition reads the answer about its own item" {
+  expect asked(family())
+    == "people age/Ann age/Bo cars trips/Fiat miles/Fiat/Rome "
+      + "drives/Fiat/Ann trips/Saab drives/Saab/Ann favorite"
+}
+
+test "a list opens no sections while it's refused or half done" {
+  var sheet = family()
+  sheet.set_reply(Slot { question: "cars" }, each(Reply.refused, Reply.unanswered))
+  expect asked(sheet) == "people age/Ann age/Bo cars"
+}
