@@ -5,8 +5,8 @@ part condition_parser
 import scan { ParseError, Scanner }
 import unicode
 import ./questionnaire {
-  Bounds, Branch, Choice, Comparison, Condition, Kind, Node, Outcome, Question, Questionnaire,
-  Reference, Term, yes_or_no,
+  Bounds, Branch, Choice, Comparison, Condition, Kind, Node, Outcome, Piece, Question,
+  Questionnaire, Reference, Term, yes_or_no,
 }
 
 const name_bytes = ascii_set_where(c => c is 'a'..='z' | 'A'..='Z' | '0'..='9' | '_')
@@ -116,7 +116,7 @@ fn Parser.reference(edit self) -> (Reference, Kind) {
 // Adds a question, and returns its name.
 fn Parser.question(edit self, keyword: Str) -> Text {
   name = @new_name()
-  wording = @string()
+  wording = @wording()
   kind: Kind = match keyword {
     "number" => :number(@bounds())
     "yesno" => :choice(yes_or_no)
@@ -186,9 +186,52 @@ fn Parser.number(edit self) -> Int {
 fn Parser.string(edit self) -> Text {
   start = @open_quote()
   var text = ""
-  while not @input.eat(`"`) { text.push_char(@quoted_char()) }
+  while not @input.eat(`"`) {
+    if @input.peek() == '{' {
+      fail @input.error("only a question's wording can quote an answer")
+    }
+
+    text.push_char(@quoted_char())
+  }
+
   if unicode.trim(text).is_empty() { fail @input.error_at(start, "this text is blank") }
   text
+}
+
+fn Parser.wording(edit self) -> List<Piece> {
+  start = @open_quote()
+  var pieces = List<Piece>(), words = ""
+  while not @input.eat(`"`) {
+    if @input.eat("\{") {
+      pieces.push(:words(replace(edit words, "")))
+      pieces.push(@placeholder())
+    } else {
+      words.push_char(@quoted_char())
+    }
+  }
+
+  if pieces.is_empty() and unicode.trim(words).is_empty() {
+    fail @input.error_at(start, "this text is blank")
+  }
+
+  pieces + [Piece.words(words)]
+}
+
+// Reads the rest of `{item}`, `{question}` or `{question|fallback}`.
+fn Parser.placeholder(edit self) -> Piece {
+  for depth, section in copy @sections {
+    if @eat_keyword(section.item) {
+      @input.expect_token("}")
+      return :item(depth)
+    }
+  }
+
+  (reference, _) = @reference()
+  if @input.eat_token("}") { return :quote(reference, none) }
+  if not @input.eat("|") { fail @input.error("expected } or |") }
+  var fallback = ""
+  while not @input.eat("}") { fallback.push_char(@quoted_char()) }
+  :quote(reference, fallback)
 }
 
 // Returns the offset of the quote.
@@ -203,7 +246,7 @@ fn Parser.quoted_char(edit self) -> Char {
   _ = @input.eat(`\`)
   start = @input.offset()
   match @input.next() {
-    none | some('\n' | '\r') => fail @input.error_at(start, "the closing quote is missing")
+    none | some('\n' | '\r') => fail @input.error_at(start, "a closing quote or brace is missing")
     some(char) => char
   }
 }

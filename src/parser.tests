@@ -34,7 +34,7 @@ test "a mistake in a question is reported where it is" {
   expect mistake(`text not "A?"`) == "2:6 not can't be used as a name"
   expect mistake(`text 1a "A?"`) == "2:6 1a can't be used as a name"
   expect mistake(`text a A?`) == "2:8 expected text in double quotes"
-  expect mistake("text a \"A?\ntext b \"B?\"") == "2:11 the closing quote is missing"
+  expect mistake("text a \"A?\ntext b \"B?\"") == "2:11 a closing quote or brace is missing"
   expect mistake(`text a " "`) == "2:8 this text is blank"
   expect mistake(`number a "A?" from 2 to 1`) == "2:15 no number is in this range"
   expect mistake(`number a "A?" to 9223372036854775808`) == "2:18 this number is too large"
@@ -88,4 +88,21 @@ test "a mistake in a repeating section is reported where it is" {
   expect mistake(cars + `for car in cars { text car "?" }`) == "3:24 the name car is already in use"
   expect mistake(cars + `if cars = 1 { }`) == "3:11 a list can't be compared, but its count(…) can"
   expect mistake(asked + `for x in n { }`) == "3:10 expected a list question"
+}
+
+test "a mistake in a quoted answer is reported where it is" {
+  expect mistake(`text a "Is {a} right?"`) == "2:13 no earlier question is called a"
+  expect mistake(asked + `text a "Is {t right?"`) == "3:15 expected } or |"
+  expect mistake(asked + `text a "Is {t|it"`) == "3:18 a closing quote or brace is missing"
+  expect mistake(asked + `choice a "?" { x "{t}" }`)
+    == "3:19 only a question's wording can quote an answer"
+}
+
+const sample: Str = embed "../examples/travel.survey"
+
+test "a damaged file is read or refused, and never causes a panic" (position: u16, byte: u8?) {
+  var damaged = copy sample.bytes
+  at = Int(position) % damaged.size
+  if byte is some(new) { damaged[at] = new } else { damaged.truncate(at) }
+  _ = parse(damaged.utf8_lossy()) catch _ { return }
 }

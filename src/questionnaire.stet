@@ -8,7 +8,12 @@ pub type Node = ask(name: Text) | branch(Branch) | repeat(list: Reference, body:
 pub data Branch { condition: Condition, if_true: List<Node>, if_false: List<Node> }
 
 // `lists` has the list of each repeating section around the question, outermost first.
-pub data Question { kind: Kind, wording: Text, lists: List<Text> }
+pub data Question { kind: Kind, wording: List<Piece>, lists: List<Text> }
+
+pub type Piece =
+  | words(Text)
+  | item(depth: Size)  // the item that a section around the question is repeating for
+  | quote(Reference, fallback: Text?)
 
 pub type Kind = text | number(Bounds) | choice(List<Choice>) | list
 
