@@ -33,7 +33,7 @@ pub fn parse(source: Str) -> Questionnaire fails ParseError {
 
   if parser.questions.is_empty() { fail parser.input.error("expected a question") }
 
-  Questionnaire { title, questions: parser.questions, body }
+  Questionnaire { source, title, questions: parser.questions, body }
 }
 
 fn Parser.node(edit self) -> Node {

@@ -1,7 +1,12 @@
 // A questionnaire, once its file has been read and checked.
 import ./sheet { Value }
 
-pub data Questionnaire { title: Text, questions: Map<Text, Question>, body: List<Node> }
+pub data Questionnaire {
+  source: Text,
+  title: Text,
+  questions: Map<Text, Question>,
+  body: List<Node>,
+}
 
 pub type Node = ask(name: Text) | branch(Branch) | repeat(list: Reference, body: List<Node>)
 
@@ -27,6 +32,15 @@ pub const yes_or_no: List<Choice> = [
   Choice { code: "yes", label: "Yes" },
   Choice { code: "no", label: "No" },
 ]
+
+pub fn Kind.accepts(self, value: Value) -> Bool {
+  match self {
+    :text => value is :text(_)
+    :number(bounds) => value is :number(number) and bounds.has(number)
+    :choice(choices) => value is :choice(code) and choices.any(choice => choice.code == code)
+    :list => value is :listed
+  }
+}
 
 pub fn Bounds.has(self, number: Int) -> Bool { (@low else number) <= number <= (@high else number) }
 

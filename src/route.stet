@@ -36,3 +36,19 @@ pub fn Route.look_up(self, reference: Reference, rounds: [Round]) -> read Step {
 
   @steps[@position(slot) else panic("the parser only lets an earlier question be mentioned")]
 }
+
+// A gap is a question that applies and has no reply. Returns the position of the first one at or
+// after `start`, or the number of steps if there's none.
+pub fn Route.next_gap(self, start: Size) -> Size {
+  claim result == @steps.size
+    or (start <= result < @steps.size and @steps[result].status is :unanswered)
+  claim every at in start..result { @steps[at].status is not :unanswered }
+
+  for at in start..@steps.size {
+    if @steps[at].status is :unanswered { return at }
+  }
+
+  @steps.size
+}
+
+pub fn Route.gap_count(self) -> Int { @steps.count(step => step.status is :unanswered) }

@@ -31,6 +31,7 @@ pub fn Sheet.new() -> Sheet { Sheet {} }
 
 pub fn Sheet.entry(self, slot: Slot) -> Entry { @entries.get(slot) else Entry {} }
 
+// allow(slow-guard): a slot has only as many ids as there are sections around its question.
 pub fn Sheet.set_reply(edit self, slot: Slot, reply: Reply) {
   require slot.items.all(id => id < @next_id)
 
@@ -40,6 +41,7 @@ pub fn Sheet.set_reply(edit self, slot: Slot, reply: Reply) {
   @entries[slot] = Entry { ..@entry(slot), reply }
 }
 
+// allow(slow-guard): a slot has only as many ids as there are sections around its question.
 pub fn Sheet.add_item(edit self, list: Slot, name: Str) {
   require list.items.all(id => id < @next_id)
 
@@ -67,6 +69,7 @@ pub fn Sheet.rename_item(edit self, list: Slot, id: ItemId, name: Str) {
 }
 
 // Erases the item and all that was said about it.
+// allow(slow-guard): this goes through every slot anyway.
 pub fn Sheet.delete_item(edit self, list: Slot, id: ItemId) {
   require not list.items.has(id)
 

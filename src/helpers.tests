@@ -1,0 +1,57 @@
+// Interviews on the sample questionnaire, for the tests of several modules.
+import ./interview { Interview }
+import ./parser
+import ./sheet { Reply }
+
+pub const sample: Str = embed "../examples/travel.survey"
+
+pub fn choice(code: Str) -> Reply { :answered(:choice(code)) }
+pub fn number(n: Int) -> Reply { :answered(:number(n)) }
+pub fn text(words: Str) -> Reply { :answered(:text(words)) }
+
+// Names a step by its question and items, as in "days/Fiat/Ann". Past the last step is "end".
+pub fn label(interview: Interview, at: Size) -> Text {
+  step = interview.route.steps.get(at) else return "end"
+  ([step.slot.question] + step.rounds.map(round => round.item.name)).join("/")
+}
+
+pub fn find(interview: Interview, wanted: Str) -> Size {
+  for at in 0..interview.route.steps.size {
+    if label(interview, at) == wanted { return at }
+  }
+
+  panic("there's no {wanted} on the route")
+}
+
+// Returns the label of the step that comes next.
+pub fn give(edit interview: Interview, step: Str, reply: Reply) -> ignorable Text {
+  next = interview.reply(find(interview, step), reply)
+  label(interview, next)
+}
+
+pub fn give_list(edit interview: Interview, step: Str, names: [Str]) {
+  for name in names { interview.change_list(find(interview, step), :add(name)) }
+  give(edit interview, step, :answered(:listed))
+}
+
+pub fn blank_interview() -> Interview { Interview.new(parser.parse(sample)) }
+
+// Ann has a Fiat and a Saab, and no question is left.
+pub fn two_cars() -> Interview {
+  var interview = blank_interview()
+  give(edit interview, "name", text("Ann"))
+  give(edit interview, "age", number(40))
+  give(edit interview, "has_car", choice("yes"))
+  give_list(edit interview, "cars", ["Fiat", "Saab"])
+  give(edit interview, "year/Fiat", number(2021))
+  give(edit interview, "fuel/Fiat", choice("electric"))
+  give(edit interview, "home_charging/Fiat", :refused)
+  give_list(edit interview, "drivers/Fiat", ["Bo"])
+  give(edit interview, "days/Fiat/Bo", number(5))
+  give(edit interview, "year/Saab", number(2011))
+  give(edit interview, "fuel/Saab", choice("diesel"))
+  give_list(edit interview, "drivers/Saab", [])
+  give(edit interview, "favorite", text("The old one"))
+  give(edit interview, "commute", choice("home"))
+  interview
+}

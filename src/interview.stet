@@ -1,0 +1,104 @@
+// One respondent's interview, and the changes that can be made to it. A question is named by its
+// position on the route. Changing it leaves it in that position, since nothing earlier depends on
+// it.
+import ./questionnaire { Kind, Questionnaire }
+import ./route { Route }
+import ./routing { follow }
+import ./sheet { Entry, Item, ItemId, Reply, Sheet, Slot }
+
+pub type Interview {
+  pub readonly questionnaire: Questionnaire,
+  pub readonly sheet: Sheet,
+  pub readonly route: Route,
+  pub readonly finished_at: Moment?,
+}
+  // The route is never out of date.
+  claim identical(@route, follow(@questionnaire, @sheet))
+
+pub type ListChange = add(name: Text) | rename(ItemId, name: Text) | delete(ItemId)
+
+pub fn Interview.new(take questionnaire: Questionnaire) -> Interview {
+  sheet = Sheet.new()
+  route = follow(questionnaire, sheet)
+  Interview { questionnaire, sheet, route, finished_at: none }
+}
+
+pub fn Interview.kind(self, at: Size) -> read Kind {
+  @questionnaire.questions[@route.steps[at].slot.question].kind
+}
+
+// The items that have been given for a list question, even if it isn't complete.
+pub fn Interview.items(self, at: Size) -> List<Item> { @sheet.entry(@route.steps[at].slot).items }
+
+// Records a reply, and returns the position to go to, which is past the last step if there's no
+// gap.
+pub fn Interview.reply(edit self, at: Size, reply: Reply) -> Size {
+  require at < @route.steps.size and @route.steps[at].status.applies()
+  require if reply is :answered(value) { @kind(at).accepts(value) }
+
+  spec step = (old self).route.steps[at]
+  claim @sheet.entry(step.slot).reply == reply
+  claim every other: Slot {
+    other == step.slot or @sheet.entry(other) == (old self).sheet.entry(other)
+  }
+
+  // After a correction, it's the first gap of all.
+  claim result == @route.steps.size or @route.steps[result].status is :unanswered
+  claim if step.status is not :unanswered {
+    every before in 0..result { @route.steps[before].status is not :unanswered }
+  }
+
+  is_correction = @route.steps[at].status is not :unanswered
+  var sheet = @sheet
+  sheet.set_reply(@route.steps[at].slot, reply)
+  @replace_sheet(sheet)
+
+  // A first reply doesn't go back to a gap that the interviewer has chosen to pass.
+  @route.next_gap(if is_correction { 0 } else { at })
+}
+
+pub fn Interview.change_list(edit self, at: Size, change: ListChange) {
+  require at < @route.steps.size and @route.steps[at].status.applies() and @kind(at) is :list
+
+  // Only the list itself changes, and what was said about an item that's deleted.
+  claim every other: Slot {
+    other == (old self).route.steps[at].slot
+      or (change is :delete(id) and other.items.has(id))
+      or @sheet.entry(other) == (old self).sheet.entry(other)
+  }
+
+  list = @route.steps[at].slot
+  var sheet = @sheet
+  match change {
+    :add(name) => sheet.add_item(list, name)
+    :rename(id, name) => sheet.rename_item(list, id, name)
+    :delete(id) => sheet.delete_item(list, id)
+  }
+
+  // Someone who names an item is no longer refusing.
+  if change is :add(_) and sheet.entry(list).reply is :refused {
+    sheet.set_reply(list, :unanswered)
+  }
+
+  @replace_sheet(sheet)
+}
+
+pub fn Interview.finish(edit self, now: Moment) {
+  if @finished_at is none { @finished_at = now }
+}
+
+// Any change reopens a finished interview, so that a half-made correction is never exported.
+fn Interview.replace_sheet(edit self, take sheet: Sheet) {
+  if sheet != @sheet { @finished_at = none }
+  @route = follow(@questionnaire, sheet)
+  @sheet = sheet
+}
+
+// How many replies are kept for questions that don't apply at present.
+pub fn Interview.shelved_count(self) -> Int {
+  @sheet.entries.count((slot, entry) => entry.reply is not :unanswered and not @applies(slot))
+}
+
+fn Interview.applies(self, slot: Slot) -> Bool {
+  @route.position(slot) is some(at) and @route.steps[at].status.applies()
+}
