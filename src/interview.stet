@@ -23,6 +23,23 @@ pub fn Interview.new(take questionnaire: Questionnaire) -> Interview {
   Interview { questionnaire, sheet, route, finished_at: none }
 }
 
+// Returns none if the sheet has an answer that the questionnaire wouldn't have accepted.
+pub fn Interview.resume(
+  take questionnaire: Questionnaire,
+  take sheet: Sheet,
+  finished_at: Moment?,
+) -> Interview? {
+  if not sheet.entries.all((slot, entry) => fits(questionnaire, slot, entry)) { return none }
+  route = follow(questionnaire, sheet)
+  Interview { questionnaire, sheet, route, finished_at }
+}
+
+fn fits(questionnaire: Questionnaire, slot: Slot, entry: Entry) -> Bool {
+  question = questionnaire.questions.get(slot.question) else return false
+  if entry.reply is :answered(value) and not question.kind.accepts(value) { return false }
+  slot.items.size == question.lists.size and (question.kind is :list or entry.items.is_empty())
+}
+
 pub fn Interview.kind(self, at: Size) -> read Kind {
   @questionnaire.questions[@route.steps[at].slot.question].kind
 }

@@ -1,5 +1,6 @@
 // The answer sheet: all that a respondent has said, whether or not it still applies. Shelving moves
 // nothing, since an answer is shelved simply by not being on the route.
+import json { Json }
 
 // An item keeps its id when others are deleted, and no id is used twice in an interview.
 pub type ItemId = Size
@@ -26,6 +27,8 @@ pub type Sheet { pub readonly entries: Map<Slot, Entry> = Map(), pub readonly ne
   claim every _, entry in @entries {
     every item in entry.items { item.id < @next_id }
   }
+
+pub Sheet is Json
 
 pub fn Sheet.new() -> Sheet { Sheet {} }
 

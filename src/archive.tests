@@ -1,0 +1,63 @@
+import system { FakeDisk }
+import ./helpers { choice, find, give, give_list, two_cars }
+
+with Fs, Disk, FileInfo, FileControl = FakeDisk.new()
+
+fn empty_archive() -> Archive {
+  io.make_folders("data")
+  Archive.new("data")
+}
+
+fn finished() -> Interview {
+  var interview = two_cars()
+  interview.finish(Moment.epoch())
+  interview
+}
+
+test "shelved answers are still there after a suspension" {
+  archive = empty_archive()
+  var interview = two_cars()
+  give(edit interview, "has_car", choice("no"))
+  archive.save(1, interview)
+
+  var resumed = archive.load(1)
+  expect resumed.route.steps == interview.route.steps
+  give(edit resumed, "has_car", choice("yes"))
+  expect resumed.route.steps == two_cars().route.steps
+}
+
+test "a deleted item's id isn't used again after a suspension" {
+  archive = empty_archive()
+  var interview = two_cars()
+  interview.change_list(find(interview, "drivers/Fiat"), :delete(2))
+  archive.save(1, interview)
+
+  var resumed = archive.load(1)
+  give_list(edit resumed, "drivers/Fiat", ["Bo"])
+  expect resumed.items(find(resumed, "drivers/Fiat"))[0].id == 3
+}
+
+test "finished interviews are exported once each, in order, and others aren't" {
+  archive = empty_archive()
+  archive.save(10, finished())
+  archive.save(3, two_cars())
+  archive.save(2, finished())
+  io.copy_file("data/interview-2.json", "data/interview-02.json")
+  io.copy_file("data/interview-2.json", "data/interview-2.json.bak")
+  expect archive.records().map(line => json.parse(line).at("interview").int()) == [2, 10]
+}
+
+test "a file that's damaged or doesn't fit its questionnaire stops the export" {
+  archive = empty_archive()
+  archive.save(1, finished())
+  (was, now) = each(
+    (`"next_id":3`, `"next_id":2`),
+    (`{"number":40}`, `{"number":4}`),
+    (`{"choice":"diesel"}`, `{"choice":"coal"}`),
+    (`"question":"age"`, `"question":"height"`),
+    ("yesno has_car", "maybe has_car"),
+    (`"sheet":{`, `"sheet":`),
+  )
+  io.save("data/interview-1.json", io.read_text("data/interview-1.json").replace(was, now))
+  expect archive.records() fails Damaged { number: 1 }
+}
