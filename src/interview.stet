@@ -111,11 +111,16 @@ fn Interview.replace_sheet(edit self, take sheet: Sheet) {
   @sheet = sheet
 }
 
-// How many replies are kept for questions that don't apply at present.
-pub fn Interview.shelved_count(self) -> Int {
-  @sheet.entries.count((slot, entry) => entry.reply is not :unanswered and not @applies(slot))
+// The questions that have a reply on the sheet, but don't apply at present.
+pub fn Interview.shelved(self) -> Set<Slot> {
+  var slots = Set<Slot>()
+  for slot, entry in @sheet.entries {
+    if entry.reply is not :unanswered and not @applies(slot) { slots.add(slot) }
+  }
+
+  slots
 }
 
-fn Interview.applies(self, slot: Slot) -> Bool {
+pub fn Interview.applies(self, slot: Slot) -> Bool {
   @route.position(slot) is some(at) and @route.steps[at].status.applies()
 }

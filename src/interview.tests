@@ -2,14 +2,14 @@ import ./helpers { blank_interview, choice, find, give, number, text, two_cars }
 
 test "a correction shelves answers and goes to the new gap, and undoing it brings them back" {
   var interview = two_cars()
-  expect interview.route.gap_count() == 0 and interview.shelved_count() == 0
+  expect interview.route.gap_count() == 0 and interview.shelved().size == 0
 
   expect give(edit interview, "has_car", choice("no")) == "wants_car"
-  expect interview.shelved_count() == 10
+  expect interview.shelved().size == 10
   expect give(edit interview, "wants_car", choice("yes")) == "end"
 
   expect give(edit interview, "has_car", choice("yes")) == "end"
-  expect interview.route.steps == two_cars().route.steps and interview.shelved_count() == 1
+  expect interview.route.steps == two_cars().route.steps and interview.shelved().size == 1
 }
 
 test "a first reply moves on past an earlier gap, and a correction goes back to it" {
@@ -26,13 +26,13 @@ test "deleting the first car leaves the second with its own answers" {
   expect year.status == :answered(:number(2011)) and year.rounds[0].number == 1
 
   // The question about a favorite needs two cars. The Fiat's answers aren't shelved, but gone.
-  expect interview.shelved_count() == 1
+  expect interview.shelved().size == 1
 }
 
 test "a refused list comes back with its items' answers" {
   var interview = two_cars()
   give(edit interview, "cars", :refused)
-  expect interview.shelved_count() == 9
+  expect interview.shelved().size == 9
   give(edit interview, "cars", :answered(:listed))
   expect interview.route.steps == two_cars().route.steps
 }

@@ -1,0 +1,241 @@
+// An interview that's open on the screen, and what the interviewer can do to it. Every change is
+// saved before it's shown, so there's nothing left to save when the form closes.
+import unicode
+import ./archive { Archive }
+import ./interview { Interview, ListChange }
+import ./questionnaire { Bounds, Kind }
+import ./sheet { Item, Reply }
+
+pub type Confirmation = delete(Item) | finish
+
+pub type Form {
+  archive: Archive,
+  pub readonly number: Int,
+  pub readonly interview: Interview,
+  // A question that applies, or the finishing row, which is just past the last step.
+  pub readonly at: Size,
+  // The choice or the item that Tab has moved to.
+  pub readonly picked: Size? = none,
+  pub typed: Text = "",
+  // What Tab put in the input, to be edited.
+  offered: Text = "",
+  pub notice: Text = "",
+  pub confirming: Confirmation? = none,
+  pub readonly is_closed: Bool = false,
+}
+
+pub fn Form.new(take archive: Archive, number: Int, take interview: Interview) -> Form {
+  at = interview.route.next_gap(0)
+  Form { archive, number, interview, at }
+}
+
+// This is none on the finishing row.
+pub fn Form.kind(self) -> read Kind? {
+  if @at < @interview.route.steps.size { @interview.kind(@at) } else { none }
+}
+
+// Moves by this many questions, passing over those that don't apply.
+pub fn Form.move(edit self, count: Int) {
+  steps = @interview.route.steps
+  var to = @at
+  for _ in 0..count.abs() {
+    if count < 0 {
+      to = steps[..to].find_last_where(step => step.status.applies()) else break
+    } else if to < steps.size {
+      to += 1
+      while to < steps.size and not steps[to].status.applies() { to += 1 }
+    }
+  }
+
+  @leave_for(to)
+}
+
+pub fn Form.go_to_first_gap(edit self) { @leave_for(@interview.route.next_gap(0)) }
+
+pub fn Form.go_to_end(edit self) { @leave_for(@interview.route.steps.size) }
+
+fn Form.leave_for(edit self, at: Size) {
+  if not @warn_of_draft() { @go_to(at) }
+}
+
+// Returns true if something has been typed that moving on would lose.
+fn Form.warn_of_draft(edit self) -> Bool {
+  has_draft = @typed != @offered and not unicode.trim(@typed).is_empty()
+  if has_draft {
+    @notice = "Press Enter to record what you typed, or Esc to drop it."
+  }
+
+  has_draft
+}
+
+fn Form.go_to(edit self, at: Size) {
+  @at = at
+  @reset_input()
+}
+
+fn Form.reset_input(edit self) { (@picked, @typed, @offered) = (none, "", "") }
+
+// Drops what has been typed or picked. If there's nothing, it suspends the interview.
+pub fn Form.cancel(edit self) {
+  if @typed.is_empty() and @picked is none { @is_closed = true } else { @reset_input() }
+}
+
+// Moves through the choices or the items, or offers the recorded answer for editing.
+pub fn Form.pick_next(edit self, is_forward: Bool) {
+  if @warn_of_draft() { return }
+  match @kind() else return {
+    :choice(choices) => @picked = cycle(@picked, choices.size, is_forward)
+    :list => {
+      items = @interview.items(@at)
+      @picked = cycle(@picked, items.size, is_forward)
+      @offered = if @picked is some(at) { items[at].name } else { "" }
+    }
+    :text | :number(_) => match @interview.route.steps[@at].status {
+      :answered(:text(text)) => @offered = text
+      :answered(:number(number)) => @offered = "{number}"
+      else => {}
+    }
+  }
+
+  @typed = @offered
+}
+
+// Nothing is picked between the last and the first.
+fn cycle(picked: Size?, count: Size, is_forward: Bool) -> Size? {
+  next = ((picked else count) + if is_forward { 1 } else { count }) % (count + 1)
+  if next == count { none } else { next }
+}
+
+pub fn Form.enter(edit self, now: Moment) {
+  typed = copy unicode.trim(@typed)
+  match copy @kind() else return @ask_to_finish(now) {
+    :list => @enter_item(typed)
+    :choice(_) => if @picked is some(at) { @choose(at) } else { @keep_reply() }
+    :text | :number(_) if typed.is_empty() => @keep_reply()
+    :text => @reply(:answered(:text(typed)))
+    :number(bounds) => if typed.to_int() is some(number) and bounds.has(number) {
+      @reply(:answered(:number(number)))
+    } else {
+      @notice = "That isn't {describe(bounds)}."
+    }
+  }
+}
+
+pub fn describe(bounds: Bounds) -> Text {
+  match (bounds.low, bounds.high) {
+    (some(low), some(high)) => "a whole number from {low} to {high}"
+    (some(low), none) => "a whole number of {low} or more"
+    (none, some(high)) => "a whole number of {high} or less"
+    (none, none) => "a whole number"
+  }
+}
+
+fn Form.keep_reply(edit self) {
+  if @interview.route.steps[@at].status is :unanswered {
+    @notice = "Give an answer, or press Down to leave this unanswered."
+  } else {
+    @move(1)
+  }
+}
+
+pub fn Form.choose(edit self, index: Size) {
+  some(:choice(choices)) = @kind() else panic("only a choice question offers choices")
+  @reply(:answered(:choice(choices[index].code)))
+}
+
+pub fn Form.refuse(edit self) {
+  if @kind() is not none { @reply(:refused) }
+}
+
+// Takes the reply back, and stays on the question.
+pub fn Form.clear(edit self) {
+  if @kind() is none { return }
+  var changed = @interview
+  _ = changed.reply(@at, :unanswered)
+  if @keep(changed) { @reset_input() }
+}
+
+fn Form.reply(edit self, reply: Reply) {
+  var changed = @interview
+  next = changed.reply(@at, reply)
+  if @keep(changed) { @go_to(next) }
+}
+
+fn Form.enter_item(edit self, name: Str) {
+  if @picked_item() is some(item) {
+    if name.is_empty() { return @ask_to_delete() }
+    @change_list(:rename(item.id, name))
+  } else if name.is_empty() {
+    @reply(:answered(:listed))
+  } else {
+    @change_list(:add(name))
+  }
+}
+
+fn Form.picked_item(self) -> Item? {
+  if @kind() is some(:list) { @interview.items(@at)[try @picked] } else { none }
+}
+
+pub fn Form.ask_to_delete(edit self) {
+  if @picked_item() is some(item) {
+    @confirming = :delete(item)
+  } else if @kind() is some(:list) {
+    @notice = "Press Tab to pick the item to delete."
+  }
+}
+
+fn Form.change_list(edit self, change: ListChange) {
+  var changed = @interview
+  changed.change_list(@at, change)
+  if @keep(changed) { @reset_input() }
+}
+
+fn Form.ask_to_finish(edit self, now: Moment) {
+  has_gaps = @interview.route.gap_count() > 0
+  if has_gaps and @interview.finished_at is none { @confirming = :finish } else { @finish(now) }
+}
+
+fn Form.finish(edit self, now: Moment) {
+  var changed = @interview
+  changed.finish(now)
+  if @keep(changed) { @is_closed = true }
+}
+
+pub fn Form.confirm(edit self, now: Moment) {
+  match @confirming.take() else return {
+    :delete(item) => @change_list(:delete(item.id))
+    :finish => @finish(now)
+  }
+}
+
+// Every change goes through here. Returns false, and changes nothing, if it can't be saved.
+fn Form.keep(edit self, take changed: Interview) -> Bool {
+  @archive.save(@number, changed) catch e {
+    @notice = "Not recorded, since it couldn't be saved: {e.unquoted()}"
+    return false
+  }
+
+  @notice = describe_change(@interview, changed)
+  @interview = changed
+  true
+}
+
+fn describe_change(before: Interview, after: Interview) -> Text {
+  var sentences = List<Text>()
+  (was_shelved, now_shelved) = (before.shelved(), after.shelved())
+  shelved = now_shelved.difference(was_shelved).size
+  restored = was_shelved.count(slot => after.applies(slot))
+  if shelved > 0 {
+    sentences.push("{shelved.with_noun("answer", "answers")} shelved.")
+  }
+
+  if restored > 0 {
+    sentences.push("{restored.with_noun("answer", "answers")} brought back.")
+  }
+
+  if before.finished_at is not none and after.finished_at is none {
+    sentences.push("Reopened: finish it again to export it.")
+  }
+
+  sentences.join(" ")
+}
