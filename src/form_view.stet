@@ -1,0 +1,204 @@
+// The screen of an open interview: the route, the current question below it, and the keys.
+import extra/term_ui as ui
+import extra/tui { Event, Run, Style }
+import ./form { Confirmation, Form, describe }
+import ./interview { Interview }
+import ./questionnaire { Choice, Kind, yes_or_no }
+import ./route { Status, Step }
+import ./wording { answer_text, question_text }
+
+const page = 10
+const dim = Style { dim: true }
+const bold = Style { bold: true }
+
+pub fn show(edit form: Form, now: Moment) {
+  if form.confirming is none {
+    ui.intercept_keys(event => handle_key(edit form, event, now))
+  }
+
+  ui.with_size((_, rows) => {
+    header(form)
+    ui.panel("Route", height: :fill, () => route_list(form))
+    question_panel(edit form, max(rows / 3, 1))
+    ui.label(form.notice, style: Style { color: :yellow, bold: true })
+    ui.label("↑↓ move  ^G first gap  ^R refused  ^X clear  ^F finish  Esc suspend", style: dim)
+  })
+
+  if copy form.confirming is some(confirmation) {
+    confirmation_dialog(edit form, confirmation, now)
+  }
+}
+
+// Returns false for a key that's left to the text input.
+fn handle_key(edit form: Form, event: Event, now: Moment) -> Bool {
+  form.notice.clear()
+  match event {
+    :key(:enter, :plain) => form.enter(now)
+    :key(:escape, _) => form.cancel()
+    :key(:tab, mods) => form.pick_next(not mods.has_shift)
+    :key(:up, _) => form.move(-1)
+    :key(:down, _) => form.move(1)
+    :key(:page_up, _) => form.move(-page)
+    :key(:page_down, _) => form.move(page)
+    :key(:char('g'), :ctrl) => form.go_to_first_gap()
+    :key(:char('f'), :ctrl) => form.go_to_end()
+    :key(:char('r'), :ctrl) => form.refuse()
+    :key(:char('x'), :ctrl) => form.clear()
+    :key(:char('d'), :ctrl) => form.ask_to_delete()
+    :key(:char(key), :plain | :shift) => {
+      some(:choice(choices)) = form.kind() else return false
+      index = hot_keys(choices).find(key.lower_ascii()) else return false
+      form.choose(index)
+    }
+    else => return false
+  }
+
+  true
+}
+
+// Choices beyond the last key are reached with Tab.
+fn hot_keys(choices: [Choice]) -> List<Char> {
+  keys = if choices == yes_or_no { "yn" } else { "123456789abcdefghijklmnopqrstuvwxyz" }
+  keys.first_bytes(choices.size).char_list()
+}
+
+fn header(form: Form) {
+  interview = form.interview
+  finished = if interview.finished_at is none { "" } else { ", finished" }
+  ui.row(gap: 2, () => {
+    ui.label(
+      "{interview.questionnaire.title}: interview {form.number}{finished}",
+      style: bold,
+      width: :fill,
+    )
+    ui.label("{interview.route.gap_count()} unanswered, {interview.shelved().size} shelved")
+  })
+}
+
+fn route_list(form: Form) {
+  steps = form.interview.route.steps
+  _ = ui.list("route", steps.size + 1, form.at, takes_focus: false, at => {
+    if steps.get(at) is some(step) { route_row(form.interview, step) } else { ui.label("■ Finish") }
+  })
+}
+
+// Each status has its own mark and word, so that they can be told apart without color.
+table look(status: Status) -> (Str, Str, Style) {
+  :answered(_) => ("✓", "", Style { color: :green })
+  :refused     => ("✗", "(refused)", Style { color: :magenta })
+  :unanswered  => ("○", "(unanswered)", Style { color: :yellow })
+  :skipped     => ("–", "(skipped)", dim)
+  :waiting     => ("·", "(may apply)", dim)
+}
+
+fn route_row(interview: Interview, step: Step) {
+  (mark, word, style) = look(step.status)
+  is_shelved =
+    not step.status.applies() and interview.sheet.entry(step.slot).reply is not :unanswered
+  outcome = answer_text(interview.questionnaire, step) else word
+  question = question_text(interview.questionnaire, interview.route, step)
+  ui.row(gap: 1, () => {
+    ui.label("  ".repeat(step.rounds.size) + mark, style: style)
+    ui.label(question, style: Style { dim: not step.status.applies() }, width: :fill)
+    ui.label(
+      if is_shelved { "{outcome} shelved" } else { outcome },
+      style: style,
+      width: :percent(30),
+    )
+  })
+}
+
+// `room` is how many choices or items to show at once.
+fn question_panel(edit form: Form, room: Size) {
+  kind = copy form.kind() else return finishing_panel(form.interview)
+  step = copy form.interview.route.steps[form.at]
+  title = step.rounds.map(round => "{round.number}. {round.item.name}") + [step.slot.question]
+  ui.panel(title.join(" › "), height: :fit, padding: (1, 0), () => {
+    ui.text(question_text(form.interview.questionnaire, form.interview.route, step), style: bold)
+    match kind {
+      :choice(choices) => choice_rows(choices, step.status, form.picked, room)
+      :list => {
+        items = form.interview.items(form.at)
+        focus = form.picked else max(items.size - 1, 0)
+        some_rows(items.size, focus, room, at => {
+          ui.label("{at + 1}. {items[at].name}", style: Style { reverse: form.picked == at })
+        })
+
+        input(edit form, "")
+      }
+      :text | :number(_) =>
+        input(edit form, answer_text(form.interview.questionnaire, step) else "")
+    }
+
+    ui.text(hint(kind, step.status, form.picked is not none), style: dim)
+  })
+}
+
+fn input(edit form: Form, placeholder: Str) {
+  ui.row(() => {
+    ui.label("> ")
+    _ = ui.text_input("answer {form.at}", edit form.typed, placeholder: placeholder)
+  })
+}
+
+fn choice_rows(choices: [Choice], status: Status, picked: Size?, room: Size) {
+  keys = hot_keys(choices)
+  chosen = choices.find_where(choice => status == :answered(:choice(choice.code)))
+  some_rows(choices.size, picked else chosen else 0, room, at => {
+    ui.styled_text([
+      Run { text: "{keys.get(at) else ' '} ", style: Style { color: :cyan, bold: true } },
+      Run { text: choices[at].label, style: Style { reverse: picked == at } },
+      Run { text: if chosen == at { " ✓" } else { "" }, style: Style { color: :green } },
+    ])
+  })
+}
+
+// Draws as many rows as there's room for, with the one at `focus` among them.
+fn some_rows(count: Size, focus: Size, room: Size, row: fn(Size)) {
+  first = max(focus + 1 - room, 0)
+  end = min(first + room, count)
+  for at in first..end { row(at) }
+  if count > room {
+    ui.label("({first + 1} to {end} of {count}: Tab shows more)", style: dim)
+  }
+}
+
+fn hint(kind: Kind, status: Status, is_picking: Bool) -> Text {
+  match kind {
+    :choice(_) => "Press a choice's key, or Tab to it and press Enter."
+    :list if is_picking => "Edit the name and press Enter, or press ^D to delete this item."
+    :list => "Enter adds an item, and Enter alone ends the list. Tab picks one to change."
+    _ if status is :answered(_) =>
+      "Type a new answer, or press Tab to edit this one. Enter keeps it."
+    :number(bounds) => "Type {describe(bounds)}, and press Enter."
+    :text => "Type the answer, and press Enter."
+  }
+}
+
+fn finishing_panel(interview: Interview) {
+  gaps = interview.route.gap_count()
+  ui.panel("Finish", height: :fit, padding: (1, 0), () => {
+    if interview.finished_at is not none {
+      ui.text("This interview is finished. Changing an answer reopens it.", style: bold)
+    } else if gaps == 0 {
+      ui.text("That was the last question. Press Enter to finish.", style: bold)
+    } else {
+      ui.text("{gaps.with_noun("question is", "questions are")} unanswered.", style: bold)
+      ui.text("Press ^G to go to the first, or Enter to finish anyway.")
+    }
+  })
+}
+
+fn confirmation_dialog(edit form: Form, confirmation: Confirmation, now: Moment) {
+  (title, consequence): (Text, Text) = match confirmation {
+    :delete(item) => ("Delete {item.name}?", "All the answers about it will be erased.")
+    :finish => ("Finish anyway?", "Each gap will be exported as unanswered.")
+  }
+
+  ui.dialog("confirm", title, () => {
+    ui.text(consequence)
+    if ui.is_pressed(:char('y'), help: "yes") { form.confirm(now) }
+    if ui.is_pressed(:char('n'), help: "no") or ui.is_pressed(:escape) { form.confirming = none }
+    ui.key_help()
+  })
+}

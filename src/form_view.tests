@@ -1,0 +1,118 @@
+import io
+import system { FakeDisk }
+import extra/tui { Frame }
+import ./archive { Archive }
+import ./helpers { blank_interview, label, two_cars }
+import ./parser
+
+with Fs, Disk, FileInfo, FileControl = FakeDisk.new()
+
+const up = "\x1b[A"
+const down = "\x1b[B"
+const page_up = "\x1b[5~"
+const back_tab = "\x1b[Z"
+
+fn open(interview: Interview) -> Form {
+  io.make_folders("data")
+  Form.new(Archive.new("data"), 1, interview)
+}
+
+fn render(edit session: ui.Session, edit form: Form) -> Frame {
+  session.render((edit provider) => with ui.View = edit provider {
+    show(edit form, Moment.epoch())
+  })
+}
+
+fn screen_after(edit form: Form, keys: Str) -> ignorable Text {
+  var session = ui.Session.new((80, 24))
+  session.send_keys(keys)
+  render(edit session, edit form).text()
+}
+
+fn has_row(screen: Str, left: Str, right: Str) -> Bool {
+  screen.lines().any(line => line.contains(left) and line.contains(right))
+}
+
+test "listing three cars opens three sets of questions" {
+  var form = open(blank_interview())
+  var screen = screen_after(edit form, "Ann\r40\rYFiat\rSaab\rMini\r\r")
+  expect screen.contains("1. Fiat › year") and screen.contains("from 1900 to 2030")
+  for car in ["Fiat", "Saab", "Mini"] {
+    expect screen.contains("In which year was the {car} built?")
+    screen = screen_after(edit form, down.repeat(3))
+  }
+}
+
+test "each status has its own word on the screen" {
+  var form = open(blank_interview())
+  screen = screen_after(edit form, "Ann\r\x12{down}n")
+  expect has_row(screen, "first name", "Ann")
+    and has_row(screen, "How old are you, Ann?", "(refused)")
+  expect has_row(screen, "18 or over", "(unanswered)")
+    and has_row(screen, "Which cars", "(skipped)")
+  expect has_row(screen, "like to have one", "(may apply)")
+}
+
+test "going back to change an answer shelves what hung on it" {
+  var form = open(two_cars())
+  screen = screen_after(edit form, "{page_up}{up}{up}n")
+  expect label(form.interview, form.at) == "wants_car" and screen.contains("10 answers shelved.")
+  expect has_row(screen, "Which cars", "(skipped) shelved") and not screen.contains("Fiat")
+}
+
+test "an item is deleted after y, and kept after n" {
+  var form = open(two_cars())
+  screen = screen_after(edit form, "{page_up}{up}\t\x04")
+  expect screen.contains("Delete Fiat?")
+  expect screen_after(edit form, "n").contains("Fiat and Saab")
+  expect not screen_after(edit form, "\x04y").contains("Fiat")
+}
+
+test "a choice that has no key is reached with Tab" {
+  choices = List.filled_by(40, n => "c{n} \"Choice {n}\"").join(" ")
+  var form =
+    open(Interview.new(parser.parse("survey \"Many\" choice pick \"Which?\" \{ {choices} }")))
+  expect screen_after(edit form, back_tab).contains("33 to 40 of 40")
+  expect has_row(screen_after(edit form, "\r"), "Which?", "Choice 39")
+}
+
+table Press    | keys: Str {
+  enter        | "\r"
+  digit        | "1"
+  year         | "2000\r"
+  yes          | "y"
+  no           | "n"
+  previous     | "\x1b[A"
+  next         | "\x1b[B"
+  far_back     | "\x1b[5~"
+  tab          | "\t"
+  escape       | "\x1b"
+  gap          | "\x07"
+  finish       | "\x06"
+  refuse       | "\x12"
+  clear        | "\x18"
+  delete       | "\x04"
+  delete_first | "\t\x04y"
+}
+
+test "after any keys, the form is at a question that applies, and all it shows is saved" (
+  presses: List<Press>,
+) {
+  var form = open(two_cars()), session = ui.Session.new((40, 14))
+  Archive.new("data").save(1, form.interview)
+  for press in [Press.far_back, :previous] + presses {
+    session.send_keys(press.keys)
+    _ = render(edit session, edit form)
+    steps = form.interview.route.steps
+    expect form.at == steps.size or steps[form.at].status.applies()
+  }
+
+  saved = Archive.new("data").load(1)
+  expect saved.sheet == form.interview.sheet and saved.finished_at == form.interview.finished_at
+}
+
+test "a screen of any size can be drawn" (columns: u8, rows: u8, back: u8) {
+  var form = open(two_cars()), session = ui.Session.new((Int(columns), Int(rows)))
+  form.move(-(Int(back) % 16))
+  _ = render(edit session, edit form)
+}
