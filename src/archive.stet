@@ -33,14 +33,23 @@ fn number_of(file_name: Str) -> Int? {
   if number > 0 and file_name == "interview-{number}.json" { number } else { none }
 }
 
+// Saves an interview under a new number, which it returns.
+pub fn Archive.add(self, interview: Interview) -> Int {
+  number = (@numbers().last() else 0) + 1
+  io.save_new(@path(number), encode(interview))
+  number
+}
+
 pub fn Archive.save(self, number: Int, interview: Interview) {
-  saved = Saved {
+  io.save(@path(number), encode(interview))
+}
+
+fn encode(interview: Interview) -> Text {
+  json.encode(Saved {
     questionnaire: interview.questionnaire.source,
     sheet: interview.sheet,
     finished_at: interview.finished_at,
-  }
-
-  io.save(@path(number), json.encode(saved))
+  })
 }
 
 pub fn Archive.load(self, number: Int) -> Interview {

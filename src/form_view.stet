@@ -31,7 +31,8 @@ pub fn show(edit form: Form, now: Moment) {
 
 // Returns false for a key that's left to the text input.
 fn handle_key(edit form: Form, event: Event, now: Moment) -> Bool {
-  form.notice.clear()
+  // A notice stays until the next key, unless that only asks for a redraw.
+  if event is not :key(:char('l'), :ctrl) { form.notice.clear() }
   match event {
     :key(:enter, :plain) => form.enter(now)
     :key(:escape, _) => form.cancel()
