@@ -71,3 +71,12 @@ pub fn App.close_form(edit self) {
   @notice = "Interview {form.number} is {summary.progress.name}."
   @summaries[@selected] = summary
 }
+
+pub fn App.export(edit self) {
+  (path, count) = @archive.export() catch e {
+    @notice = "Nothing was exported: {e}"
+    return
+  }
+
+  @notice = "Exported {count.with_noun("record", "records")} to {path.display()}"
+}

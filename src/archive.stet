@@ -63,6 +63,14 @@ fn decode(contents: [u8]) -> Interview? {
   Interview.resume(questionnaire, saved.sheet, saved.finished_at)
 }
 
+// Writes the records to a file in the folder, and returns its path and how many there are.
+pub fn Archive.export(self) -> (Path, Size) {
+  lines = @records()
+  path: Path = "{@folder}/records.jsonl"
+  io.save(path, lines.join(""))
+  (path, lines.size)
+}
+
 // A line for each finished interview. This fails if any file can't be read, since an export that
 // left it out would look complete.
 pub fn Archive.records(self) -> List<Text> {

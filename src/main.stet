@@ -14,6 +14,8 @@ import ./view
 type Command =
   // start and resume interviews, which are kept in FOLDER
   | run(questionnaire: cli.File, folder: cli.File)
+  // print a line of JSON for each finished interview in FOLDER
+  | export(folder: cli.File)
 
 Command is cli.Cli
 
@@ -59,15 +61,23 @@ fn run(questionnaire_path: Path, folder: Path) -> u8 {
   }
 }
 
+// This takes no lock, since each interview's file is replaced whole.
+fn export(folder: Path) -> u8 {
+  io.write_stdout(Archive.new(folder).records().join(""))
+  0
+}
+
 fn main() -> u8 {
   command = cli.read<Command>("interviewer") catch e { return cli.report(e) }
   {
     match command {
       :run(questionnaire, folder) => run(questionnaire.path(), folder.path())
+      :export(folder) => export(folder.path())
     }
   } catch e {
     match e {
       Failure(failure) => io.report(1, "interviewer: {failure.message}")
+      archive.Damaged(damaged) => io.report(1, "interviewer: {damaged}")
       io.Error(error) => io.report(1, "interviewer: {error}")
     }
   }

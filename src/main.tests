@@ -1,6 +1,8 @@
 // These tests run the real main on a simulated machine.
 import extra/tui
-import server/scenarios { CommandResult, HostProcess, becomes_true, run_command, start_command }
+import server/scenarios {
+  CommandResult, HostProcess, becomes_true, run_command, start_command, write_file,
+}
 import ./helpers { sample }
 
 fn with_machine(scene: fn()) {
@@ -58,5 +60,20 @@ test "it says why it can't start" with scenarios {
     expect run_command("run lost data").stderr == "interviewer: \"lost\": no such file or folder\n"
     expect run_command("run travel data").stderr.contains("can't use the terminal")
     expect run_command("run travel").exit_code == 2
+  })
+}
+
+test "export prints the finished interviews, even while another is under way" with scenarios {
+  with_machine(() => {
+    app = start()
+    press(app, "nAnn\r\x06\rynBo\r", "How old are you, Bo?")
+    exported = run_command("export data")
+    expect exported.exit_code == 0 and exported.stdout.lines().size == 1
+    expect exported.stdout.contains(`"value":"Ann"`)
+
+    write_file("data/interview-3.json", "oops")
+    expect run_command("export data")
+      == CommandResult { exit_code: 1, stderr: "interviewer: interview-3.json is damaged\n" }
+    expect run_command("export lost").exit_code == 1
   })
 }

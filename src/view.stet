@@ -35,6 +35,7 @@ fn interview_list(edit app: App) {
 
   if ui.is_pressed(:char('n'), help: "new interview") { app.start_interview() }
   if ui.is_pressed(:enter, help: "open") { app.open_selected() }
+  if ui.is_pressed(:char('e'), help: "export") { app.export() }
   if ui.is_pressed(:char('q'), help: "quit") { ui.quit() }
   ui.text(app.notice, style: Style { color: :yellow, bold: true })
   ui.key_help()

@@ -40,6 +40,16 @@ test "a damaged interview is left alone, and doesn't hold up the others" {
   io.save("data/interview-2.json", "oops")
   screen = screen_after("\x1b[B\r")
   expect screen.contains("2 Unreadable") and screen.contains("interview-2.json is damaged")
+  expect screen_after("e").contains("Nothing was exported: interview-2.json is damaged")
   expect screen_after("n").contains("interview 3")
   expect io.read_text("data/interview-2.json") == "oops"
+}
+
+test "e exports the finished interviews, and leaves out one that has been reopened" {
+  expect screen_after("nAnn\r\x06\rynBo\r\x06\rye")
+    .contains("Exported 2 records to data/records.jsonl")
+  expect screen_after("\r\x1b[AAnna\r").contains("Reopened")
+  expect screen_after("e").contains("Exported 1 record ")
+  records = io.read_text("data/records.jsonl")
+  expect records.contains("Bo") and not records.contains("Ann")
 }
