@@ -21,6 +21,8 @@ pub type Route { pub readonly steps: List<Step> = [], positions: Map<Slot, Size>
 pub fn Route.new() -> Route { Route {} }
 
 pub fn Route.push(edit self, take step: Step) {
+  claim @steps == old @steps + [step]
+
   @positions[step.slot] = @steps.size
   @steps.push(step)
 }

@@ -1,5 +1,7 @@
 // Finds the route through a questionnaire. It's found from the start after every change, so it
 // depends on the answers alone, and not on the order in which they were given or corrected.
+part routing_proofs
+
 import ./conditions { Truth, both, evaluate, opposite }
 import ./questionnaire { Node, Questionnaire }
 import ./route { Round, Route, Status, Step }
@@ -15,8 +17,22 @@ data Task { nodes: [Node], rounds: List<Round> = [], applies: Truth }
 type Walk { route: Route, tasks: List<Task>, place: Place? = none }
 
 pub fn follow(questionnaire: Questionnaire, sheet: Sheet) -> Route {
+  claim every step in result.steps { shows_its_own_entry(step, sheet) }
+  claim identical(result, walked(questionnaire, sheet, result.steps.size).route)
+  claim walked(questionnaire, sheet, result.steps.size).place is none
+  claim every at, step in result.steps { is_step_at(walked(questionnaire, sheet, at).place, step) }
+
   var walk = Walk.new(questionnaire)
-  while walk.place is some(place) { walk = walk.past(visible_entry(place, sheet)) }
+  while walk.place is some(place) {
+    invariant identical(walk, walked(questionnaire, sheet, walk.route.steps.size))
+    invariant every step in walk.route.steps { shows_its_own_entry(step, sheet) }
+    invariant every at, step in walk.route.steps {
+      is_step_at(walked(questionnaire, sheet, at).place, step)
+    }
+
+    walk = walk.past(visible_entry(place, sheet))
+  }
+
   walk.route
 }
 
@@ -33,6 +49,8 @@ fn Walk.new(questionnaire: Questionnaire) -> Walk {
 
 // Records the question that the walk is at, and moves on to the next.
 fn Walk.past(take self, take entry: Entry) -> Walk {
+  claim old @place is some(here) and result.route.steps == old @route.steps + [step_at(here, entry)]
+
   place = @place else panic("the walk hasn't ended")
   @route.push(step_at(place, entry))
   @place = next_place(edit @tasks, @route)

@@ -1,0 +1,61 @@
+// What's proved about routes.
+part of routing
+
+// A question that applies has just the reply that the sheet holds for it, so a shelved answer is
+// back as soon as it applies. One that doesn't apply has nothing.
+spec fn shows_its_own_entry(step: Step, sheet: Sheet) -> Bool {
+  entry = sheet.entry(step.slot)
+  match step.status {
+    :answered(value) => entry.reply == :answered(value) and step.items == entry.items
+    :refused => entry.reply is :refused and step.items.is_empty()
+    :unanswered => entry.reply is :unanswered and step.items.is_empty()
+    :skipped | :waiting => step.items.is_empty()
+  }
+}
+
+// Two sheets that differ only in what's shelved give the same route.
+pub fn shelved_answers_have_no_effect(
+  questionnaire: Questionnaire,
+  a: Sheet,
+  b: Sheet,
+) -> ProofOnly<Bool> {
+  claim result
+
+  (first, second) = (follow(questionnaire, a), follow(questionnaire, b))
+  spec agree = agree_on(first.steps, a, b)
+  prove if agree { identical(first, second) } by {
+    walks_agree(questionnaire, a, b, first.steps, min(first.steps.size, second.steps.size))
+  }
+
+  proof_only(if agree { identical(first, second) })
+}
+
+// The sheets have the same entry for each of these questions that applies.
+spec fn agree_on(steps: [Step], a: Sheet, b: Sheet) -> Bool {
+  every step in steps {
+    step.status is :skipped | :waiting or a.entry(step.slot) == b.entry(step.slot)
+  }
+}
+
+proof fn walks_agree(questionnaire: Questionnaire, a: Sheet, b: Sheet, steps: [Step], count: Int) {
+  require 0 <= count <= steps.size
+  require every at, step in steps { is_step_at(walked(questionnaire, a, at).place, step) }
+  require agree_on(steps, a, b)
+
+  claim identical(walked(questionnaire, a, count), walked(questionnaire, b, count))
+
+  if count > 0 { walks_agree(questionnaire, a, b, steps, count - 1) }
+}
+
+// The walk after this many questions.
+spec fn walked(questionnaire: Questionnaire, sheet: Sheet, count: Int) -> Walk {
+  if count <= 0 { return Walk.new(questionnaire) }
+  before = walked(questionnaire, sheet, count - 1)
+  if before.place is some(place) { before.past(visible_entry(place, sheet)) } else { before }
+}
+
+spec fn is_step_at(place: Place?, step: Step) -> Bool {
+  place is some(here)
+    and here.slot == step.slot
+    and (here.applies is :yes) == (step.status is not :skipped | :waiting)
+}
