@@ -1,4 +1,5 @@
 import io
+import sim
 import system { FakeDisk }
 import ./helpers { blank_interview, find, label, two_cars }
 import ./route { Status }
@@ -100,4 +101,25 @@ test "an answer that can't be saved isn't shown as recorded, and can be tried ag
   Fs.free_bytes = 1 << 20
   form.enter(now)
   expect form.archive.load(1).route.steps[0].status == :answered(:text("Ann"))
+}
+
+test "on a failing disk, what's shown as recorded survives a power cut" {
+  var form = form_at(two_cars(), "name")
+  form.archive.save(1, form.interview)
+
+  // A save that reports a failure may still have reached the disk.
+  var possible: List<Status> = [form.status("name")]
+  simulate(
+    () => for name in ["Bo", "Cy", "Di"] {
+      form.go_to(0)
+      form.type_in(name)
+      if form.status("name") == :answered(:text(name)) { possible.clear() }
+      possible.push(:answered(:text(name)))
+    }
+  )
+
+  Disk.restart(Sim.below(9))
+  resumed = form.archive.load(1)
+  expect possible.has(resumed.route.steps[0].status)
+  expect resumed.sheet.entries.size == two_cars().sheet.entries.size
 }

@@ -49,6 +49,7 @@ pub fn Interview.items(self, at: Size) -> List<Item> { @sheet.entry(@route.steps
 
 // Records a reply, and returns the position to go to, which is past the last step if there's no
 // gap.
+// allow(slow-guard): it only goes through one question's choices.
 pub fn Interview.reply(edit self, at: Size, reply: Reply) -> Size {
   require at < @route.steps.size and @route.steps[at].status.applies()
   require if reply is :answered(value) { @kind(at).accepts(value) }
