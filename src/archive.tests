@@ -61,3 +61,13 @@ test "a file that's damaged or doesn't fit its questionnaire stops the export" {
   io.save("data/interview-1.json", io.read_text("data/interview-1.json").replace(was, now))
   expect archive.records() fails Damaged { number: 1 }
 }
+
+test "a file in which two items have the same id is damaged, since they'd share their answers" {
+  archive = empty_archive()
+  archive.save(1, finished())
+
+  // This gives the Fiat's id to the other car, or to its driver.
+  was = each(`"id":1,`, `"id":2,`)
+  io.save("data/interview-1.json", io.read_text("data/interview-1.json").replace(was, `"id":0,`))
+  expect archive.load(1) fails Damaged { number: 1 }
+}

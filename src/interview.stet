@@ -14,6 +14,7 @@ pub type Interview {
 }
   // The route is never out of date.
   claim identical(@route, follow(@questionnaire, @sheet))
+  claim @sheet.ids_are_distinct()
 
 pub type ListChange = add(name: Text) | rename(ItemId, name: Text) | delete(ItemId)
 
@@ -23,13 +24,15 @@ pub fn Interview.new(take questionnaire: Questionnaire) -> Interview {
   Interview { questionnaire, sheet, route, finished_at: none }
 }
 
-// Returns none if the sheet has an answer that the questionnaire wouldn't have accepted.
+// Returns none if the sheet has an answer that the questionnaire wouldn't have accepted, or has two
+// items with one id.
 pub fn Interview.resume(
   take questionnaire: Questionnaire,
   take sheet: Sheet,
   finished_at: Moment?,
 ) -> Interview? {
   if not sheet.entries.all((slot, entry) => fits(questionnaire, slot, entry)) { return none }
+  if sheet.repeats_an_id() { return none }
   route = follow(questionnaire, sheet)
   Interview { questionnaire, sheet, route, finished_at }
 }
@@ -107,6 +110,8 @@ pub fn Interview.finish(edit self, now: Moment) {
 
 // Any change reopens a finished interview, so that a half-made correction is never exported.
 fn Interview.replace_sheet(edit self, take sheet: Sheet) {
+  proved require sheet.ids_are_distinct()
+
   if sheet != @sheet { @finished_at = none }
   @route = follow(@questionnaire, sheet)
   @sheet = sheet

@@ -34,12 +34,57 @@ pub fn Sheet.new() -> Sheet { Sheet {} }
 
 pub fn Sheet.entry(self, slot: Slot) -> Entry { @entries.get(slot) else Entry {} }
 
+// No two items have the same id, even in different lists, so none can share another's answers.
+pub spec fn Sheet.ids_are_distinct(self) -> Bool {
+  every list, entry in @entries {
+    every at, item in entry.items {
+      every other_list, other_entry in @entries {
+        every other_at, other in other_entry.items {
+          if other.id == item.id { other_list == list and other_at == at }
+        }
+      }
+    }
+  }
+}
+
+// This is for a sheet that was read from a file. As a claim on Sheet, the rule would be tested by
+// comparing every pair of items.
+pub fn Sheet.repeats_an_id(self) -> Bool {
+  claim result == not @ids_are_distinct()
+
+  var owners = Map<ItemId, (Slot, Size)>()
+  for list, entry in @entries {
+    invariant every done, its_entry in @entries {
+      _rest.has(done) or every at, item in its_entry.items { owners.get(item.id) == (done, at) }
+    }
+
+    invariant every id, owner in owners {
+      not _rest.has(owner.0) and @entry(owner.0).items.get(owner.1)?.id == id
+    }
+
+    spec before = owners
+    for at, item in entry.items {
+      invariant every id, owner in before { owners.get(id) == owner }
+      invariant every place in 0..at { owners.get(entry.items[place].id) == (list, place) }
+      invariant every id, owner in owners {
+        before.get(id) == owner
+          or (owner.0 == list and owner.1 < at and entry.items[owner.1].id == id)
+      }
+
+      if owners.put(item.id, (list, at)) is not none { return true }
+    }
+  }
+
+  false
+}
+
 // allow(slow-guard): a slot has only as many ids as there are sections around its question.
 pub fn Sheet.set_reply(edit self, slot: Slot, reply: Reply) {
   require slot.items.all(id => id < @next_id)
 
   claim @entry(slot) == Entry { reply, items: (old self).entry(slot).items }
   claim every other: Slot { other == slot or @entry(other) == (old self).entry(other) }
+  claim if (old self).ids_are_distinct() { @ids_are_distinct() }
 
   @entries[slot] = Entry { ..@entry(slot), reply }
 }
@@ -50,6 +95,7 @@ pub fn Sheet.add_item(edit self, list: Slot, name: Str) {
 
   claim @entry(list).items == (old self).entry(list).items + [Item { id: old @next_id, name }]
   claim every other: Slot { other == list or @entry(other) == (old self).entry(other) }
+  claim if (old self).ids_are_distinct() { @ids_are_distinct() }
 
   // The new item inherits nothing from one that was there before.
   claim every other: Slot {
@@ -65,6 +111,7 @@ pub fn Sheet.add_item(edit self, list: Slot, name: Str) {
 pub fn Sheet.rename_item(edit self, list: Slot, id: ItemId, name: Str) {
   claim @entry(list).items.map(item => item.id) == (old self).entry(list).items.map(item => item.id)
   claim every other: Slot { other == list or @entry(other) == (old self).entry(other) }
+  claim if (old self).ids_are_distinct() { @ids_are_distinct() }
 
   edit entry = @entries.get(list) else panic("a list that has an item has an entry")
   at = entry.items.find_where(item => item.id == id) else panic("the item is in the list")
@@ -77,6 +124,7 @@ pub fn Sheet.delete_item(edit self, list: Slot, id: ItemId) {
   require not list.items.has(id)
 
   claim @entry(list).items == (old self).entry(list).items.filter(item => item.id != id)
+  claim if (old self).ids_are_distinct() { @ids_are_distinct() }
   claim every other: Slot {
     if other.items.has(id) { @entry(other) == Entry {} }
   }
