@@ -4,7 +4,7 @@
 import ./questionnaire { Kind, Questionnaire }
 import ./route { Route }
 import ./routing { follow }
-import ./sheet { Entry, Item, ItemId, Reply, Sheet, Slot }
+import ./sheet { Entry, Item, ItemId, Reply, Sheet, Slot, is_renamed }
 
 pub type Interview {
   pub readonly questionnaire: Questionnaire,
@@ -58,7 +58,7 @@ pub fn Interview.reply(edit self, at: Size, reply: Reply) -> Size {
   require if reply is :answered(value) { @kind(at).accepts(value) }
 
   spec step = (old self).route.steps[at]
-  claim @sheet.entry(step.slot).reply == reply
+  claim @sheet.entry(step.slot) == Entry { reply, items: (old self).sheet.entry(step.slot).items }
   claim every other: Slot {
     other == step.slot or @sheet.entry(other) == (old self).sheet.entry(other)
   }
@@ -81,9 +81,32 @@ pub fn Interview.reply(edit self, at: Size, reply: Reply) -> Size {
 pub fn Interview.change_list(edit self, at: Size, change: ListChange) {
   require at < @route.steps.size and @route.steps[at].status.applies() and @kind(at) is :list
 
+  spec slot = (old self).route.steps[at].slot
+  spec before = (old self).sheet.entry(slot)
+  claim match change {
+    :add(name) =>
+      @sheet.entry(slot).items == before.items + [Item { id: (old self).sheet.next_id, name }]
+    :rename(id, name) => is_renamed(before.items, @sheet.entry(slot).items, id, name)
+    :delete(id) => @sheet.entry(slot).items == before.items.filter(item => item.id != id)
+  }
+
+  claim @sheet.entry(slot).reply
+    == if change is :add(_) and before.reply is :refused { Reply.unanswered } else { before.reply }
+
+  // Nothing has been said about a new item, and nothing is left of one that's deleted.
+  claim every other: Slot {
+    if change is :add(_) and other.items.has((old self).sheet.next_id) {
+      @sheet.entry(other) == Entry {}
+    }
+  }
+
+  claim every other: Slot {
+    if change is :delete(id) and other.items.has(id) { @sheet.entry(other) == Entry {} }
+  }
+
   // Only the list itself changes, and what was said about an item that's deleted.
   claim every other: Slot {
-    other == (old self).route.steps[at].slot
+    other == slot
       or (change is :delete(id) and other.items.has(id))
       or @sheet.entry(other) == (old self).sheet.entry(other)
   }

@@ -94,6 +94,7 @@ pub fn Sheet.add_item(edit self, list: Slot, name: Str) {
   require list.items.all(id => id < @next_id)
 
   claim @entry(list).items == (old self).entry(list).items + [Item { id: old @next_id, name }]
+  claim @entry(list).reply == (old self).entry(list).reply
   claim every other: Slot { other == list or @entry(other) == (old self).entry(other) }
   claim if (old self).ids_are_distinct() { @ids_are_distinct() }
 
@@ -109,21 +110,32 @@ pub fn Sheet.add_item(edit self, list: Slot, name: Str) {
 }
 
 pub fn Sheet.rename_item(edit self, list: Slot, id: ItemId, name: Str) {
-  claim @entry(list).items.map(item => item.id) == (old self).entry(list).items.map(item => item.id)
+  proved require @ids_are_distinct()
+
+  claim is_renamed((old self).entry(list).items, @entry(list).items, id, name)
+  claim @entry(list).reply == (old self).entry(list).reply
   claim every other: Slot { other == list or @entry(other) == (old self).entry(other) }
-  claim if (old self).ids_are_distinct() { @ids_are_distinct() }
+  claim @ids_are_distinct()
 
   edit entry = @entries.get(list) else panic("a list that has an item has an entry")
   at = entry.items.find_where(item => item.id == id) else panic("the item is in the list")
   entry.items[at].name = name
 }
 
+// Each item keeps its id and its place, and the new name goes to this one and no other.
+pub spec fn is_renamed(before: [Item], after: [Item], id: ItemId, name: Str) -> Bool {
+  after.size == before.size and every at, item in before {
+    after[at].id == item.id and after[at].name == if item.id == id { name } else { item.name }
+  }
+}
+
 // Erases the item and all that was said about it.
 // allow(slow-guard): this goes through every slot anyway.
 pub fn Sheet.delete_item(edit self, list: Slot, id: ItemId) {
-  require not list.items.has(id)
+  require not list.items.has(id) and @entry(list).items.any(item => item.id == id)
 
   claim @entry(list).items == (old self).entry(list).items.filter(item => item.id != id)
+  claim @entry(list).reply == (old self).entry(list).reply
   claim if (old self).ids_are_distinct() { @ids_are_distinct() }
   claim every other: Slot {
     if other.items.has(id) { @entry(other) == Entry {} }

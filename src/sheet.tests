@@ -40,3 +40,15 @@ test "refusing a list keeps its items for later" {
   sheet.set_reply(cars, :refused)
   expect sheet.entry(cars).reply == :refused and sheet.entry(cars).items.size == 3
 }
+
+test "of two cars with the same name, only the one that's meant is renamed or deleted" {
+  var sheet = three_cars()
+  sheet.rename_item(cars, 2, "Fiat")
+  sheet.rename_item(cars, 2, "Volvo")
+  expect sheet.entry(cars).items.map(item => item.name) == ["Fiat", "Saab", "Volvo"]
+
+  sheet.rename_item(cars, 1, "Fiat")
+  sheet.delete_item(cars, 1)
+  expect sheet.entry(cars).items == [Item { id: 0, name: "Fiat" }, Item { id: 2, name: "Volvo" }]
+  expect sheet.entry(year(0)).reply == :answered(:number(2000))
+}
