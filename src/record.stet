@@ -1,6 +1,7 @@
 // The exported form of a finished interview: one line of JSON, which README.md describes.
 import json { Json, Tree }
 import ./route { Route, Status, Step }
+import ./sheet { Item, Value }
 
 data Record is Json { interview: Int, survey: Text, finished: Moment, answers: List<Answer> }
 
@@ -14,7 +15,45 @@ type Outcome = answered | refused | skipped | unanswered
 
 // This is given the route and not the sheet, so it can't see a shelved answer.
 pub fn line(interview: Int, survey: Str, finished: Moment, route: Route) -> Text {
-  json.encode(Record { interview, survey, finished, answers: route.steps.map(answer) }) + "\n"
+  claim any record: Record {
+    result == json.encode(record) + "\n"
+      and record.interview == interview
+      and record.survey == survey
+      and record.finished == finished
+      and record.answers.size == route.steps.size
+      and every at, step in route.steps { reports(record.answers[at], step) }
+  }
+
+  record = Record { interview, survey, finished, answers: route.steps.map(answer) }
+  json.encode(record) + "\n"
+}
+
+// The answer has the step's own question, items, status and value.
+spec fn reports(answer: Answer, step: Step) -> Bool {
+  answer.question == step.slot.question
+    and answer.about.size == step.rounds.size
+    and (every depth, round in step.rounds {
+      answer.about[depth].item == round.item.name and answer.about[depth].number == round.number
+    })
+    and match step.status {
+      :answered(given) => answer.status is :answered
+        and answer.value is some(written)
+        and is_written_as(given, step.items, written)
+      :refused => answer.status is :refused and answer.value is none
+      :skipped => answer.status is :skipped and answer.value is none
+      :unanswered | :waiting => answer.status is :unanswered and answer.value is none
+    }
+}
+
+spec fn is_written_as(given: Value, items: [Item], written: Tree) -> Bool {
+  match given {
+    :text(text) => written is :text(same) and same == text
+    :choice(code) => written is :text(same) and same == code
+    :number(number) => written is :number(digits) and digits.source == signed_decimal(number)
+    :listed => written is :list(names)
+      and names.size == items.size
+      and every at, item in items { names[at] is :text(name) and name == item.name }
+  }
 }
 
 fn answer(step: Step) -> Answer {
@@ -22,6 +61,7 @@ fn answer(step: Step) -> Answer {
   claim (result.status is :refused) == (step.status is :refused)
   claim (result.status is :skipped) == (step.status is :skipped)
   claim (result.value is not none) == (result.status is :answered)
+  claim reports(result, step)
 
   Answer {
     question: step.slot.question,

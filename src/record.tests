@@ -1,5 +1,6 @@
-import ./helpers { blank_interview, choice, give, number, text, two_cars }
+import ./helpers { blank_interview, choice, give, give_list, number, text, two_cars }
 import ./interview { Interview }
+import ./parser
 
 fn exported(interview: Interview) -> Text { line(7, "Travel", Moment.epoch(), interview.route) }
 
@@ -47,4 +48,24 @@ test "the items of a list that isn't complete aren't exported" {
   var interview = two_cars()
   give(edit interview, "cars", each(:refused, :unanswered))
   expect not exported(interview).contains("Fiat")
+}
+
+test "whatever is typed is read back from the record, which is still one line" (
+  words: Text,
+  amount: Int,
+) {
+  source = `survey "Any" text said "?" list things "?" for thing in things { number size "?" }`
+  var interview = Interview.new(parser.parse(source))
+  give(edit interview, "said", text(words))
+  give_list(edit interview, "things", ["first", words])
+  _ = interview.reply(3, number(amount))
+
+  record = exported(interview)
+  expect record.find('\n') == record.size - 1
+  written = json.parse(record)
+  answers = written.at("answers")
+  expect answers.item(0).at("value").text() == words
+  expect answers.item(1).at("value").item(1).text() == words
+  expect answers.item(3).at("about").item(0).at("item").text() == words
+  expect answers.item(3).at("value").int() == amount
 }
