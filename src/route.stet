@@ -17,13 +17,24 @@ pub data Step { slot: Slot, rounds: List<Round>, status: Status, items: List<Ite
 
 // The steps are in the order of asking, and include those that don't apply.
 pub type Route { pub readonly steps: List<Step> = [], positions: Map<Slot, Size> = Map() }
+  // Each step is found at its own position, so no two have the same slot.
+  claim every at, step in @steps { @positions.get(step.slot) == at }
+  claim every slot, at in @positions { at < @steps.size and @steps[at].slot == slot }
+
+  // A step's answer is stored under the same items that it's shown and exported with.
+  claim every step in @steps { step.slot.items == step.rounds.map(round => round.item.id) }
 
 pub fn Route.new() -> Route { Route {} }
 
 pub fn Route.push(edit self, take step: Step) {
+  proved require step.slot.items == step.rounds.map(round => round.item.id)
+
   claim @steps == old @steps + [step]
 
-  @positions[step.slot] = @steps.size
+  if @positions.put(step.slot, @steps.size) is not none {
+    panic("a question is asked only once about the same items")
+  }
+
   @steps.push(step)
 }
 
@@ -31,12 +42,38 @@ pub fn Route.position(self, slot: Slot) -> Size? { @positions.get(slot) }
 
 // Returns the step that a reference means, when it's made inside these rounds.
 pub fn Route.look_up(self, reference: Reference, rounds: [Round]) -> read Step {
+  claim @steps.has(result) and is_named(result, reference, rounds)
+  claim every step in @steps {
+    if is_named(step, reference, rounds) { step == result }
+  }
+
+  // It's about none but the current items.
+  claim every own in result.rounds { rounds.any(current => current.item.id == own.item.id) }
+
+  // It's still the same step when the route has grown.
+  claim every later: List<Step> {
+    if @steps.is_prefix_of(later) { named_step(later, reference, rounds) == result }
+  }
+
   slot = Slot {
     question: reference.question,
     items: reference.depths.map(depth => rounds[depth].item.id),
   }
 
   @steps[@position(slot) else panic("the parser only lets an earlier question be mentioned")]
+}
+
+pub spec fn named_step(steps: [Step], reference: Reference, rounds: [Round]) -> Step? {
+  steps[try steps.find_where(step => is_named(step, reference, rounds))]
+}
+
+// The step is an asking of the reference's question, about the items at the reference's depths.
+pub spec fn is_named(step: Step, reference: Reference, rounds: [Round]) -> Bool {
+  step.slot.question == reference.question
+    and step.rounds.size == reference.depths.size
+    and every at, depth in reference.depths {
+      depth < rounds.size and step.rounds[at].item.id == rounds[depth].item.id
+    }
 }
 
 // A gap is a question that applies and has no reply. Returns the position of the first one at or

@@ -8,7 +8,8 @@ import ./route { Round, Route, Status, Step }
 import ./sheet { Entry, Item, Sheet, Slot }
 
 // A question that the walk has come to.
-data Place { slot: Slot, rounds: List<Round>, applies: Truth }
+type Place { slot: Slot, rounds: List<Round>, applies: Truth }
+  claim @slot.items == @rounds.map(round => round.item.id)
 
 // The rest of a block.
 data Task { nodes: [Node], rounds: List<Round> = [], applies: Truth }
@@ -18,16 +19,18 @@ type Walk { route: Route, tasks: List<Task>, place: Place? = none }
 
 pub fn follow(questionnaire: Questionnaire, sheet: Sheet) -> Route {
   claim every step in result.steps { shows_its_own_entry(step, sheet) }
-  claim identical(result, walked(questionnaire, sheet, result.steps.size).route)
-  claim walked(questionnaire, sheet, result.steps.size).place is none
-  claim every at, step in result.steps { is_step_at(walked(questionnaire, sheet, at).place, step) }
+  claim walked(questionnaire, sheet, result.steps.size) is some(ended)
+    and identical(result, ended.route)
+    and ended.place is none
+  claim every at, step in result.steps { is_step_at(walked(questionnaire, sheet, at), step) }
 
   var walk = Walk.new(questionnaire)
   while walk.place is some(place) {
-    invariant identical(walk, walked(questionnaire, sheet, walk.route.steps.size))
+    invariant walked(questionnaire, sheet, walk.route.steps.size) is some(same)
+      and identical(walk, same)
     invariant every step in walk.route.steps { shows_its_own_entry(step, sheet) }
     invariant every at, step in walk.route.steps {
-      is_step_at(walked(questionnaire, sheet, at).place, step)
+      is_step_at(walked(questionnaire, sheet, at), step)
     }
 
     walk = walk.past(visible_entry(place, sheet))

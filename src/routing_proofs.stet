@@ -39,7 +39,7 @@ spec fn agree_on(steps: [Step], a: Sheet, b: Sheet) -> Bool {
 
 proof fn walks_agree(questionnaire: Questionnaire, a: Sheet, b: Sheet, steps: [Step], count: Int) {
   require 0 <= count <= steps.size
-  require every at, step in steps { is_step_at(walked(questionnaire, a, at).place, step) }
+  require every at, step in steps { is_step_at(walked(questionnaire, a, at), step) }
   require agree_on(steps, a, b)
 
   claim identical(walked(questionnaire, a, count), walked(questionnaire, b, count))
@@ -47,15 +47,19 @@ proof fn walks_agree(questionnaire: Questionnaire, a: Sheet, b: Sheet, steps: [S
   if count > 0 { walks_agree(questionnaire, a, b, steps, count - 1) }
 }
 
-// The walk after this many questions.
-spec fn walked(questionnaire: Questionnaire, sheet: Sheet, count: Int) -> Walk {
-  if count <= 0 { return Walk.new(questionnaire) }
-  before = walked(questionnaire, sheet, count - 1)
-  if before.place is some(place) { before.past(visible_entry(place, sheet)) } else { before }
+// The walk after this many questions, or none if it doesn't get that far without a panic.
+spec fn walked(questionnaire: Questionnaire, sheet: Sheet, count: Int) -> Walk? {
+  if count <= 0 { return started(questionnaire) }
+  before = try walked(questionnaire, sheet, count - 1)
+  if before.place is some(place) { advanced(before, visible_entry(place, sheet)) } else { before }
 }
 
-spec fn is_step_at(place: Place?, step: Step) -> Bool {
-  place is some(here)
+// To a proof, these are none if the call doesn't return.
+fn started(questionnaire: Questionnaire) -> Walk? { Walk.new(questionnaire) }
+fn advanced(walk: Walk, entry: Entry) -> Walk? { walk.past(entry) }
+
+spec fn is_step_at(walk: Walk?, step: Step) -> Bool {
+  walk?.place is some(here)
     and here.slot == step.slot
     and (here.applies is :yes) == (step.status is not :skipped | :waiting)
 }
