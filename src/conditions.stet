@@ -1,7 +1,7 @@
 // Works out whether a condition holds on the route so far.
 import unicode
 import ./questionnaire { Comparison, Condition, Outcome, Term }
-import ./route { Round, Route, Status }
+import ./route { Round, Route, Status, Step, named_step }
 import ./sheet { Value }
 
 // A condition is `unknown` while it hangs on a question that hasn't been answered yet.
@@ -27,6 +27,11 @@ fn truth_of(holds: Bool) -> Truth {
 }
 
 pub fn evaluate(condition: Condition, route: Route, rounds: [Round]) -> Truth {
+  // This holds for the route so far, and for whatever it grows into.
+  claim every steps: List<Step> {
+    if route.steps.is_prefix_of(steps) { result == meaning(condition, steps, rounds) }
+  }
+
   match condition {
     :compare(left, comparison, right) =>
       compare(term_status(left, route, rounds), comparison, term_status(right, route, rounds))
@@ -35,18 +40,40 @@ pub fn evaluate(condition: Condition, route: Route, rounds: [Round]) -> Truth {
     :negated(inner) => opposite(evaluate(inner, route, rounds))
     :all_of(parts) => {
       var truth = Truth.yes
-      for part in parts { truth = both(truth, evaluate(part, route, rounds)) }
+      for at, part in parts {
+        invariant every steps: List<Step> {
+          if route.steps.is_prefix_of(steps) {
+            truth == all_hold(parts[..at].map(done => meaning(done, steps, rounds)))
+          }
+        }
+
+        truth = both(truth, evaluate(part, route, rounds))
+      }
+
       truth
     }
     :any_of(parts) => {
       var truth = Truth.no
-      for part in parts { truth = either(truth, evaluate(part, route, rounds)) }
+      for at, part in parts {
+        invariant every steps: List<Step> {
+          if route.steps.is_prefix_of(steps) {
+            truth == one_holds(parts[..at].map(done => meaning(done, steps, rounds)))
+          }
+        }
+
+        truth = either(truth, evaluate(part, route, rounds))
+      }
+
       truth
     }
   }
 }
 
 fn term_status(term: Term, route: Route, rounds: [Round]) -> Status {
+  claim every steps: List<Step> {
+    if route.steps.is_prefix_of(steps) { term_meaning(term, steps, rounds) == result }
+  }
+
   match term {
     :constant(value) => :answered(value)
     :answer(reference) => route.look_up(reference, rounds).status
@@ -58,6 +85,12 @@ fn term_status(term: Term, route: Route, rounds: [Round]) -> Status {
 }
 
 fn has_outcome(status: Status, outcome: Outcome) -> Truth {
+  claim (result is :unknown) == (status is :unanswered | :waiting)
+  claim (result is :yes)
+    == ((status, outcome) is (:answered(_), :answered)
+      | (:refused, :refused)
+      | (:skipped, :skipped))
+
   match status {
     :answered(_) => truth_of(outcome is :answered)
     :refused => truth_of(outcome is :refused)
@@ -68,6 +101,27 @@ fn has_outcome(status: Status, outcome: Outcome) -> Truth {
 
 // A refused or skipped question has no value, so every comparison with it is false, even `!=`.
 fn compare(left: Status, comparison: Comparison, right: Status) -> Truth {
+  claim if left is :refused | :skipped or right is :refused | :skipped {
+    result is :no
+  } else {
+    (result is :unknown) == (left is not :answered(_) or right is not :answered(_))
+  }
+
+  claim if left is :answered(:number(a)) and right is :answered(:number(b)) {
+    (result is :yes)
+      == if a < b {
+        comparison is :below | :at_most | :unequal
+      } else if a == b {
+        comparison is :equal | :at_most | :at_least
+      } else {
+        comparison is :above | :at_least | :unequal
+      }
+  }
+
+  claim if left is :answered(:choice(a)) and right is :answered(:choice(b)) {
+    (result is :yes) == ((a == b) == (comparison is :equal))
+  }
+
   if left is :refused | :skipped or right is :refused | :skipped { return :no }
   (:answered(a), :answered(b)) = (left, right) else return :unknown
   truth_of(match comparison {
@@ -89,4 +143,40 @@ fn is_same(left: Value, right: Value) -> Bool {
 fn number(value: Value) -> Int {
   :number(n) = value else panic("the parser only lets numbers be ordered")
   n
+}
+
+// What a condition says about the steps that it names. The arms for a step that's missing are never
+// used, since the code panics there.
+pub spec fn meaning(condition: Condition, steps: [Step], rounds: [Round]) -> Truth {
+  match condition {
+    :compare(left, comparison, right) => compare(
+      term_meaning(left, steps, rounds) else :waiting,
+      comparison,
+      term_meaning(right, steps, rounds) else :waiting,
+    )
+    :has_outcome(reference, outcome) =>
+      has_outcome(named_step(steps, reference, rounds)?.status else :waiting, outcome)
+    :negated(inner) => opposite(meaning(inner, steps, rounds))
+    :all_of(parts) => all_hold(parts.map(part => meaning(part, steps, rounds)))
+    :any_of(parts) => one_holds(parts.map(part => meaning(part, steps, rounds)))
+  }
+}
+
+spec fn term_meaning(term: Term, steps: [Step], rounds: [Round]) -> Status? {
+  match term {
+    :constant(value) => :answered(value)
+    :answer(reference) => named_step(steps, reference, rounds)?.status
+    :count(reference) => {
+      list = try named_step(steps, reference, rounds)
+      if list.status is :answered(_) { :answered(:number(list.items.size)) } else { list.status }
+    }
+  }
+}
+
+spec fn all_hold(truths: [Truth]) -> Truth {
+  if truths.has(:no) { :no } else if truths.has(:unknown) { :unknown } else { :yes }
+}
+
+spec fn one_holds(truths: [Truth]) -> Truth {
+  if truths.has(:yes) { :yes } else if truths.has(:unknown) { :unknown } else { :no }
 }

@@ -1,13 +1,43 @@
 // Puts a question into words, with the earlier answers that it quotes.
 import ./questionnaire { Piece, Questionnaire }
-import ./route { Round, Route, Step }
+import ./route { Round, Route, Step, named_step }
 
 pub fn question_text(questionnaire: Questionnaire, route: Route, step: Step) -> Text {
+  spec wording = questionnaire.questions[step.slot.question].wording
+  claim any texts: List<Text> {
+    result == texts.join("") and texts.size == wording.size and every at, piece in wording {
+      is_read_as(piece, texts[at], questionnaire, route.steps, step.rounds)
+    }
+  }
+
   pieces = questionnaire.questions[step.slot.question].wording
-  pieces.map(piece => piece_text(piece, questionnaire, route, step.rounds)).join("")
+  texts = pieces.map(piece => piece_text(piece, questionnaire, route, step.rounds))
+  texts.join("")
+}
+
+// An item's name is the current one's, and a quotation is of the step that it names.
+spec fn is_read_as(
+  piece: Piece,
+  text: Str,
+  questionnaire: Questionnaire,
+  steps: [Step],
+  rounds: [Round],
+) -> Bool {
+  match piece {
+    :words(words) => text == words
+    :item(depth) => depth < rounds.size and text == rounds[depth].item.name
+    :quote(reference, fallback) => named_step(steps, reference, rounds) is some(quoted)
+      and if quoted.status is :answered(_) {
+        answer_text(questionnaire, quoted) == text
+      } else {
+        text == (fallback else "[{reference.question}]")
+      }
+  }
 }
 
 fn piece_text(piece: Piece, questionnaire: Questionnaire, route: Route, rounds: [Round]) -> Text {
+  claim is_read_as(piece, result, questionnaire, route.steps, rounds)
+
   match piece {
     :words(words) => words
     :item(depth) => rounds[depth].item.name
@@ -20,6 +50,10 @@ fn piece_text(piece: Piece, questionnaire: Questionnaire, route: Route, rounds: 
 
 // The answer as it would be read out, or none if the question isn't answered.
 pub fn answer_text(questionnaire: Questionnaire, step: Step) -> Text? {
+  claim (result is not none) == (step.status is :answered(_))
+  claim if step.status is :answered(:text(text)) { result == text }
+  claim if step.status is :answered(:number(number)) { result == "{number}" }
+
   :answered(value) = step.status else return none
   match value {
     :text(text) => text
