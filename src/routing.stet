@@ -2,9 +2,9 @@
 // depends on the answers alone, and not on the order in which they were given or corrected.
 part routing_proofs
 
-import ./conditions { Truth, both, evaluate, opposite }
+import ./conditions { Truth, both, evaluate, meaning, opposite }
 import ./questionnaire { Node, Questionnaire }
-import ./route { Round, Route, Status, Step }
+import ./route { Round, Route, Status, Step, named_step }
 import ./sheet { Entry, Item, Sheet, Slot }
 
 // A question that the walk has come to.
@@ -18,6 +18,8 @@ data Task { nodes: [Node], rounds: List<Round> = [], applies: Truth }
 type Walk { route: Route, tasks: List<Task>, place: Place? = none }
 
 pub fn follow(questionnaire: Questionnaire, sheet: Sheet) -> Route {
+  claim result.steps.map(step => asking_of(step))
+    == block_askings(questionnaire.body, [], :yes, result.steps)
   claim every step in result.steps { shows_its_own_entry(step, sheet) }
   claim walked(questionnaire, sheet, result.steps.size) is some(ended)
     and identical(result, ended.route)
@@ -28,6 +30,14 @@ pub fn follow(questionnaire: Questionnaire, sheet: Sheet) -> Route {
   while walk.place is some(place) {
     invariant walked(questionnaire, sheet, walk.route.steps.size) is some(same)
       and identical(walk, same)
+    invariant every steps: List<Step> {
+      if walk.route.steps.is_prefix_of(steps) {
+        walk.route.steps.map(step => asking_of(step)) + still_to_ask(walk.place, walk.tasks, steps)
+          == block_askings(questionnaire.body, [], :yes, steps)
+      }
+    }
+
+    invariant walk.place is not none or walk.tasks.is_empty()
     invariant every step in walk.route.steps { shows_its_own_entry(step, sheet) }
     invariant every at, step in walk.route.steps {
       is_step_at(walked(questionnaire, sheet, at), step)
@@ -45,6 +55,13 @@ fn visible_entry(place: Place, sheet: Sheet) -> Entry {
 }
 
 fn Walk.new(questionnaire: Questionnaire) -> Walk {
+  claim result.route.steps.is_empty()
+  claim result.place is not none or result.tasks.is_empty()
+  claim every steps: List<Step> {
+    still_to_ask(result.place, result.tasks, steps)
+      == block_askings(questionnaire.body, [], :yes, steps)
+  }
+
   var walk = Walk { route: Route.new(), tasks: [Task { nodes: questionnaire.body, applies: :yes }] }
   walk.place = next_place(edit walk.tasks, walk.route)
   walk
@@ -53,6 +70,12 @@ fn Walk.new(questionnaire: Questionnaire) -> Walk {
 // Records the question that the walk is at, and moves on to the next.
 fn Walk.past(take self, take entry: Entry) -> Walk {
   claim old @place is some(here) and result.route.steps == old @route.steps + [step_at(here, entry)]
+  claim result.place is not none or result.tasks.is_empty()
+  claim every steps: List<Step> {
+    if result.route.steps.is_prefix_of(steps) {
+      still_to_ask(result.place, result.tasks, steps) == pending(old @tasks, steps)
+    }
+  }
 
   place = @place else panic("the walk hasn't ended")
   @route.push(step_at(place, entry))
@@ -74,7 +97,18 @@ fn step_at(place: Place, entry: Entry) -> Step {
 }
 
 fn next_place(edit tasks: List<Task>, route: Route) -> Place? {
+  claim result is not none or tasks.is_empty()
+  claim every steps: List<Step> {
+    if route.steps.is_prefix_of(steps) {
+      still_to_ask(result, tasks, steps) == pending(old tasks, steps)
+    }
+  }
+
   while tasks.pop() is some(task) {
+    invariant every steps: List<Step> {
+      if route.steps.is_prefix_of(steps) { pending(tasks, steps) == pending(old tasks, steps) }
+    }
+
     if task.nodes.is_empty() { continue }
     tasks.push(Task { ..task, nodes: task.nodes[1..] })
     match task.nodes[0] {
@@ -92,12 +126,22 @@ fn next_place(edit tasks: List<Task>, route: Route) -> Place? {
 
         tasks.push(Task { ..task, nodes: branch.if_true, applies: both(task.applies, truth) })
       }
-      :repeat(list, body) => for at, item in reverse route.look_up(list, task.rounds).items {
-        tasks.push(Task {
-          ..task,
-          nodes: body,
-          rounds: task.rounds + [Round { item, number: at + 1 }],
-        })
+      :repeat(list, body) => {
+        items = route.look_up(list, task.rounds).items
+        spec below = tasks
+        for at, item in reverse items {
+          invariant every steps: List<Step> {
+            pending(tasks, steps)
+              == round_askings(body, items, at, task.rounds, task.applies, steps)
+                + pending(below, steps)
+          }
+
+          tasks.push(Task {
+            ..task,
+            nodes: body,
+            rounds: task.rounds + [Round { item, number: at + 1 }],
+          })
+        }
       }
     }
   }

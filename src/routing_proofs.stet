@@ -63,3 +63,60 @@ spec fn is_step_at(walk: Walk?, step: Step) -> Bool {
     and here.slot == step.slot
     and (here.applies is :yes) == (step.status is not :skipped | :waiting)
 }
+
+// A question, the items that it's about, and whether it applies.
+spec data Asking { question: Text, rounds: [Round], applies: Truth }
+
+spec fn asking_of(step: Step) -> Asking {
+  applies: Truth = match step.status {
+    :skipped => :no
+    :waiting => :unknown
+    :answered(_) | :refused | :unanswered => :yes
+  }
+
+  Asking { question: step.slot.question, rounds: step.rounds, applies }
+}
+
+// What a block of the questionnaire asks, in order, if its conditions and lists read these steps.
+spec fn block_askings(nodes: [Node], rounds: [Round], applies: Truth, steps: [Step]) -> [Asking] {
+  if nodes.is_empty() { return [] }
+  first: [Asking] = match nodes[0] {
+    :ask(question) => [Asking { question, rounds, applies }]
+    :branch(branch) => {
+      truth = meaning(branch.condition, steps, rounds)
+      block_askings(branch.if_true, rounds, both(applies, truth), steps)
+        + block_askings(branch.if_false, rounds, both(applies, opposite(truth)), steps)
+    }
+    :repeat(list, body) => match named_step(steps, list, rounds) {
+      some(listed) => round_askings(body, listed.items, 0, rounds, applies, steps)
+      none => []
+    }
+  }
+
+  first + block_askings(nodes[1..], rounds, applies, steps)
+}
+
+// A section is gone through once for each item, from the one at `from`.
+spec fn round_askings(
+  body: [Node],
+  items: List<Item>,
+  from: Int,
+  rounds: [Round],
+  applies: Truth,
+  steps: [Step],
+) -> [Asking] {
+  if not (0 <= from < items.size) { return [] }
+  block_askings(body, rounds + [Round { item: items[from], number: from + 1 }], applies, steps)
+    + round_askings(body, items, from + 1, rounds, applies, steps)
+}
+
+spec fn pending(tasks: [Task], steps: [Step]) -> [Asking] {
+  top = tasks.last() else return []
+  block_askings(top.nodes, top.rounds, top.applies, steps) + pending(tasks[..tasks.size - 1], steps)
+}
+
+spec fn still_to_ask(place: Place?, tasks: [Task], steps: [Step]) -> [Asking] {
+  here = place else return pending(tasks, steps)
+  [Asking { question: here.slot.question, rounds: here.rounds, applies: here.applies }]
+    + pending(tasks, steps)
+}
