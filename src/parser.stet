@@ -97,12 +97,22 @@ fn Parser.list_reference(edit self) -> Reference {
 
 // Only an earlier question can be mentioned, so no answer can depend on itself.
 fn Parser.reference(edit self) -> (Reference, Kind) {
+  claim if succeeds { last Parser.word returned word and word == result.0.question }
+
+  // Each of the question's lists takes its item from the section that repeats for that list.
+  claim if succeeds {
+    @questions.get(result.0.question) is some(named)
+      and result.0.depths.size == named.lists.size
+      and every at, depth in result.0.depths { @sections.get(depth)?.list == named.lists[at] }
+  }
+
   start = @next_offset()
   name = @word("the name of a question")
   question =
     @questions.get(name) else fail @input.error_at(start, "no earlier question is called {name}")
   var depths = List<Size>()
-  for list in question.lists {
+  for at, list in question.lists {
+    invariant depths.size == at and every i, depth in depths { depth < @sections.size and @sections[depth].list == question.lists[i] }
     depth = @depth_of(list) else fail @input.error_at(
       start,
       "{name} can only be used in a section that repeats for {list}",
@@ -115,6 +125,11 @@ fn Parser.reference(edit self) -> (Reference, Kind) {
 
 // Adds a question, and returns its name.
 fn Parser.question(edit self, keyword: Str) -> Text {
+  claim if succeeds {
+    not (old @questions).has(result)
+      and @questions.get(result)?.lists == (old @sections).map(section => section.list)
+  }
+
   name = @new_name()
   wording = @wording()
   kind: Kind = match keyword {
@@ -219,6 +234,10 @@ fn Parser.wording(edit self) -> List<Piece> {
 
 // Reads the rest of `{item}`, `{question}` or `{question|fallback}`.
 fn Parser.placeholder(edit self) -> Piece {
+  claim if succeeds and result is :item(depth) {
+    depth < @sections.size and last Parser.eat_keyword(_, word) returned true and word == @sections[depth].item
+  }
+
   for depth, section in copy @sections {
     if @eat_keyword(section.item) {
       @input.expect_token("}")
