@@ -112,7 +112,10 @@ fn Parser.reference(edit self) -> (Reference, Kind) {
     @questions.get(name) else fail @input.error_at(start, "no earlier question is called {name}")
   var depths = List<Size>()
   for at, list in question.lists {
-    invariant depths.size == at and every i, depth in depths { depth < @sections.size and @sections[depth].list == question.lists[i] }
+    invariant depths.size == at and every i, depth in depths {
+      depth < @sections.size and @sections[depth].list == question.lists[i]
+    }
+
     depth = @depth_of(list) else fail @input.error_at(
       start,
       "{name} can only be used in a section that repeats for {list}",
@@ -235,7 +238,9 @@ fn Parser.wording(edit self) -> List<Piece> {
 // Reads the rest of `{item}`, `{question}` or `{question|fallback}`.
 fn Parser.placeholder(edit self) -> Piece {
   claim if succeeds and result is :item(depth) {
-    depth < @sections.size and last Parser.eat_keyword(_, word) returned true and word == @sections[depth].item
+    depth < @sections.size
+      and last Parser.eat_keyword(_, word) returned true
+      and word == @sections[depth].item
   }
 
   for depth, section in copy @sections {

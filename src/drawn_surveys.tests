@@ -1,0 +1,128 @@
+// Draws questionnaires at random, for tests that compare the program with a plain reading of them.
+// Everything here is known by its name, so none of it shares the parser's depths.
+import random { Rng }
+
+// A number question, or a list. `lists` has those of the sections around it, and its wording is
+// just what it `quotes`, which is every item and question that it may mention.
+pub data Ask { name: Text, is_list: Bool, lists: List<Text>, quotes: List<Text> }
+
+pub type Part =
+  | ask(Ask)
+  | branch(Rule, if_true: List<Part>, if_false: List<Part>)
+  | repeat(list: Text, body: List<Part>)
+
+pub type Rule =
+  | is_small(question: Text)
+  | is_below(question: Text, other: Text)
+  | has_several(list: Text)
+  | ended_as(question: Text, outcome: Text)
+  | negated(Box<Rule>)
+  | both(Box<Rule>, Box<Rule>)
+  | either(Box<Rule>, Box<Rule>)
+
+pub data Survey { parts: List<Part> = [], asks: Map<Text, Ask> = Map() }
+
+// These keep a route to about a hundred steps.
+const max_questions = 12
+const max_nesting = 4
+const max_sections = 3
+
+pub fn draw_survey(edit rng: Rng) -> Survey {
+  var survey = Survey {}
+
+  // Two lists come first, so that there's something to repeat for and to nest.
+  for _ in 0..2 {
+    survey.parts.push(draw_ask(edit rng, edit survey.asks, [], true))
+  }
+
+  for _ in 0..4 {
+    survey.parts.push(draw_part(edit rng, edit survey.asks, [], 0))
+  }
+
+  survey
+}
+
+fn in_scope(asks: Map<Text, Ask>, lists: [Text]) -> List<Ask> {
+  asks.values().filter(ask => ask.lists.all(list => lists.has(list)))
+}
+
+fn draw_ask(edit rng: Rng, edit asks: Map<Text, Ask>, lists: [Text], is_list: Bool) -> Part {
+  quotes = lists.map(list => "of_{list}") + in_scope(asks, lists).map(ask => ask.name)
+  ask = Ask { name: "q{asks.size}", is_list, lists, quotes }
+  asks[ask.name] = ask
+  :ask(ask)
+}
+
+fn draw_part(edit rng: Rng, edit asks: Map<Text, Ask>, lists: [Text], nesting: Int) -> Part {
+  known = in_scope(asks, lists)
+  unused = known.filter(ask => ask.is_list and not lists.has(ask.name))
+  roll = if nesting < max_nesting and asks.size < max_questions { rng.below(10) } else { 9 }
+  if roll < 5 - lists.size and lists.size < max_sections and rng.choice(unused) is some(list) {
+    return :repeat(list.name, draw_block(edit rng, edit asks, lists + [list.name], nesting + 1))
+  }
+
+  if roll is 5 | 6 {
+    rule = draw_rule(edit rng, known, 2)
+    if_true = draw_block(edit rng, edit asks, lists, nesting + 1)
+    return :branch(rule, if_true, draw_block(edit rng, edit asks, lists, nesting + 1))
+  }
+
+  is_list = rng.below(4) == 0
+  draw_ask(edit rng, edit asks, lists, is_list)
+}
+
+fn draw_block(edit rng: Rng, edit asks: Map<Text, Ask>, lists: [Text], nesting: Int) -> List<Part> {
+  var parts = List<Part>()
+  for _ in 0..1 + rng.below(2) { parts.push(draw_part(edit rng, edit asks, lists, nesting)) }
+  parts
+}
+
+fn draw_rule(edit rng: Rng, known: [Ask], nesting: Int) -> Rule {
+  if nesting > 0 and rng.below(3) == 0 {
+    first = Box.of(draw_rule(edit rng, known, nesting - 1))
+    second = Box.of(draw_rule(edit rng, known, nesting - 1))
+    return match rng.below(3) {
+      0 => :negated(first)
+      1 => :both(first, second)
+      else => :either(first, second)
+    }
+  }
+
+  // The later of two is more often a repeated question.
+  ask = known[max(rng.below(known.size), rng.below(known.size))]
+  other = known[rng.below(known.size)]
+  if rng.below(4) == 0 {
+    return :ended_as(ask.name, ["answered", "refused", "skipped"][rng.below(3)])
+  }
+
+  if ask.is_list { return :has_several(ask.name) }
+  if other.is_list or other == ask { :is_small(ask.name) } else { :is_below(ask.name, other.name) }
+}
+
+pub fn Survey.source(self) -> Text { "survey \"Drawn\"\n{block_source(@parts)}" }
+
+fn block_source(parts: [Part]) -> Text { parts.map(part => part_source(part) + "\n").join("") }
+
+fn part_source(part: Part) -> Text {
+  match part {
+    :ask(ask) => {
+      wording = ask.quotes.map(name => "\{{name}};").join("")
+      "{if ask.is_list { "list" } else { "number" }} {ask.name} \"{wording}?\""
+    }
+    :branch(rule, if_true, if_false) =>
+      "if {rule_source(rule)} \{\n{block_source(if_true)}} else \{\n{block_source(if_false)}}"
+    :repeat(list, body) => "for of_{list} in {list} \{\n{block_source(body)}}"
+  }
+}
+
+fn rule_source(rule: Rule) -> Text {
+  match rule {
+    :is_small(question) => "{question} < 50"
+    :is_below(question, other) => "{question} < {other}"
+    :has_several(list) => "count({list}) > 1"
+    :ended_as(question, outcome) => "{question} is {outcome}"
+    :negated(inner) => "not ({rule_source(inner)})"
+    :both(first, second) => "({rule_source(first)} and {rule_source(second)})"
+    :either(first, second) => "({rule_source(first)} or {rule_source(second)})"
+  }
+}
