@@ -25,10 +25,26 @@ fn Archive.path(self, number: Int) -> Path { "{@folder}/interview-{number}.json"
 
 // The numbers of the interviews in the folder, in order.
 pub fn Archive.numbers(self) -> List<Int> {
-  io.list_names(@folder).filter_map(name => number_of(name)).sorted()
+  claim if succeeds {
+    every at in 1..result.size { result[at - 1] < result[at] }
+  }
+
+  claim if succeeds {
+    last io.list_names returned names and every number: Int {
+      result.has(number) == names.any(name => number_of(name) == number)
+    }
+  }
+
+  var numbers = io.list_names(@folder).filter_map(name => number_of(name)).sorted()
+
+  // A file that a run replaces while an export is listing the folder may be listed twice.
+  numbers.dedup()
+  numbers
 }
 
 fn number_of(file_name: Str) -> Int? {
+  claim if result is some(number) { number > 0 and file_name == "interview-{number}.json" }
+
   number = try file_name.trim_prefix("interview-").trim_suffix(".json").to_int()
   if number > 0 and file_name == "interview-{number}.json" { number } else { none }
 }
@@ -41,6 +57,12 @@ pub fn Archive.add(self, interview: Interview) -> Int {
 }
 
 pub fn Archive.save(self, number: Int, interview: Interview) {
+  claim if succeeds {
+    any io.save(path, contents, _) returned _ {
+      path == @path(number) and contents == encode(interview)
+    }
+  }
+
   io.save(@path(number), encode(interview))
 }
 
@@ -65,6 +87,12 @@ fn decode(contents: [u8]) -> Interview? {
 
 // Writes the records to a file in the folder, and returns its path and how many there are.
 pub fn Archive.export(self) -> (Path, Size) {
+  claim before io.save(_, contents, _) {
+    last Archive.records returned lines and contents == lines.join("")
+  }
+
+  claim if succeeds { io.save returned _ }
+
   lines = @records()
   path: Path = "{@folder}/records.jsonl"
   io.save(path, lines.join(""))
@@ -74,12 +102,43 @@ pub fn Archive.export(self) -> (Path, Size) {
 // A line for each finished interview. This fails if any file can't be read, since an export that
 // left it out would look complete.
 pub fn Archive.records(self) -> List<Text> {
+  // Each interview is loaded once, in order, and the lines are the records of just those loads.
+  claim before Archive.load(_, number) {
+    last Archive.numbers returned listed and listed.get(Archive.load.calls.size) == number
+  }
+
+  claim if succeeds {
+    last Archive.numbers returned listed
+      and Archive.load.calls.size == listed.size
+      and Archive.load never failed
+      and result == records_of(listed, Archive.load.calls.map(call => call.result))
+  }
+
   var lines = List<Text>()
-  for number in @numbers() {
-    interview = @load(number)
-    finished = interview.finished_at else continue
-    lines.push(record.line(number, interview.questionnaire.title, finished, interview.route))
+  numbers = @numbers()
+  for at, number in numbers {
+    invariant Archive.load.calls.size == at and Archive.load never failed
+    invariant lines == records_of(numbers, Archive.load.calls.map(call => call.result))
+
+    if record_of(number, @load(number)) is some(line) { lines.push(line) }
   }
 
   lines
+}
+
+spec fn records_of(numbers: [Int], loaded: [Interview?]) -> [Text] {
+  at = loaded.size - 1
+  if at < 0 { return [] }
+  earlier = records_of(numbers, loaded[..at])
+  (some(number), some(interview)) = (numbers.get(at), loaded[at]) else return earlier
+  if record_of(number, interview) is some(line) { earlier + [line] } else { earlier }
+}
+
+fn record_of(number: Int, interview: Interview) -> Text? {
+  claim (result is not none) == (interview.finished_at is not none)
+  claim if interview.finished_at is some(finished) {
+    result == record.line(number, interview.questionnaire.title, finished, interview.route)
+  }
+
+  record.line(number, interview.questionnaire.title, try interview.finished_at, interview.route)
 }

@@ -156,6 +156,12 @@ pub fn Form.clear(edit self) {
 }
 
 fn Form.reply(edit self, reply: Reply) {
+  // Once a correction is saved, the form is at the first gap.
+  claim if Archive.save returned _
+      and (old self).interview.route.steps[old @at].status is not :unanswered {
+    @at == @interview.route.next_gap(0)
+  }
+
   var changed = @interview
   next = changed.reply(@at, reply)
   if @keep(changed) { @go_to(next) }
@@ -210,6 +216,17 @@ pub fn Form.confirm(edit self, now: Moment) {
 
 // Every change goes through here. Returns false, and changes nothing, if it can't be saved.
 fn Form.keep(edit self, take changed: Interview) -> Bool {
+  claim if result {
+    identical(@interview, old changed)
+      and any Archive.save(_, number, saved) returned _ {
+        number == @number and identical(saved, @interview)
+      }
+  } else {
+    identical(@interview, old @interview)
+  }
+
+  claim result == (Archive.save returned _)
+
   @archive.save(@number, changed) catch e {
     @notice = "Not recorded, since it couldn't be saved: {e.unquoted()}"
     return false

@@ -19,6 +19,8 @@ pub type Interview {
 pub type ListChange = add(name: Text) | rename(ItemId, name: Text) | delete(ItemId)
 
 pub fn Interview.new(take questionnaire: Questionnaire) -> Interview {
+  claim result.finished_at is none and result.sheet.entries.is_empty()
+
   sheet = Sheet.new()
   route = follow(questionnaire, sheet)
   Interview { questionnaire, sheet, route, finished_at: none }
@@ -31,6 +33,12 @@ pub fn Interview.resume(
   take sheet: Sheet,
   finished_at: Moment?,
 ) -> Interview? {
+  claim if result is some(resumed) {
+    identical(resumed.questionnaire, old questionnaire)
+      and identical(resumed.sheet, old sheet)
+      and resumed.finished_at == finished_at
+  }
+
   if not sheet.entries.all((slot, entry) => fits(questionnaire, slot, entry)) { return none }
   if sheet.repeats_an_id() { return none }
   route = follow(questionnaire, sheet)
@@ -62,6 +70,10 @@ pub fn Interview.reply(edit self, at: Size, reply: Reply) -> Size {
   claim every other: Slot {
     other == step.slot or @sheet.entry(other) == (old self).sheet.entry(other)
   }
+
+  // A different reply reopens a finished interview, and the same one doesn't.
+  claim @finished_at
+    == if reply == (old self).sheet.entry(step.slot).reply { old @finished_at } else { none }
 
   // After a correction, it's the first gap of all.
   claim result == @route.steps.size or @route.steps[result].status is :unanswered
@@ -111,6 +123,9 @@ pub fn Interview.change_list(edit self, at: Size, change: ListChange) {
       or @sheet.entry(other) == (old self).sheet.entry(other)
   }
 
+  // Any change to the list reopens a finished interview, and renaming an item as it was doesn't.
+  claim @finished_at == if @sheet.entry(slot) == before { old @finished_at } else { none }
+
   list = @route.steps[at].slot
   var sheet = @sheet
   match change {
@@ -128,6 +143,8 @@ pub fn Interview.change_list(edit self, at: Size, change: ListChange) {
 }
 
 pub fn Interview.finish(edit self, now: Moment) {
+  claim @finished_at == (old @finished_at else now) and identical(@sheet, old @sheet)
+
   if @finished_at is none { @finished_at = now }
 }
 

@@ -52,3 +52,10 @@ test "a change reopens a finished interview, and the same answer again doesn't" 
   give(edit interview, "age", number(41))
   expect interview.finished_at is none
 }
+
+test "clearing a question that was never answered doesn't reopen a finished interview" {
+  var interview = blank_interview()
+  interview.finish(Moment.epoch())
+  give(edit interview, "name", :unanswered)
+  expect interview.finished_at == Moment.epoch()
+}

@@ -63,6 +63,12 @@ fn run(questionnaire_path: Path, folder: Path) -> u8 {
 
 // This takes no lock, since each interview's file is replaced whole.
 fn export(folder: Path) -> u8 {
+  claim before io.write_stdout(printed) {
+    last Archive.records returned lines and printed == lines.join("")
+  }
+
+  claim if succeeds { io.write_stdout.calls.size == 1 }
+
   io.write_stdout(Archive.new(folder).records().join(""))
   0
 }

@@ -86,7 +86,8 @@ pub fn Sheet.set_reply(edit self, slot: Slot, reply: Reply) {
   claim every other: Slot { other == slot or @entry(other) == (old self).entry(other) }
   claim if (old self).ids_are_distinct() { @ids_are_distinct() }
 
-  @entries[slot] = Entry { ..@entry(slot), reply }
+  // Even an empty entry would count as a change, and reopen a finished interview.
+  if reply != @entry(slot).reply { @entries[slot] = Entry { ..@entry(slot), reply } }
 }
 
 // allow(slow-guard): a slot has only as many ids as there are sections around its question.
