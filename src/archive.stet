@@ -43,7 +43,9 @@ pub fn Archive.numbers(self) -> List<Int> {
 }
 
 fn number_of(file_name: Str) -> Int? {
-  claim if result is some(number) { number > 0 and file_name == "interview-{number}.json" }
+  claim every number: Int {
+    (result == number) == (number > 0 and file_name == "interview-{number}.json")
+  }
 
   number = try file_name.trim_prefix("interview-").trim_suffix(".json").to_int()
   if number > 0 and file_name == "interview-{number}.json" { number } else { none }
@@ -83,6 +85,13 @@ fn decode(contents: [u8]) -> Interview? {
   saved = json.decode_saved<Saved>(contents) catch _ { return none }
   questionnaire = parser.parse(saved.questionnaire) catch _ { return none }
   Interview.resume(questionnaire, saved.sheet, saved.finished_at)
+}
+
+// An interview that's read back has the same answers, shelved or not, and is finished if it was.
+pub proof fn reads_back(interview: Interview) {
+  claim if decode(encode(interview).bytes) is some(resumed) {
+    resumed.sheet == interview.sheet and resumed.finished_at == interview.finished_at
+  }
 }
 
 // Writes the records to a file in the folder, and returns its path and how many there are.

@@ -23,6 +23,14 @@ pub type Form {
   pub confirming: Confirmation? = none,
   pub readonly is_closed: Bool = false,
 }
+  // Whatever changes the interview that's shown has saved just that interview.
+  claim every method {
+    @number == old @number
+      and (identical(@interview, old @interview)
+        or last Archive.save(_, number, saved) returned _
+          and number == @number
+          and identical(saved, @interview))
+  }
 
 pub fn Form.new(take archive: Archive, number: Int, take interview: Interview) -> Form {
   at = interview.route.next_gap(0)
