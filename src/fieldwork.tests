@@ -1,0 +1,204 @@
+// Types drawn runs of starting, changing, finishing and resuming interviews, and compares the
+// export with a plain list of what each respondent has said.
+import io
+import json
+import random { Rng }
+import system { FakeDisk }
+import extra/term_ui as ui
+import ./app { App }
+import ./archive { Archive }
+import ./parser
+import ./view
+
+with Fs, Disk, FileInfo, FileControl = FakeDisk.new()
+
+const source = `survey "Pets" text name "Name?" list pets "Pets?"`
+
+const to_name = "\x1b[5~"
+const to_pets = "\x1b[5~\x1b[B"
+const to_finish = "\x06"
+const escape = "\x1b"
+
+type Word = ann | bo
+type Change = say(Word) | refuse | clear | add_pet(Word) | rename_pet(Word) | delete_pet | end_pets
+type Ending = finish | think_better | suspend | kill | power_cut(seed: Int)
+
+// One sitting with a respondent, who's a new one if `earlier` is none.
+data Visit {
+  earlier: Int? = none,
+  changes: List<Change>,
+  ending: Ending,
+  is_disk_full: Bool = false,
+}
+
+// `name` is a word, "refused" or "unanswered".
+data Answers { name: Text = "unanswered", pets: List<Text> = [], has_ended_pets: Bool = false }
+data Respondent { answers: Answers = Answers {}, finished: Moment? = none }
+
+fn Answers.has_gaps(self) -> Bool { @name == "unanswered" or not @has_ended_pets }
+
+// Makes the change, and returns the keys for it.
+fn Answers.change(edit self, change: Change) -> Text {
+  match change {
+    :say(word) => {
+      @name = word.name
+      "{to_name}{word.name}\r"
+    }
+    :refuse => {
+      @name = "refused"
+      "{to_name}\x12"
+    }
+    :clear => {
+      @name = "unanswered"
+      "{to_name}\x18"
+    }
+    :add_pet(word) => {
+      @pets.push(word.name)
+      "{to_pets}{word.name}\r"
+    }
+    :rename_pet(_) | :delete_pet if @pets.is_empty() => ""
+    :rename_pet(word) => {
+      was = replace(edit @pets[0], word.name)
+      "{to_pets}\t{"\x7f".repeat(was.size)}{word.name}\r"
+    }
+    :delete_pet => {
+      _ = @pets.remove(0)
+      "{to_pets}\t\x04y"
+    }
+    :end_pets => {
+      @has_ended_pets = true
+      "{to_pets}\r"
+    }
+  }
+}
+
+fn expected_export(respondents: [Respondent]) -> Text {
+  var lines = ""
+  for at, respondent in respondents {
+    finished = respondent.finished else continue
+    said = respondent.answers
+    name = if said.name is "refused" | "unanswered" {
+      "\"{said.name}\""
+    } else {
+      `"answered","value":` + "\"{said.name}\""
+    }
+
+    pets = if said.has_ended_pets {
+      `"answered","value":` + json.encode(said.pets)
+    } else {
+      `"unanswered"`
+    }
+
+    lines.add("\{\"interview\":{at + 1},\"survey\":\"Pets\",\"finished\":{json.encode(finished)},")
+    lines.add(`"answers":[{"question":"name","about":[],"status":` + name)
+    lines.add(`},{"question":"pets","about":[],"status":` + pets + "}]}\n")
+  }
+
+  lines
+}
+
+type Desk { app: App, session: ui.Session }
+
+fn Desk.new() -> Desk {
+  io.make_folders("data")
+  Desk {
+    app: App.new(parser.parse(source), Archive.new("data")),
+    session: ui.Session.new((40, 14)),
+  }
+}
+
+fn Desk.press(edit self, keys: Str, now: Moment) {
+  @session.send_keys(keys, uses_alt: false)
+  _ = @session.render((edit provider) => with ui.View = edit provider { view.show(edit @app, now) })
+}
+
+fn Desk.visit(edit self, edit respondents: List<Respondent>, visit: Visit, now: Moment) {
+  if visit.earlier is some(which) and not respondents.is_empty() {
+    @app.selected = which % respondents.size
+    @press("\r", now)
+  } else {
+    @press("n", now)
+    respondents.push(Respondent {})
+  }
+
+  can_save = not visit.is_disk_full
+  room = Fs.free_bytes
+  if not can_save { Fs.free_bytes = 0 }
+  edit respondent = respondents[(@app.form?.number else panic("an interview is open")) - 1]
+  for change in visit.changes {
+    var answers = respondent.answers
+    @press(answers.change(change), now)
+    if can_save and answers != respondent.answers { respondent = Respondent { answers } }
+    if @app.form?.typed != "" { @press(escape, now) }
+    expect Archive.new("data").load(@app.form?.number else 0).finished_at == respondent.finished
+  }
+
+  is_asked = respondent.answers.has_gaps() and respondent.finished is none
+  match visit.ending {
+    :finish => {
+      @press(to_finish + if is_asked { "\ry" } else { "\r" }, now)
+      if can_save { respondent.finished = respondent.finished else now }
+    }
+    :think_better => @press(to_finish + if is_asked { "\rn" } else { "" }, now)
+    :suspend => {}
+    :kill => self = Desk.new()
+    :power_cut(seed) => {
+      Disk.restart(seed)
+      self = Desk.new()
+    }
+  }
+
+  if @app.form is not none { @press(escape, now) }
+  Fs.free_bytes = room
+}
+
+fn check_visits(visits: [Visit]) {
+  var desk = Desk.new(), respondents = List<Respondent>()
+  for day, visit in visits {
+    now = Moment.epoch() + 24h * day
+    desk.visit(edit respondents, visit, now)
+    desk.press("e", now)
+    expect io.read_text("data/records.jsonl") == expected_export(respondents)
+    expect desk.app.summaries.map(summary => summary.progress is :finished)
+      == respondents.map(respondent => respondent.finished is not none)
+  }
+}
+
+fn draw_change(edit rng: Rng) -> Change {
+  word = Word.all[rng.below(2)]
+  changes: List<Change> = [
+    :say(word),
+    :refuse,
+    :clear,
+    :add_pet(word),
+    :rename_pet(word),
+    :delete_pet,
+    :end_pets,
+  ]
+  changes[rng.below(changes.size)]
+}
+
+// Most visits are to an earlier respondent and half end by finishing, so reopening is common.
+fn draw_visit(edit rng: Rng) -> Visit {
+  unfinished: List<Ending> = [:think_better, :suspend, :kill, :power_cut(rng.below(9))]
+  Visit {
+    earlier: if rng.below(4) == 0 { none } else { rng.below(60) },
+    changes: List.filled_by(rng.below(4), _ => draw_change(edit rng)),
+    ending: if rng.below(2) == 0 { :finish } else { unfinished[rng.below(unfinished.size)] },
+    is_disk_full: rng.below(8) == 0,
+  }
+}
+
+test "after any run of visits, the export has each finished interview once, and no other" (
+  seed: Int,
+) {
+  var rng = random.new(seed)
+  check_visits(List.filled_by(16, _ => draw_visit(edit rng)))
+}
+
+test "the tenth interview, and those after it, are numbered and exported in order" {
+  check_visits(List.filled_by(12, at => Visit {
+    changes: [:say(:ann)],
+    ending: if at % 3 == 1 { :kill } else { :finish },
+  }))
+}
