@@ -1,4 +1,5 @@
 // These tests run the real main on a simulated machine.
+import tasks
 import extra/tui
 import server/scenarios {
   CommandResult, HostProcess, becomes_true, run_command, start_command, write_file,
@@ -75,5 +76,41 @@ test "export prints the finished interviews, even while another is under way" wi
     expect run_command("export data")
       == CommandResult { exit_code: 1, stderr: "interviewer: interview-3.json is damaged\n" }
     expect run_command("export lost").exit_code == 1
+  })
+}
+
+test "exports beside a run have each interview once, and never one that's half corrected"
+    with scenarios {
+  with_machine(() => {
+    app = start()
+    press(app, "nAnn\r\x06\rynBo\r\x06\ry", "Interview 2 is finished.")
+    finished = run_command("export data").stdout.lines().map(line => copy line)
+    simulate(only: [], () => {
+      // The second interview is reopened as Cy's, and finished as Di's. No export is waited for.
+      var exporters = List<HostProcess>()
+      for keys in ["\r\x1b[5~Cy\r", "\x1b[5~Di\r", "\x06\ry"] {
+        app.type_text(keys)
+        exporters.push(start_command("export data"))
+        _ = tasks.sleep(100ms)
+        exporters.push(start_command("export data"))
+      }
+
+      for exporter in exporters {
+        expect exporter.wait_for_exit(10m) == 0
+        printed = exporter.stdout()
+        lines = printed.lines()
+        expect lines[0] == finished[0] and lines.size <= 2
+        if lines.get(1) is some(second) {
+          expect second == finished[1] or second.contains(`"value":"Di"`)
+        }
+      }
+    })
+
+    expect becomes_true(
+      10m,
+      () => screen(app).contains("Di") and screen(app).contains("2 is finished"),
+    )
+    lines = run_command("export data").stdout.lines().map(line => copy line)
+    expect lines.size == 2 and lines[0] == finished[0] and lines[1].contains(`"value":"Di"`)
   })
 }
