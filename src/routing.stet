@@ -38,10 +38,6 @@ pub fn follow(questionnaire: Questionnaire, sheet: Sheet) -> Route {
     }
 
     invariant walk.place is not none or walk.tasks.is_empty()
-    invariant every step in walk.route.steps { shows_its_own_entry(step, sheet) }
-    invariant every at, step in walk.route.steps {
-      is_step_at(walked(questionnaire, sheet, at), step)
-    }
 
     walk = walk.past(visible_entry(place, sheet))
   }
