@@ -77,6 +77,12 @@ fn encode(interview: Interview) -> Text {
 }
 
 pub fn Archive.load(self, number: Int) -> Interview {
+  claim if succeeds {
+    any io.read(path, _) returned contents {
+      path == @path(number) and decode(contents) is some(saved) and identical(saved, result)
+    }
+  }
+
   contents = io.read(@path(number))
   decode(contents) else fail Damaged { number }
 }
