@@ -16,14 +16,14 @@
 7. The export has every finished interview, once, and no other.
 
 ## Other rules
-- A first reply goes on to the next gap, and not back to one that the interviewer has passed. Ending a list again counts as a correction.
+- A first reply goes on to the next gap, and not back to one that the interviewer has passed. Ending a list again counts as a correction. Clearing a reply, or adding, renaming or deleting an item, stays on that question.
 - A resumed interview opens at its first gap. Text that was typed but not entered isn't kept.
 - Refusing a question or clearing it erases its answer. A list keeps its items, which return with their answers when it's ended again. Adding an item withdraws a refusal.
 - A list opens its sections once it has been ended. One that's skipped, refused or unanswered has no repeated questions in the record.
 - Two items may have the same name.
-- Changing a finished interview reopens it, and it isn't exported until it's finished again.
+- Changing a finished interview reopens it, and it isn't exported until it's finished again. Giving the same reply again, or clearing a question that has none, isn't a change.
 - A change that can't be saved isn't made, and the screen says so. On a failing disk, it may still turn out to be there when the interview is resumed.
 - Only one `run` can use a folder at a time, but `export` works beside it.
-- An interview's file that can't be read is listed as unreadable and left alone. Nothing is exported until it's mended or moved out of the folder.
+- An interview's file that can't be read is listed as unreadable and left alone. Nothing is exported until it's mended or moved out of the folder. That includes a file in which two items have the same id.
 - A `for` can't be inside another over the same list, and blocks or conditions can't nest more than 1,000 deep. `and`, `or`, `not` and `count` can't be names.
 - The exit code is 1 for a failure, 2 for a wrong command line and 130 after Ctrl-C.
