@@ -11,6 +11,8 @@ const up = "\x1b[A"
 const down = "\x1b[B"
 const page_up = "\x1b[5~"
 const back_tab = "\x1b[Z"
+const read_on = "\x0e"
+const read_back = "\x10"
 
 fn open(interview: Interview) -> Form {
   io.make_folders("data")
@@ -74,6 +76,14 @@ test "a choice that has no key is reached with Tab" {
     open(Interview.new(parser.parse("survey \"Many\" choice pick \"Which?\" \{ {choices} }")))
   expect screen_after(edit form, back_tab).contains("33 to 40 of 40")
   expect has_row(screen_after(edit form, "\r"), "Which?", "Choice 39")
+}
+
+test "a long consent statement can be read to its end" {
+  statement = "Taking part is voluntary, and you may stop at any time. ".repeat(25)
+  source = "survey \"Long\" yesno consent \"Welcome. {statement}Do you agree?\""
+  var form = open(Interview.new(parser.parse(source)))
+  expect screen_after(edit form, read_on).contains("agree?")
+  expect screen_after(edit form, read_on + read_back).contains("│ Welcome.")
 }
 
 table Press    | keys: Str {
