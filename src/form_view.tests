@@ -1,4 +1,5 @@
 import io
+import random
 import system { FakeDisk }
 import extra/tui { Frame }
 import ./archive { Archive }
@@ -84,6 +85,47 @@ test "a long consent statement can be read to its end" {
   var form = open(Interview.new(parser.parse(source)))
   expect screen_after(edit form, read_on).contains("agree?")
   expect screen_after(edit form, read_on + read_back).contains("│ Welcome.")
+}
+
+fn numbered_words(prefix: Str, count: Size) -> Text {
+  List.filled_by(count, n => "{prefix}{n}").join(" ")
+}
+
+// Reads on until the screen stops changing, and expects each of these words to have been on it.
+fn expect_readable(edit session: ui.Session, edit form: Form, words: Str) {
+  var seen = Set<Text>(), previous = ""
+  loop {
+    screen = render(edit session, edit form).text()
+    if screen == previous { break }
+    for word in screen.words() { seen.add(word) }
+    previous = screen
+    session.send_keys(read_on)
+  }
+
+  expect words.words().filter(word => not seen.has(word)).is_empty()
+}
+
+test "every word of a question and its choices or items can be read, and what's picked is in view" (
+  seed: Int,
+) {
+  var rng = random.new(seed)
+  wording = numbered_words("w", 1 + rng.below(400))
+  options = List.filled_by(1 + rng.below(10), at => numbered_words("o{at}w", 1 + rng.below(40)))
+  choices = List.filled_by(options.size, at => "c{at} \"{options[at]}\"").join(" ")
+  is_list = rng.below(2) == 0
+  question = if is_list { "list q \"{wording}\"" } else { "choice q \"{wording}\" \{ {choices} }" }
+  var interview = Interview.new(parser.parse("survey \"Long\" {question}"))
+  if is_list {
+    for name in options { interview.change_list(0, :add(name)) }
+  }
+
+  var form = open(interview), session = ui.Session.new((40 + rng.below(80), 14 + rng.below(26)))
+  expect_readable(edit session, edit form, wording)
+  for at, option in options {
+    session.send_keys("\t")
+    expect ui.highlighted_text(render(edit session, edit form)).contains("o{at}w0")
+    expect_readable(edit session, edit form, option)
+  }
 }
 
 table Press    | keys: Str {
