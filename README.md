@@ -14,6 +14,7 @@ The first screen lists the interviews: `n` starts one, Enter opens one, `e` expo
 | Enter | Record what's typed. In a list, it adds an item, and Enter alone ends the list |
 | Up, Down, Page Up, Page Down | Go to another question, to correct it or to leave this one unanswered |
 | Tab, Shift-Tab | Pick a choice or an item, or edit the recorded answer |
+| Ctrl-N, Ctrl-P | Read on or go back, in a question that's too long for the screen |
 | Ctrl-D | Delete the item that's picked |
 | Ctrl-R, Ctrl-X | Record a refusal, or clear the reply |
 | Ctrl-G, Ctrl-F | Go to the first gap, or to Finish |

@@ -3,11 +3,20 @@ import extra/term_ui as ui
 import extra/tui { Event, Run, Style }
 import ./form { Confirmation, Form, describe }
 import ./interview { Interview }
+import ./pager { Paragraph }
 import ./questionnaire { Choice, Kind, yes_or_no }
 import ./route { Status, Step }
+import ./sheet { Item }
 import ./wording { answer_text, question_text }
 
 const page = 10
+
+// The header, one row of the route, the notice, the keys, and the borders of both panels.
+const rows_around_question = 8
+
+// A panel's border and padding, on both sides.
+const columns_around_question = 4
+
 const dim = Style { dim: true }
 const bold = Style { bold: true }
 
@@ -16,10 +25,10 @@ pub fn show(edit form: Form, now: Moment) {
     ui.intercept_keys(event => handle_key(edit form, event, now))
   }
 
-  ui.with_size((_, rows) => {
+  ui.with_size((columns, rows) => {
     header(form)
     ui.panel("Route", height: :fill, () => route_list(form))
-    question_panel(edit form, max(rows / 3, 1))
+    question_panel(edit form, columns, rows)
     ui.label(form.notice, style: Style { color: :yellow, bold: true })
     ui.label("↑↓ move  ^G first gap  ^R refused  ^X clear  ^F finish  Esc suspend", style: dim)
   })
@@ -109,29 +118,39 @@ fn route_row(interview: Interview, step: Step) {
   })
 }
 
-// `room` is how many choices or items to show at once.
-fn question_panel(edit form: Form, room: Size) {
+// `columns` and `rows` are the whole screen's.
+fn question_panel(edit form: Form, columns: Size, rows: Size) {
   kind = copy form.kind() else return finishing_panel(form.interview)
   step = copy form.interview.route.steps[form.at]
   title = step.rounds.map(round => "{round.number}. {round.item.name}") + [step.slot.question]
-  ui.panel(title.join(" › "), height: :fit, padding: (1, 0), () => {
-    ui.text(question_text(form.interview.questionnaire, form.interview.route, step), style: bold)
-    match kind {
-      :choice(choices) => choice_rows(choices, step.status, form.picked, room)
-      :list => {
-        items = form.interview.items(form.at)
-        focus = form.picked else max(items.size - 1, 0)
-        some_rows(items.size, focus, room, at => {
-          ui.label("{at + 1}. {items[at].name}", style: Style { reverse: form.picked == at })
-        })
+  wording = question_text(form.interview.questionnaire, form.interview.route, step)
+  room = max(rows / 3, 1)
+  options = match kind {
+    :choice(choices) => choice_options(choices, step.status, form.picked, room)
+    :list => item_options(form.interview.items(form.at), form.picked, room)
+    :text | :number(_) => Options {}
+  }
 
-        input(edit form, "")
-      }
-      :text | :number(_) =>
-        input(edit form, answer_text(form.interview.questionnaire, step) else "")
+  width = max(columns - columns_around_question, 1)
+  advice = hint(kind, step.status, form.picked is not none)
+  has_input = kind is not :choice(_)
+  rows_below = tui.wrap([Run { text: advice }], width).size + if has_input { 1 } else { 0 }
+  ui.panel(title.join(" › "), height: :fit, padding: (1, 0), () => {
+    heading: Paragraph = [Run { text: wording, style: bold }]
+    pager.show(
+      "{form.at} {form.picked else -1}",
+      [heading] + options.paragraphs,
+      options.picked.map(at => at + 1) else 0,
+      width,
+      max(rows - rows_around_question - rows_below, 0),
+    )
+
+    if has_input {
+      recorded = answer_text(form.interview.questionnaire, step) else ""
+      input(edit form, if kind is :list { "" } else { recorded })
     }
 
-    ui.text(hint(kind, step.status, form.picked is not none), style: dim)
+    ui.text(advice, style: dim)
   })
 }
 
@@ -142,26 +161,42 @@ fn input(edit form: Form, placeholder: Str) {
   })
 }
 
-fn choice_rows(choices: [Choice], status: Status, picked: Size?, room: Size) {
+// The choices or items that are on show, and which of those is picked.
+data Options { paragraphs: List<Paragraph> = [], picked: Size? = none }
+
+fn choice_options(choices: [Choice], status: Status, picked: Size?, room: Size) -> Options {
   keys = hot_keys(choices)
   chosen = choices.find_where(choice => status == :answered(:choice(choice.code)))
-  some_rows(choices.size, picked else chosen else 0, room, at => {
-    ui.styled_text([
-      Run { text: "{keys.get(at) else ' '} ", style: Style { color: :cyan, bold: true } },
-      Run { text: choices[at].label, style: Style { reverse: picked == at } },
-      Run { text: if chosen == at { " ✓" } else { "" }, style: Style { color: :green } },
-    ])
-  })
+  some_options(choices.size, picked, chosen else 0, room, at => [
+    Run { text: "{keys.get(at) else ' '} ", style: Style { color: :cyan, bold: true } },
+    Run { text: choices[at].label, style: Style { reverse: picked == at } },
+    Run { text: if chosen == at { " ✓" } else { "" }, style: Style { color: :green } },
+  ])
 }
 
-// Draws as many rows as there's room for, with the one at `focus` among them.
-fn some_rows(count: Size, focus: Size, room: Size, row: fn(Size)) {
-  first = max(focus + 1 - room, 0)
+fn item_options(items: [Item], picked: Size?, room: Size) -> Options {
+  some_options(items.size, picked, max(items.size - 1, 0), room, at => [
+    Run { text: "{at + 1}. {items[at].name}", style: Style { reverse: picked == at } },
+  ])
+}
+
+// Gives at most `room` options. The one that's picked is among them, or else the one at `latest`.
+fn some_options(
+  count: Size,
+  picked: Size?,
+  latest: Size,
+  room: Size,
+  option: fn(Size) -> Paragraph,
+) -> Options {
+  first = max((picked else latest) + 1 - room, 0)
   end = min(first + room, count)
-  for at in first..end { row(at) }
+  var paragraphs = List<Paragraph>()
+  for at in first..end { paragraphs.push(option(at)) }
   if count > room {
-    ui.label("({first + 1} to {end} of {count}: Tab shows more)", style: dim)
+    paragraphs.push([Run { text: "({first + 1} to {end} of {count}: Tab shows more)", style: dim }])
   }
+
+  Options { paragraphs, picked: picked.map(at => at - first) }
 }
 
 fn hint(kind: Kind, status: Status, is_picking: Bool) -> Text {
