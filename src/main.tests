@@ -40,6 +40,14 @@ test "an answer that was shown is there after a kill" with scenarios {
   })
 }
 
+test "going back a word with Alt-B doesn't erase what's typed" with scenarios {
+  with_machine(() => {
+    app = start()
+    press(app, "nAnn Lee", "> Ann Lee")
+    press(app, "\x1bbMay \r", "How old are you, Ann May Lee?")
+  })
+}
+
 test "a second run on the same folder is refused, and Ctrl-C ends the first" with scenarios {
   with_machine(() => {
     first = start()
