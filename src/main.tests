@@ -48,6 +48,19 @@ test "going back a word with Alt-B doesn't erase what's typed" with scenarios {
   })
 }
 
+test "no key that's pressed with Alt drops what's typed, or leaves the question" with scenarios {
+  with_machine(() => {
+    app = start()
+    press(app, "nAnn ", "> Ann")
+    for key in List.filled_by(96, at => "{Char(u8(32 + at))}") + ["\r", "\x1b[D"] {
+      // The last word is there for Alt-Backspace, and Ctrl-E goes back to the end.
+      app.type_text("\x05 Lee\x1b{key}")
+      _ = tasks.sleep(1s)
+      press(app, "\x01", "> Ann ")
+    }
+  })
+}
+
 test "a second run on the same folder is refused, and Ctrl-C ends the first" with scenarios {
   with_machine(() => {
     first = start()
