@@ -44,8 +44,9 @@ fn run(questionnaire_path: Path, folder: Path) -> u8 {
 
   var app = App.new(questionnaire, Archive.new(folder))
   (ending, received) = terminal.full_screen(time_to_stop, screen => with ScreenIo = screen.io() {
-    // With no mouse, text can be selected as usual. With no Alt, a key can follow Esc at once.
-    options = ui.Options { uses_mouse: false, uses_alt: false }
+    // With no mouse, text can be selected as usual. Without Alt, a key such as Option-Left would
+    // arrive as Esc, and drop what's typed.
+    options = ui.Options { uses_mouse: false, uses_alt: true }
     ui.run_without_undo(options, (edit provider) => with ui.View = edit provider {
       view.show(edit app, Clock.now())
     })

@@ -19,7 +19,7 @@ with open("large.survey", "w") as file:
 
 terminal = Terminal("run", "large.survey", "data")
 terminal.press("ny" + "".join(f"thing {n}\r" for n in range(ITEMS)) + "\r", "Is thing 0 number 0?")
-terminal.press("\x1b", "suspended")
+terminal.suspend()
 terminal.quit()
 
 # Typing them all would take too long, so the other answers are put straight in the file.

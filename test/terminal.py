@@ -34,6 +34,11 @@ class Terminal:
         os.write(self.keyboard, keys.encode() + b"\x0c")
         self.wait_for(expected)
 
+    def suspend(self):
+        """Presses Esc by itself, since with a key right behind it, it would be read as Alt."""
+        os.write(self.keyboard, b"\x1b")
+        self.wait_for("suspended")
+
     def quit(self):
         os.write(self.keyboard, b"q")
         try:
