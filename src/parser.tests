@@ -98,6 +98,15 @@ test "a mistake in a quoted answer is reported where it is" {
     == "3:19 only a question's wording can quote an answer"
 }
 
+test "a stray backslash, or a quotation in a fallback, is reported and not garbled" {
+  (line, expected) = each(
+    (`text a "Is he\she in?"`, `3:14 write \\ for a backslash`),
+    (`if t = "HR\Payroll" { }`, `3:11 write \\ for a backslash`),
+    (`text a "Hello {t|{n}}"`, "3:18 the words after | can't quote an answer"),
+  )
+  expect mistake(asked + line) == expected
+}
+
 const sample: Str = embed "../examples/travel.survey"
 
 test "a damaged file is read or refused, and never causes a panic" (position: u16, byte: u8?) {
