@@ -107,6 +107,55 @@ test "a stray backslash, or a quotation in a fallback, is reported and not garbl
   expect mistake(asked + line) == expected
 }
 
+// Writes words as README.md says to, with a backslash before each of these characters.
+fn escaped(words: Str, specials: Str = `\"{`) -> Text {
+  words.char_list()
+    .map(char => if specials.char_list().has(char) { "\\{char}" } else { "{char}" })
+    .join("")
+}
+
+fn written(piece: Piece) -> Text {
+  match piece {
+    :words(words) => escaped(words)
+    :quote(reference, none) => "\{{reference.question}}"
+    :quote(reference, some(fallback)) => "\{{reference.question}|{escaped(fallback, `\"{}`)}}"
+    :item(_) => panic("there are no sections")
+  }
+}
+
+// Every text of one to six characters that can be made of these.
+fn short_texts(chars: Str) -> List<Text> {
+  var texts = List<Text>(), longest: List<Text> = [""]
+  for _ in 0..6 {
+    longest = longest.flat_map(text => chars.char_list().map(char => "{text}{char}"))
+    texts.extend(longest)
+  }
+
+  texts
+}
+
+test "quoted text that's accepted can be written back just as it was, so none is lost or misread" {
+  // Outside a fallback, a closing brace means the same with or without a backslash.
+  for text in short_texts(`n\{|}`).filter(text => not text.contains(`\}`)) {
+    parsed = parse("survey \"Test\" {asked} text a \"{text}\"") catch _ { continue }
+    expect parsed.questions["a"].wording.map(written).join("") == text
+  }
+
+  for text in short_texts(`n\{`) {
+    parsed = parse("survey \"{text}\" {asked}") catch _ { continue }
+    expect escaped(parsed.title) == text
+  }
+}
+
+test "any words are read back from quoted text in which they're escaped" (drawn: Text) {
+  words = "x" + drawn.replace("\n", "").replace("\r", "")
+  text = escaped(words, `\"{}`)
+  parsed = parse("survey \"{text}\" {asked} text a \"{text}\{n|{text}}\"")
+  expect parsed.title == words
+  expect parsed.questions["a"].wording
+    == [Piece.words(words), :quote(Reference { question: "n" }, words), :words("")]
+}
+
 const sample: Str = embed "../examples/travel.survey"
 
 test "a damaged file is read or refused, and never causes a panic" (position: u16, byte: u8?) {
