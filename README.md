@@ -37,7 +37,7 @@ The first screen lists the interviews: `n` starts one, Enter opens one, `e` expo
     }
 
 - **Questions** are `text`, `number` (whole, with an optional `from` and `to`), `yesno`, `choice` and `list`. Each has a name of its own. `if`, `else if`, `else` and `for` can be nested.
-- **Wording** quotes an earlier answer with `{name}`, and the current item with `{car}`. If there's no answer, `{name|my friend}` shows the words after the bar, and `{name}` shows `[name]`. Write `\"`, `\{` and `\\` for those characters.
+- **Wording** quotes an earlier answer with `{name}`, and the current item with `{car}`. If there's no answer, `{name|my friend}` shows the words after the bar, and `{name}` shows `[name]`. The words after the bar can't quote anything. Write `\"`, `\{`, `\}` and `\\` for those characters. Any other backslash is a mistake.
 - **Conditions** compare an earlier answer: `fuel = electric`, `name != "Ann"` (in any case), `year < 2010`, `count(cars) > 1`, or one number question with another. They can also ask whether it `is answered`, `is refused` or `is skipped`, and be joined by `and`, `or`, `not` and parentheses.
 - Any comparison with a refused or skipped question is false, even `!=`, so its `else` is taken. While a condition hangs on an unanswered question, neither branch is asked.
 - A repeated question can be mentioned in any `for` over the same list, where it means the answer about the current item.

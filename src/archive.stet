@@ -89,7 +89,7 @@ pub fn Archive.load(self, number: Int) -> Interview {
 
 fn decode(contents: [u8]) -> Interview? {
   saved = json.decode_saved<Saved>(contents) catch _ { return none }
-  questionnaire = parser.parse(saved.questionnaire) catch _ { return none }
+  questionnaire = parser.parse(saved.questionnaire, is_strict: false) catch _ { return none }
   Interview.resume(questionnaire, saved.sheet, saved.finished_at)
 }
 

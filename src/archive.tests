@@ -71,3 +71,17 @@ test "a file in which two items have the same id is damaged, since they'd share 
   io.save("data/interview-1.json", io.read_text("data/interview-1.json").replace(was, `"id":0,`))
   expect archive.load(1) fails Damaged { number: 1 }
 }
+
+test "an interview that began with a stray backslash or brace keeps its route" {
+  archive = empty_archive()
+  source = `survey "Old" text unit "Unit?" if unit = "H\R" { text why "Why {unit|{it}}?" }`
+  io.save(
+    "data/interview-1.json",
+    `{"questionnaire":`
+      + json.encode(source)
+      + `,"sheet":{"entries":[`
+      + `[{"question":"unit","items":[]},{"reply":{"answered":{"text":"HR"}},"items":[]}]`
+      + `],"next_id":0}}`,
+  )
+  expect archive.load(1).route.steps[1].status == :unanswered
+}

@@ -13,14 +13,21 @@ const name_bytes = ascii_set_where(c => c is 'a'..='z' | 'A'..='Z' | '0'..='9' |
 const digits = ascii_set("0123456789")
 const reserved_names: List<Text> = ["and", "or", "not", "count"]
 
-type Parser { input: Scanner, questions: Map<Text, Question> = Map(), sections: List<Section> = [] }
+type Parser {
+  input: Scanner,
+  is_strict: Bool,
+  questions: Map<Text, Question> = Map(),
+  sections: List<Section> = [],
+}
 
 // A repeating section that the parser is inside: `for item in list`.
 data Section { item: Text, list: Text }
 
-pub fn parse(source: Str) -> Questionnaire fails ParseError {
+// A saved interview may have a questionnaire with a stray backslash, or a brace in a fallback. That
+// has to be read as it was when the interview began, so it's parsed with `is_strict` false.
+pub fn parse(source: Str, is_strict: Bool = true) -> Questionnaire fails ParseError {
   text = source.trim_prefix("\u{feff}")
-  var parser = Parser { input: scan.new(text, scan.Comments { line: "#" }) }
+  var parser = Parser { input: scan.new(text, scan.Comments { line: "#" }), is_strict }
   parser.expect_keyword("survey")
   title = parser.string()
 
@@ -254,7 +261,14 @@ fn Parser.placeholder(edit self) -> Piece {
   if @input.eat_token("}") { return :quote(reference, none) }
   if not @input.eat("|") { fail @input.error("expected } or |") }
   var fallback = ""
-  while not @input.eat("}") { fallback.push_char(@quoted_char()) }
+  while not @input.eat("}") {
+    if @is_strict and @input.peek() == '{' {
+      fail @input.error("the words after | can't quote an answer")
+    }
+
+    fallback.push_char(@quoted_char())
+  }
+
   :quote(reference, fallback)
 }
 
@@ -265,9 +279,13 @@ fn Parser.open_quote(edit self) -> Size {
   start
 }
 
-// A backslash makes the next character an ordinary one.
+// A backslash makes a quote, a brace or another backslash an ordinary character.
 fn Parser.quoted_char(edit self) -> Char {
-  _ = @input.eat(`\`)
+  backslash = @input.offset()
+  if @input.eat(`\`) and @is_strict and @input.peek() is not some('"' | '{' | '}' | '\\') {
+    fail @input.error_at(backslash, `write \\ for a backslash`)
+  }
+
   start = @input.offset()
   match @input.next() {
     none | some('\n' | '\r') => fail @input.error_at(start, "a closing quote or brace is missing")
