@@ -1,0 +1,39 @@
+#!/usr/bin/env python3
+"""Times $PROGRAM's export of interviews with large questionnaires."""
+import json
+import os
+import resource
+import subprocess
+import tempfile
+
+
+def export_seconds(questions, interviews):
+    """Returns the processor time, which a busy machine hardly changes."""
+    folder = tempfile.mkdtemp(dir=".")
+    saved = {
+        "questionnaire": f'survey "Large" {questions}',
+        "sheet": {"entries": [], "next_id": 0},
+        "finished_at": "2027-01-06T09:30:00Z",
+    }
+    for number in range(1, interviews + 1):
+        with open(f"{folder}/interview-{number}.json", "w") as file:
+            json.dump(saved, file)
+
+    before = resource.getrusage(resource.RUSAGE_CHILDREN)
+    records = subprocess.check_output([os.environ["PROGRAM"], "export", folder])
+    after = resource.getrusage(resource.RUSAGE_CHILDREN)
+    assert len(records.splitlines()) == interviews
+    return after.ru_utime + after.ru_stime - before.ru_utime - before.ru_stime
+
+
+def choices(count):
+    return 'choice place "Where?" {' + "".join(f' c{n:05} "Place {n}"' for n in range(count)) + " }"
+
+
+def conditions(count):
+    places = " or ".join(f"place = c{n:05}" for n in range(count))
+    return choices(count) + f' if {places} {{ text why "Why?" }}'
+
+
+seconds = export_seconds(conditions(3000), 20)
+assert seconds < 2, f"20 interviews that branch on 3,000 places took {seconds:.1f} s"
