@@ -37,3 +37,22 @@ def conditions(count):
 
 seconds = export_seconds(conditions(3000), 20)
 assert seconds < 2, f"20 interviews that branch on 3,000 places took {seconds:.1f} s"
+
+# Each part of a questionnaire has to take time in proportion to its size. So 100 small ones take
+# about as long as 5 that are 20 times the size, and a square law would take 20 times as long.
+SHAPES = {
+    "choices": choices,
+    "conditions": conditions,
+    "branches": lambda count: choices(count) + " if place = c00000 { }" * count,
+    "outcomes": lambda count: choices(count) + " if place is refused { }" * count,
+    "quotations": lambda count: choices(count) + ' text why "' + "{place}" * count + '"',
+    "questions": lambda count: "".join(f' text q{n} "Why?"' for n in range(count)),
+    "sections": lambda count: 'list cars "Which?"' + " for car in cars { }" * count,
+}
+slow = []
+for name, shape in SHAPES.items():
+    small, large = export_seconds(shape(400), 100), export_seconds(shape(8000), 5)
+    print(f"{name}: {small:.2f} s, and {large:.2f} s")
+    if large > 4 * small + 0.1:
+        slow.append(name)
+assert not slow, f"these take far longer as they grow: {slow}"
