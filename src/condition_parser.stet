@@ -23,13 +23,14 @@ fn Parser.simple_condition(edit self) -> Condition {
     return inner
   }
 
-  (left, kind) = @term()
+  left = @term()
   if left is :answer(reference) and @eat_keyword("is") {
     return :has_outcome(reference, @outcome())
   }
 
-  comparison = @comparison(kind)
-  :compare(left, comparison, @term_like(kind))
+  comparison = @comparison(@is_number(left))
+  right = @term_like(left)
+  :compare(left, comparison, right)
 }
 
 fn Parser.outcome(edit self) -> Outcome {
@@ -38,51 +39,63 @@ fn Parser.outcome(edit self) -> Outcome {
     else fail @input.error_at(start, "expected answered, refused or skipped")
 }
 
-fn Parser.comparison(edit self, kind: Kind) -> Comparison {
+fn Parser.comparison(edit self, is_of_numbers: Bool) -> Comparison {
   start = @next_offset()
   for comparison in Comparison.all {
     if not @input.eat(comparison.symbol) { continue }
-    if kind is :number(_) or comparison is :equal | :unequal { return comparison }
+    if is_of_numbers or comparison is :equal | :unequal { return comparison }
     fail @input.error_at(start, "only numbers can be compared with {comparison.symbol}")
   }
 
   fail @input.error_at(start, "expected is, =, !=, <, <=, > or >=")
 }
 
-fn Parser.term(edit self) -> (Term, Kind) {
-  if @input.skip_to_token() is some('-' | '0'..='9') {
-    return (:constant(:number(@number())), :number(Bounds {}))
-  }
-
+fn Parser.term(edit self) -> Term {
+  if @input.skip_to_token() is some('-' | '0'..='9') { return :constant(:number(@number())) }
   if @eat_keyword("count") {
     @input.expect_token("(")
     list = @list_reference()
     @input.expect_token(")")
-    return (:count(list), :number(Bounds {}))
+    return :count(list)
   }
 
-  (reference, kind) = @reference()
-  (:answer(reference), kind)
+  :answer(@reference())
 }
 
-// Reads the right side of a comparison whose left side is of this kind.
-fn Parser.term_like(edit self, kind: Kind) -> Term {
+fn Parser.is_number(self, term: Term) -> Bool {
+  match term {
+    :constant(value) => value is :number(_)
+    :answer(reference) => @kind(reference) is :number(_)
+    :count(_) => true
+  }
+}
+
+// Reads the right side of a comparison that has this left side.
+fn Parser.term_like(edit self, left: Term) -> Term {
+  :answer(reference) = left else return @number_term()
   start = @next_offset()
-  match kind {
+  match @kind(reference) {
     :list => fail @input.error_at(start, "a list can't be compared, but its count(…) can")
     :text => :constant(:text(@string()))
-    :number(_) => {
-      (term, :number(_)) = @term() else fail @input.error_at(start, "expected a number")
-      term
-    }
-    :choice(choices) => {
-      code = @input.eat_word(name_bytes)
-      codes = choices.map(choice => choice.code)
-      if not codes.has(code) {
-        fail @input.error_at(start, "expected one of: {codes.join(", ")}")
-      }
-
-      :constant(:choice(code))
-    }
+    :number(_) => @number_term()
+    :choice(_) => :constant(:choice(@code_of(reference.question)))
   }
+}
+
+fn Parser.number_term(edit self) -> Term {
+  start = @next_offset()
+  term = @term()
+  if not @is_number(term) { fail @input.error_at(start, "expected a number") }
+  term
+}
+
+fn Parser.code_of(edit self, question: Str) -> Text {
+  start = @next_offset()
+  code = @input.eat_word(name_bytes)
+  codes = @codes[question]
+  if not codes.has(code) {
+    fail @input.error_at(start, "expected one of: {codes.keys().join(", ")}")
+  }
+
+  code
 }

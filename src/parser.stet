@@ -17,6 +17,8 @@ type Parser {
   input: Scanner,
   is_strict: Bool,
   questions: Map<Text, Question> = Map(),
+  // The codes of each choice question, which may have thousands.
+  codes: Map<Text, Set<Text>> = Map(),
   sections: List<Section> = [],
 }
 
@@ -98,19 +100,22 @@ fn Parser.depth_of(self, list: Str) -> Size? {
 
 fn Parser.list_reference(edit self) -> Reference {
   start = @next_offset()
-  (reference, :list) = @reference() else fail @input.error_at(start, "expected a list question")
+  reference = @reference()
+  if @kind(reference) is not :list { fail @input.error_at(start, "expected a list question") }
   reference
 }
 
+fn Parser.kind(self, reference: Reference) -> read Kind { @questions[reference.question].kind }
+
 // Only an earlier question can be mentioned, so no answer can depend on itself.
-fn Parser.reference(edit self) -> (Reference, Kind) {
-  claim if succeeds { last Parser.word returned word and word == result.0.question }
+fn Parser.reference(edit self) -> Reference {
+  claim if succeeds { last Parser.word returned word and word == result.question }
 
   // Each of the question's lists takes its item from the section that repeats for that list.
   claim if succeeds {
-    @questions.get(result.0.question) is some(named)
-      and result.0.depths.size == named.lists.size
-      and every at, depth in result.0.depths { @sections.get(depth)?.list == named.lists[at] }
+    @questions.get(result.question) is some(named)
+      and result.depths.size == named.lists.size
+      and every at, depth in result.depths { @sections.get(depth)?.list == named.lists[at] }
   }
 
   start = @next_offset()
@@ -130,7 +135,7 @@ fn Parser.reference(edit self) -> (Reference, Kind) {
     depths.push(depth)
   }
 
-  (Reference { question: name, depths }, question.kind)
+  Reference { question: name, depths }
 }
 
 // Adds a question, and returns its name.
@@ -150,6 +155,7 @@ fn Parser.question(edit self, keyword: Str) -> Text {
     else => :text
   }
 
+  if kind is :choice(choices) { @codes[name] = Set.of(choices.map(choice => choice.code)) }
   @questions[name] = Question { kind, wording, lists: @sections.map(section => section.list) }
   name
 }
@@ -168,11 +174,11 @@ fn Parser.bounds(edit self) -> Bounds {
 
 fn Parser.choices(edit self) -> List<Choice> {
   @input.expect_token("\{")
-  var choices = List<Choice>()
+  var choices = List<Choice>(), codes = Set<Text>()
   loop {
     start = @next_offset()
     code = @word("a choice's code")
-    if choices.any(choice => choice.code == code) {
+    if not codes.add(code) {
       fail @input.error_at(start, "there's already a choice called {code}")
     }
 
@@ -257,7 +263,7 @@ fn Parser.placeholder(edit self) -> Piece {
     }
   }
 
-  (reference, _) = @reference()
+  reference = @reference()
   if @input.eat_token("}") { return :quote(reference, none) }
   if not @input.eat("|") { fail @input.error("expected } or |") }
   var fallback = ""
