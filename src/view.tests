@@ -53,3 +53,16 @@ test "e exports the finished interviews, and leaves out one that has been reopen
   records = io.read_text("data/records.jsonl")
   expect records.contains("Bo") and not records.contains("Ann")
 }
+
+test "when a file has taken the last number, no interview is started, and the screen says so" {
+  io.make_folders("data")
+  Archive.new("data").save(Int.max_value(), two_cars())
+  expect screen_after("n").contains("Can't start an interview")
+}
+
+test "when a file has taken the last id, no item is added, and the screen says so" {
+  screen_after("nAnn\r40\ry")
+  saved = io.read_text("data/interview-1.json")
+  io.save("data/interview-1.json", saved.replace(`"next_id":0`, "\"next_id\":{Size.largest()}"))
+  expect screen_after("\rFiat\r").contains("This interview can't take any more items.")
+}
