@@ -66,3 +66,26 @@ test "when a file has taken the last id, no item is added, and the screen says s
   io.save("data/interview-1.json", saved.replace(`"next_id":0`, "\"next_id\":{Size.largest()}"))
   expect screen_after("\rFiat\r").contains("This interview can't take any more items.")
 }
+
+// Where each number stands in a saved file, outside its texts, as the offset of its first digit.
+fn number_offsets(saved: Str) -> List<Int> {
+  List.filled_by(saved.size, at => at).filter(at => {
+    at > 0 and saved[at].is_digit() and saved[at - 1] is ':' | '[' | ','
+  })
+}
+
+test "whichever number in the folder is set to an extreme, using it doesn't panic" {
+  io.make_folders("data")
+  Archive.new("data").save(1, two_cars())
+  saved = io.read_text("data/interview-1.json")
+  io.remove("data/interview-1.json")
+
+  extreme = each(Int.min_value(), -1, 0, Size.largest() - 1, Size.largest(), Int.max_value() - 1)
+  at = each(number_offsets(saved))
+  edited = "{saved[..at]}{extreme}{saved[saved.skip(at, ascii_set("0123456789"))..]}"
+  io.save("data/interview-{max(extreme, 1)}.json", edited)
+
+  // If it opens, this goes to the list of cars, adds two and finishes. Then it starts two more.
+  screen_after("\r\x1b[5~\x1b[AMini\rKia\r\r\x06\ry")
+  screen_after("en{escape}n")
+}
