@@ -53,7 +53,8 @@ fn number_of(file_name: Str) -> Int? {
 
 // Saves an interview under a new number, which it returns.
 pub fn Archive.add(self, interview: Interview) -> Int {
-  number = (@numbers().last() else 0) + 1
+  highest = @numbers().last() else 0
+  number = highest.checked_add(1) else fail io.error(@path(highest), :too_large)
   io.save_new(@path(number), encode(interview))
   number
 }

@@ -181,6 +181,9 @@ fn Form.enter_item(edit self, name: Str) {
     @change_list(:rename(item.id, name))
   } else if name.is_empty() {
     @reply(:answered(:listed))
+  } else if @interview.sheet.next_id == Size.largest() {
+    // Only a file that was edited by hand can have used up the ids.
+    @notice = "This interview can't take any more items."
   } else {
     @change_list(:add(name))
   }
