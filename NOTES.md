@@ -2,9 +2,15 @@
 
 ## Open questions about the spec
 - **Who skips?** "Skipped" is taken to mean that the questionnaire's conditions passed a question by. One that the interviewer passes by is "unanswered".
-- **May an interview be finished with gaps?** Yes, after a confirmation, since a respondent can always stop. The gaps are exported as "unanswered", and so are the questions that were waiting on them.
+- **May an interview be finished with gaps?** Yes, after a confirmation, since a respondent can always stop. The gaps are exported as "unanswered", and so are the questions that were waiting on them. So a record doesn't tell a question that was passed from one that never came up, and a list that was never ended is exported without its items.
 - **Are a deleted item's answers shelved?** No. They're erased, after a confirmation, because their questions can never apply again. An item that's added later under the same name starts empty.
-- **What if the questionnaire file is edited during fieldwork?** An interview keeps the questionnaire that it began with, so an edit only reaches new interviews.
+- **What if the questionnaire file is edited during fieldwork?** An interview keeps the questionnaire that it began with, so an edit only reaches new interviews. A record has only the survey's title, so it doesn't say which version was asked. Records could carry a version, or a folder could refuse a second questionnaire.
+- **Should clearing a reply, or editing a list's items, go to the first gap?** They don't, so that the new answer or the next item can be typed. An answer that's given after clearing counts as a first reply, and doesn't go back to an earlier gap.
+- **Should an answer be asked again when its wording changes?** It isn't. If the commute is corrected from car to bicycle, the 20 minutes that were given for the car stay, and are exported. They could be shelved or marked for checking.
+- **Should Enter alone keep a list's refusal?** It keeps any other question's, but it ends a list, so someone who steps through an interview with Enter turns a refused list into an answered one. It could ask first.
+- **Should passing a question by settle `is answered`?** It doesn't, so `if not (email is answered)` opens for a refusal or a skip, but not when the interviewer passes the question by.
+- **May an interview's number be used again?** A new one takes the highest in the folder plus one. So if the last file is moved out, the next respondent gets its number, and moving it back would replace their file. A counter in the folder would prevent that.
+- **Who may read the answers?** The files get the system's usual permissions, which often let every user of the machine read them. They could be private to the interviewer.
 
 ## Rules that must always hold
 1. A shelved answer has no effect on which questions are asked, on their wording or on the export.
@@ -26,4 +32,6 @@
 - Only one `run` can use a folder at a time, but `export` works beside it.
 - An interview's file that can't be read is listed as unreadable and left alone. Nothing is exported until it's mended or moved out of the folder. That includes a file in which two items have the same id.
 - A `for` can't be inside another over the same list, and blocks or conditions can't nest more than 1,000 deep. `and`, `or`, `not` and `count` can't be names.
+- A key that comes within 50 ms of Esc is read as Alt and that key.
+- A stray backslash, or a `{` after a quotation's bar, isn't a mistake in the questionnaire of an interview that's already saved. The backslash is dropped, and the brace is shown.
 - The exit code is 1 for a failure, 2 for a wrong command line and 130 after Ctrl-C.
