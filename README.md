@@ -75,5 +75,5 @@ These hold for calls that return. Four things are checked on every call instead:
 ## What's tested
 - Random corrections are compared with two models. One routes the sample by hand. The other reads drawn questionnaires, which repeat several times over one list and nest unrelated lists, and it checks the wording too.
 - Drawn runs of starting, finishing, reopening and resuming, with kills, power cuts and a full disk, are typed in, and the export is compared with a plain list after each visit.
-- Every word of a drawn question, and of its choices or items, has to be readable on screens from 40 by 14 up. Quoted text has to be read exactly or refused, and a questionnaire in time that's in proportion to its size.
+- Every word of a drawn question, and of its choices or items, has to be readable on screens from 40 by 14 up. Quoted text has to be read exactly or refused. The time to read a questionnaire has to grow no faster than its size.
 - Other tests save on a failing disk, damage the files, export while an interview is being changed, and type into the built program, with up to 6,000 questions.
