@@ -1,14 +1,7 @@
 # Notes
 
 ## Open questions about the spec
-- **Who skips?** "Skipped" is taken to mean that the questionnaire's conditions passed a question by. One that the interviewer passes by is "unanswered".
-- **May an interview be finished with gaps?** Yes, after a confirmation, since a respondent can always stop. The gaps are exported as "unanswered", and so are the questions that were waiting on them. So a record doesn't tell a question that was passed from one that never came up, and a list that was never ended is exported without its items.
-- **Are a deleted item's answers shelved?** No. They're erased, after a confirmation, because their questions can never apply again. An item that's added later under the same name starts empty.
-- **What if the questionnaire file is edited during fieldwork?** An interview keeps the questionnaire that it began with, so an edit only reaches new interviews. A record has only the survey's title, so it doesn't say which version was asked. Records could carry a version, or a folder could refuse a second questionnaire.
-- **Should clearing a reply, or editing a list's items, go to the first gap?** They don't, so that the new answer or the next item can be typed. An answer that's given after clearing counts as a first reply, and doesn't go back to an earlier gap.
-- **Should an answer be asked again when its wording changes?** It isn't. If the commute is corrected from car to bicycle, the 20 minutes that were given for the car stay, and are exported. They could be shelved or marked for checking.
 - **Should Enter alone keep a list's refusal?** It keeps any other question's, but it ends a list, so someone who steps through an interview with Enter turns a refused list into an answered one. It could ask first.
-- **Should passing a question by settle `is answered`?** It doesn't, so `if not (email is answered)` opens for a refusal or a skip, but not when the interviewer passes the question by.
 - **May an interview's number be used again?** A new one takes the highest in the folder plus one. So if the last file is moved out, the next respondent gets its number, and moving it back would replace their file. A counter in the folder would prevent that.
 - **Who may read the answers?** The files get the system's usual permissions, which often let every user of the machine read them. They could be private to the interviewer.
 
@@ -22,7 +15,13 @@
 7. The export has every finished interview, once, and no other.
 
 ## Other rules
-- A first reply goes on to the next gap, and not back to one that the interviewer has passed. Ending a list again counts as a correction. Clearing a reply, or adding, renaming or deleting an item, stays on that question.
+- "Skipped" means that the questionnaire's conditions passed a question by. One that the interviewer passes by is "unanswered", and doesn't settle `is answered`: `if not (email is answered)` opens only for a refusal or a skip.
+- An interview may be finished with gaps, after a confirmation. The gaps are exported as "unanswered", and so are the questions that never came up because of them. A list that wasn't ended is exported as "unanswered", without its items.
+- A deleted item's answers are erased, after a confirmation. An item that's added later under the same name starts empty.
+- An interview keeps the questionnaire that it began with, so an edit to the file only reaches new interviews. A record has the survey's title, and doesn't say which version was asked.
+- An answer stays when its wording changes. If the commute is corrected from car to bicycle, the 20 minutes that were given for the car are still exported.
+- A first reply goes on to the next gap, and not back to one that the interviewer has passed. Ending a list again counts as a correction.
+- Clearing a reply, or adding, renaming or deleting an item, stays on that question. An answer that's given after clearing counts as a first reply.
 - A resumed interview opens at its first gap. Text that was typed but not entered isn't kept.
 - Refusing a question or clearing it erases its answer. A list keeps its items, which return with their answers when it's ended again. Adding an item withdraws a refusal.
 - A list opens its sections once it has been ended. One that's skipped, refused or unanswered has no repeated questions in the record.
