@@ -3,8 +3,9 @@ import random
 import system { FakeDisk }
 import extra/tui { Frame }
 import ./archive { Archive }
-import ./helpers { blank_interview, label, two_cars }
+import ./helpers { blank_interview, cars_survey, find, label, two_cars }
 import ./parser
+import ./route { Status }
 
 with Fs, Disk, FileInfo, FileControl = FakeDisk.new()
 
@@ -14,6 +15,9 @@ const page_up = "\x1b[5~"
 const back_tab = "\x1b[Z"
 const read_on = "\x0e"
 const read_back = "\x10"
+const refuse = "\x12"
+const clear = "\x18"
+const to_cars = page_up + down
 
 fn open(interview: Interview) -> Form {
   io.make_folders("data")
@@ -69,6 +73,52 @@ test "an item is deleted after y, and kept after n" {
   expect screen.contains("Delete Fiat?")
   expect screen_after(edit form, "n").contains("Fiat and Saab")
   expect not screen_after(edit form, "\x04y").contains("Fiat")
+}
+
+fn Form.place(self) -> Text { label(@interview, @at) }
+
+fn Form.status(self, step: Str) -> Status { @interview.route.steps[find(@interview, step)].status }
+
+fn Form.cars(self) -> List<Text> {
+  @interview.route.steps[find(@interview, "cars")].items.map(item => item.name)
+}
+
+test "stepping through a finished interview with Enter keeps a list's refusal" {
+  archive = Archive.new("data")
+  var form = open(Interview.new(parser.parse(cars_survey)))
+  screen_after(edit form, "Ann\r{refuse}n\r")
+  exported = archive.records()
+  expect exported[0].contains(`"cars","about":[],"status":"refused"`)
+  expect exported[0].contains(`"why","about":[],"status":"skipped"`)
+
+  form = open(archive.load(1))
+  screen_after(edit form, "{page_up}\r\r")
+  expect form.place() == "more" and form.interview.finished_at is not none
+  expect archive.records() == exported
+}
+
+// Bo has listed a Fiat from 1999, and then refused to name any cars.
+fn withdrawn_fiat() -> Form {
+  var form = open(Interview.new(parser.parse(cars_survey)))
+  screen_after(edit form, "Bo\rFiat\r\r1999\rn{to_cars}{refuse}")
+  form
+}
+
+test "Enter leaves a refused list's items out, until it's cleared and ended" {
+  var form = withdrawn_fiat()
+  expect screen_after(edit form, "{to_cars}\r").contains("1 shelved")
+  expect form.place() == "more" and form.status("cars") == :refused
+
+  screen_after(edit form, "{to_cars}{clear}\r")
+  expect form.status("cars") == :answered(:listed) and form.cars() == ["Fiat"]
+  expect form.status("year/Fiat") == :answered(:number(1999)) and form.place() == "end"
+}
+
+test "adding an item to a refused list, and ending it, brings back the others" {
+  var form = withdrawn_fiat()
+  screen_after(edit form, "{to_cars}Audi\r\r")
+  expect form.cars() == ["Fiat", "Audi"] and form.status("year/Fiat") == :answered(:number(1999))
+  expect form.place() == "year/Audi"
 }
 
 test "a choice that has no key is reached with Tab" {

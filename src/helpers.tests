@@ -5,6 +5,15 @@ import ./sheet { Reply }
 
 pub const sample: Str = embed "../examples/travel.survey"
 
+pub const cars_survey = """
+  survey "Cars"
+  text name "Your name?"
+  list cars "Which cars?"
+  for car in cars \{ number year "When was the \{car} built?" }
+  if count(cars) = 0 \{ text why "Why no car?" }
+  yesno more "Anything else?"
+  """
+
 pub fn choice(code: Str) -> Reply { :answered(:choice(code)) }
 pub fn number(n: Int) -> Reply { :answered(:number(n)) }
 pub fn text(words: Str) -> Reply { :answered(:text(words)) }
