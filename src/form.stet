@@ -4,7 +4,7 @@ import unicode
 import ./archive { Archive }
 import ./interview { Interview, ListChange }
 import ./questionnaire { Bounds, Kind }
-import ./sheet { Item, Reply }
+import ./sheet { Item, Reply, Slot }
 
 pub type Confirmation = delete(Item) | finish
 
@@ -115,6 +115,21 @@ fn cycle(picked: Size?, count: Size, is_forward: Bool) -> Size? {
 }
 
 pub fn Form.enter(edit self, now: Moment) {
+  spec before = (old self).interview
+  spec is_alone = unicode.trim(old @typed).is_empty() and old @picked is none
+
+  // Enter alone never changes a refusal, on this question or any other.
+  claim every slot: Slot {
+    if is_alone and before.sheet.entry(slot).reply is :refused {
+      @interview.sheet.entry(slot) == before.sheet.entry(slot)
+    }
+  }
+
+  // On a refused question it's no change at all, so a finished interview stays finished.
+  claim if is_alone and before.route.steps.get(old @at)?.status == :refused {
+    identical(@interview, before) and Archive.save never called
+  }
+
   typed = copy unicode.trim(@typed)
   match copy @kind() else return @ask_to_finish(now) {
     :list => @enter_item(typed)

@@ -39,6 +39,21 @@ test "Enter alone never makes up an answer" {
   expect form.place() == step and form.status(step) == :unanswered
 }
 
+test "on any refused question, Enter alone changes nothing, and goes to the next that applies" {
+  var interview = two_cars()
+  steps = copy interview.route.steps
+  at = each(List.filled_by(steps.size, at => at).filter(at => steps[at].status.applies()))
+  _ = interview.reply(at, :refused)
+  interview.finish(now)
+
+  var form = form_at(interview, label(interview, at))
+  form.type_in(each("", " "))
+  expect form.interview.sheet == interview.sheet and form.interview.finished_at == now
+
+  later = interview.route.steps[at + 1..]
+  expect form.at == at + 1 + (later.find_where(step => step.status.applies()) else later.size)
+}
+
 test "moving passes over what doesn't apply, and stops at each end" {
   var form = form_at(two_cars(), "age")
   form.move(1)
