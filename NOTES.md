@@ -1,7 +1,6 @@
 # Notes
 
 ## Open questions about the spec
-- **Should Enter alone keep a list's refusal?** It keeps any other question's, but it ends a list, so someone who steps through an interview with Enter turns a refused list into an answered one. It could ask first.
 - **May an interview's number be used again?** A new one takes the highest in the folder plus one. So if the last file is moved out, the next respondent gets its number, and moving it back would replace their file. A counter in the folder would prevent that.
 - **Who may read the answers?** The files get the system's usual permissions, which often let every user of the machine read them. They could be private to the interviewer.
 
@@ -13,6 +12,7 @@
 5. After a correction, the form goes to the first question that applies and has no reply.
 6. An answer that the screen shows as recorded is still there when the interview is resumed, even after a crash.
 7. The export has every finished interview, once, and no other.
+8. Pressing Enter alone never changes a refusal, on any kind of question.
 
 ## Other rules
 - "Skipped" means that the questionnaire's conditions passed a question by. One that the interviewer passes by is "unanswered", and doesn't settle `is answered`: `if not (email is answered)` opens only for a refusal or a skip.
@@ -23,7 +23,8 @@
 - A first reply goes on to the next gap, and not back to one that the interviewer has passed. Ending a list again counts as a correction.
 - Clearing a reply, or adding, renaming or deleting an item, stays on that question. An answer that's given after clearing counts as a first reply.
 - A resumed interview opens at its first gap. Text that was typed but not entered isn't kept.
-- Refusing a question or clearing it erases its answer. A list keeps its items, which return with their answers when it's ended again. Adding an item withdraws a refusal.
+- Refusing a question or clearing it erases its answer. A list keeps its items, which return with their answers when it's ended again.
+- On a refused question, a list included, Enter with nothing typed or picked goes to the next question that applies. That isn't a change. A list's refusal is withdrawn by adding an item, or by clearing the reply and ending the list.
 - A list opens its sections once it has been ended. One that's skipped, refused or unanswered has no repeated questions in the record.
 - Two items may have the same name.
 - Changing a finished interview reopens it, and it isn't exported until it's finished again. Giving the same reply again, or clearing a question that has none, isn't a change.

@@ -11,7 +11,7 @@ The first screen lists the interviews: `n` starts one, Enter opens one, `e` expo
 | In an interview | |
 |-|-|
 | `y`, `n`, `1` to `9`, `a` to `z` | Answer with that choice |
-| Enter | Record what's typed. In a list, it adds an item, and Enter alone ends the list |
+| Enter | Record what's typed. In a list, it adds an item, and Enter alone ends the list. On any refused question, Enter alone keeps the refusal and moves on |
 | Up, Down, Page Up, Page Down | Go to another question, to correct it or to leave this one unanswered |
 | Tab, Shift-Tab | Pick a choice or an item, or edit the recorded answer |
 | Ctrl-N, Ctrl-P | Read on or go back, in a question that's too long for the screen |
@@ -66,6 +66,7 @@ The *route* is the list of questions, each with its status and answer. Condition
 | Items | No two items share an id. A new one starts with no answers, a new name goes to the item that's renamed and no other, and a deleted one takes just its own answers with it. | That the item which is picked on the screen is the one that's changed |
 | Mentions | A condition, a quotation or a `for` reads a step of the question that it names, and that step is about none but the current items. The parser ties a mention to the sections over the question's own lists, and `{car}` to the section of that name. | That the parser keeps track of which sections it's inside, that the step is always there, and how a choice or a list is read out |
 | Corrections | After an answer or a refusal is replaced by another and saved, the form is at the first gap, or at Finish if there's none. Clearing a reply or editing a list's items stays on the question instead. | The keys and the screens, including that what's typed or picked is the answer that's stored |
+| Refusals | Enter, with nothing typed or picked, changes no refusal, on the current question or any other. On a refused question it changes and saves nothing, so a finished interview stays finished. | That it then moves on, and that the key reaches the form as Enter |
 | Records | A record has an entry for each step, in order, with that step's own question, items, status and value. Only an answered one has a value. | Writing that as JSON text |
 | Saving | The form only shows a change once it has been saved. If what was saved is read back, it has the same answers, and is finished if it was. | That each interview has a file of its own, which can be read back, and survives a crash or a power cut |
 | Export | It has one record for each finished interview whose file is listed in the folder, in order, and no other. If one can't be read, it fails. A new interview isn't finished, and a finished one is reopened by any change, but not by the same reply again. | Numbering new interviews, which keys finish one, and exporting beside a run |

@@ -195,7 +195,8 @@ fn Form.enter_item(edit self, name: Str) {
     if name.is_empty() { return @ask_to_delete() }
     @change_list(:rename(item.id, name))
   } else if name.is_empty() {
-    @reply(:answered(:listed))
+    is_refused = @interview.route.steps[@at].status is :refused
+    if is_refused { @keep_reply() } else { @reply(:answered(:listed)) }
   } else if @interview.sheet.next_id == Size.largest() {
     // Only a file that was edited by hand can have used up the ids.
     @notice = "This interview can't take any more items."

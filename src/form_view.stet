@@ -203,6 +203,8 @@ fn hint(kind: Kind, status: Status, is_picking: Bool) -> Text {
   match kind {
     :choice(_) => "Press a choice's key, or Tab to it and press Enter."
     :list if is_picking => "Edit the name and press Enter, or press ^D to delete this item."
+    :list if status is :refused =>
+      "Enter alone keeps the refusal. To withdraw it, add an item, or press ^X and then Enter."
     :list => "Enter adds an item, and Enter alone ends the list. Tab picks one to change."
     _ if status is :answered(_) =>
       "Type a new answer, or press Tab to edit this one. Enter keeps it."

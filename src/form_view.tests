@@ -121,6 +121,14 @@ test "adding an item to a refused list, and ending it, brings back the others" {
   expect form.place() == "year/Audi"
 }
 
+test "the hint under a refused list says what Enter does, and how to withdraw the refusal" {
+  var form = withdrawn_fiat()
+  screen = screen_after(edit form, to_cars)
+  expect screen.contains("Enter alone keeps the refusal. To withdraw it, add an item, or press ^X")
+  expect not screen.contains("ends the list")
+  expect screen_after(edit form, clear).contains("Enter alone ends the list.")
+}
+
 test "a choice that has no key is reached with Tab" {
   choices = List.filled_by(40, n => "c{n} \"Choice {n}\"").join(" ")
   var form =
@@ -169,7 +177,11 @@ test "every word of a question and its choices or items can be read, and what's 
     for name in options { interview.change_list(0, :add(name)) }
   }
 
+  // A refused list has a longer hint, which leaves less room.
+  if rng.below(2) == 0 { _ = interview.reply(0, :refused) }
+
   var form = open(interview), session = ui.Session.new((40 + rng.below(80), 14 + rng.below(26)))
+  form.move(-1)
   expect_readable(edit session, edit form, wording)
   for at, option in options {
     session.send_keys("\t")

@@ -16,6 +16,13 @@ pub type Interview {
   claim identical(@route, follow(@questionnaire, @sheet))
   claim @sheet.ids_are_distinct()
 
+  // A question that applies is shown as refused just when a refusal is stored for it.
+  claim every step in @route.steps {
+    if step.status.applies() {
+      (step.status is :refused) == (@sheet.entry(step.slot).reply is :refused)
+    }
+  }
+
 pub type ListChange = add(name: Text) | rename(ItemId, name: Text) | delete(ItemId)
 
 pub fn Interview.new(take questionnaire: Questionnaire) -> Interview {
