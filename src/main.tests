@@ -1,17 +1,21 @@
 // These tests run the real main on a simulated machine.
+import json
 import tasks
 import extra/tui
 import server/scenarios {
-  CommandResult, HostProcess, becomes_true, run_command, start_command, write_file,
+  CommandResult, HostProcess, becomes_true, read_file, remove_file, run_command, start_command,
+  write_file,
 }
-import ./helpers { sample }
+import ./helpers { cars_survey, sample }
 
 fn with_machine(scene: fn()) {
-  files = [("travel", sample), ("broken", "survey \"A\"\nif x = 1 \{ }")]
+  files = [("travel", sample), ("cars", cars_survey), ("broken", "survey \"A\"\nif x = 1 \{ }")]
   scenarios.run(main, autostart: false, files: files.map(x => (x.0, x.1.bytes)), scene)
 }
 
-fn start() -> HostProcess { start_command("run travel data", has_terminal: true) }
+fn start(survey: Str = "travel") -> HostProcess {
+  start_command("run {survey} data", has_terminal: true)
+}
 
 fn screen(app: HostProcess) -> Text {
   var pane = tui.Pane.new(80, 24, 0)
@@ -133,5 +137,68 @@ test "exports beside a run have each interview once, and never one that's half c
     )
     lines = run_command("export data").stdout.lines().map(line => copy line)
     expect lines.size == 2 and lines[0] == finished[0] and lines[1].contains(`"value":"Di"`)
+  })
+}
+
+// Runs the program for one whole interview, which has to get this number.
+fn interview_as(number: Int, name: Str) {
+  app = start("cars")
+  press(app, "n{name}\r\x12n\r", "Interview {number} is finished.")
+  app.type_text("q")
+  expect app.wait_for_exit(5s) == 0
+}
+
+fn move_out(number: Int) -> ignorable Text {
+  contents = read_file("data/interview-{number}.json") else panic("the interview has a file")
+  remove_file("data/interview-{number}.json")
+  contents
+}
+
+// The number and the name in each record.
+fn exported_names() -> List<Text> {
+  run_command("export data").stdout.lines().map(line => {
+    record = json.parse(line)
+    "{record.at("interview").int()} {record.at("answers").item(0).at("value").text()}"
+  })
+}
+
+test "a number isn't given again when its file has been moved out" with scenarios {
+  with_machine(() => {
+    interview_as(1, "Ann")
+    interview_as(2, "Bo")
+    second = move_out(2)
+    interview_as(3, "Cy")
+    write_file("data/interview-2.json", second)
+    expect exported_names() == ["1 Ann", "2 Bo", "3 Cy"]
+
+    for number in 1..=3 { move_out(number) }
+    interview_as(4, "Di")
+    write_file("data/interview-9.json", second)
+    interview_as(10, "Ed")
+    expect exported_names() == ["4 Di", "9 Bo", "10 Ed"]
+  })
+}
+
+test "a folder that has only interviews goes by them, and then remembers, even after a kill"
+    with scenarios {
+  with_machine(() => {
+    // The program wrote and printed these before folders remembered their numbers.
+    saved = `{"questionnaire":"survey \"Cars\" text name \"Your name?\"","sheet":{"entries":[`
+      + `[{"question":"name","items":[]},{"reply":{"answered":{"text":"Ann"}},"items":[]}]`
+      + `],"next_id":0},"finished_at":"2027-01-06T07:21:32.655091Z"}`
+    record = `"survey":"Cars","finished":"2027-01-06T07:21:32.655091Z","answers":[`
+      + `{"question":"name","about":[],"status":"answered","value":"Ann"}]}`
+    for number in [1, 2] { write_file("data/interview-{number}.json", saved) }
+    expect run_command("export data").stdout
+      == "\{\"interview\":1,{record}\n\{\"interview\":2,{record}\n"
+
+    app = start("cars")
+    press(app, "\r", "interview 1, finished")
+    press(app, "\x1b", "Interview 1 is finished.")
+    press(app, "n", "interview 3")
+    app.signal(:kill)
+    _ = app.wait_for_exit(5s)
+    move_out(3)
+    interview_as(4, "Di")
   })
 }
