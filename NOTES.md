@@ -1,7 +1,6 @@
 # Notes
 
 ## Open questions about the spec
-- **May an interview's number be used again?** A new one takes the highest in the folder plus one. So if the last file is moved out, the next respondent gets its number, and moving it back would replace their file. A counter in the folder would prevent that.
 - **Who may read the answers?** The files get the system's usual permissions, which often let every user of the machine read them. They could be private to the interviewer.
 
 ## Rules that must always hold
@@ -13,6 +12,7 @@
 6. An answer that the screen shows as recorded is still there when the interview is resumed, even after a crash.
 7. The export has every finished interview, once, and no other.
 8. Pressing Enter alone never changes a refusal, on any kind of question.
+9. A folder never gives one number to two interviews, whichever interview files are moved out, even after a crash. README.md gives the limit for a folder that has no counter.json.
 
 ## Other rules
 - "Skipped" means that the questionnaire's conditions passed a question by. One that the interviewer passes by is "unanswered", and doesn't settle `is answered`: `if not (email is answered)` opens only for a refusal or a skip.

@@ -20,6 +20,13 @@ The first screen lists the interviews: `n` starts one, Enter opens one, `e` expo
 | Ctrl-G, Ctrl-F | Go to the first gap, or to Finish |
 | Esc | Drop what's typed, or else suspend the interview |
 
+## The folder
+Each interview is a file, such as interview-2.json. A new one's number is one above the highest that the folder has given out or has a file for, so a file can be moved out and put back later. A crash or a failed save may pass over a number, but doesn't repeat one.
+
+The folder remembers its highest number in counter.json, as in `{"last_number":2}`. If that can't be read, no interview can be started until it's mended, but the others still open and export.
+
+**A folder with no counter.json goes by the files that are there.** That's so if it was deleted, or if an earlier version of the program wrote the folder. It's made when the next interview starts, so put back any files that were moved out before then, or their numbers may be given again.
+
 ## Questionnaires
 [examples/travel.survey](examples/travel.survey) is a longer one.
 
@@ -69,12 +76,14 @@ The *route* is the list of questions, each with its status and answer. Condition
 | Refusals | Enter, with nothing typed or picked, changes no refusal, on the current question or any other. On a refused question it changes and saves nothing, so a finished interview stays finished. | That it then moves on, and that the key reaches the form as Enter |
 | Records | A record has an entry for each step, in order, with that step's own question, items, status and value. Only an answered one has a value. | Writing that as JSON text |
 | Saving | The form only shows a change once it has been saved. If what was saved is read back, it has the same answers, and is finished if it was. | That each interview has a file of its own, which can be read back, and survives a crash or a power cut |
-| Export | It has one record for each finished interview whose file is listed in the folder, in order, and no other. If one can't be read, it fails. A new interview isn't finished, and a finished one is reopened by any change, but not by the same reply again. | Numbering new interviews, which keys finish one, and exporting beside a run |
+| Numbering | A new interview's number is one above the highest of the counter that was read and the files that were listed. Its file is only made once saving that number in the counter has succeeded. | Reading the counter back, that it survives a crash or a power cut, and that runs take turns. So it's only tested that no number is given twice |
+| Export | It has one record for each finished interview whose file is listed in the folder, in order, and no other. If one can't be read, it fails. A new interview isn't finished, and a finished one is reopened by any change, but not by the same reply again. | Which keys finish an interview, and exporting beside a run |
 
 These hold for calls that return. Four things are checked on every call instead: that a question which is changed applies, that its answer fits it, that an item which is renamed or deleted is in its list, and that no question is asked twice about the same items.
 
 ## What's tested
 - Random corrections are compared with two models. One routes the sample by hand. The other reads drawn questionnaires, which repeat several times over one list and nest unrelated lists, and it checks the wording too.
 - Drawn runs of starting, finishing, reopening and resuming, with kills, power cuts and a full disk, are typed in, and the export is compared with a plain list after each visit.
+- Interviews are started on a disk that fails and loses power, while files are moved out and in, and each number is compared with all that came before.
 - Every word of a drawn question, and of its choices or items, has to be readable on screens from 40 by 14 up. Quoted text has to be read exactly or refused. The time to read a questionnaire has to grow no faster than its size.
 - Other tests save on a failing disk, damage the files, export while an interview is being changed, and type into the built program, with up to 6,000 questions.

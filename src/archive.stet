@@ -17,11 +17,26 @@ Damaged is Shown {
   fn text(self) -> LogLine { "interview-{@number}.json is damaged" }
 }
 
+// The folder's memory of the highest number that it has given out, which outlasts that interview's
+// file.
+data Counter { last_number: InterviewNumber }
+Counter is Json { is_saved = true }
+
+type InterviewNumber = Int where it > 0
+
+pub data DamagedCounter {}
+
+DamagedCounter is Shown {
+  fn text(self) -> LogLine { "counter.json is damaged" }
+}
+
 pub type Archive { folder: Path }
 
 pub fn Archive.new(take folder: Path) -> Archive { Archive { folder } }
 
 fn Archive.path(self, number: Int) -> Path { "{@folder}/interview-{number}.json" }
+
+fn Archive.counter_path(self) -> Path { "{@folder}/counter.json" }
 
 // The numbers of the interviews in the folder, in order.
 pub fn Archive.numbers(self) -> List<Int> {
@@ -51,12 +66,55 @@ fn number_of(file_name: Str) -> Int? {
   if number > 0 and file_name == "interview-{number}.json" { number } else { none }
 }
 
-// Saves an interview under a new number, which it returns.
+// Saves an interview under a new number, which it returns. The caller has to hold the folder's
+// lock.
 pub fn Archive.add(self, interview: Interview) -> Int {
-  highest = @numbers().last() else 0
-  number = highest.checked_add(1) else fail io.error(@path(highest), :too_large)
+  claim if succeeds {
+    last Archive.last_number returned remembered
+      and last Archive.numbers returned listed
+      and result == max(remembered, listed.last() else 0) + 1
+      and every number in listed { number < result }
+  }
+
+  // A number is remembered before it's used, so a crash can pass over one, but can't repeat it.
+  claim before io.save_new(path, _, _) {
+    last Archive.remember(_, number) returned _ and path == @path(number)
+  }
+
+  claim if succeeds {
+    last Archive.remember(_, number) returned _ and number == result and io.save_new returned _
+  }
+
+  remembered = @last_number()
+  highest = max(remembered, @numbers().last() else 0)
+  number = highest.checked_add(1) else fail io.error(
+    if highest == remembered { @counter_path() } else { @path(highest) },
+    :too_large,
+  )
+
+  @remember(number)
   io.save_new(@path(number), encode(interview))
   number
+}
+
+// This is 0 if the folder has no counter. A link to one that's missing is a failure.
+fn Archive.last_number(self) -> Int {
+  if not io.exists(@counter_path()) { return 0 }
+  contents = io.read(@counter_path())
+  counter = json.decode_saved<Counter>(contents) catch _ { fail DamagedCounter {} }
+  counter.last_number
+}
+
+fn Archive.remember(self, number: InterviewNumber) {
+  claim if succeeds {
+    any io.save(path, contents, durable) returned _ {
+      path == @counter_path()
+        and contents == json.encode(Counter { last_number: number })
+        and durable
+    }
+  }
+
+  io.save(@counter_path(), json.encode(Counter { last_number: number }))
 }
 
 pub fn Archive.save(self, number: Int, interview: Interview) {

@@ -1,3 +1,4 @@
+import file_details
 import io
 import system { FakeDisk }
 import ./archive { Archive }
@@ -58,6 +59,48 @@ test "when a file has taken the last number, no interview is started, and the sc
   io.make_folders("data")
   Archive.new("data").save(Int.max_value(), two_cars())
   expect screen_after("n").contains("Can't start an interview")
+}
+
+test "when the counter has reached the last number, the screen names it" {
+  io.make_folders("data")
+  io.save("data/counter.json", "\{\"last_number\":{Int.max_value()}}")
+  expect screen_after("n").contains(`Can't start an interview: "data/counter.json"`)
+}
+
+test "a damaged counter stops new interviews, and the others can be changed and exported" {
+  screen_after("nAnn\r\x06\ry")
+  damaged = each(
+    "",
+    "oops",
+    "\{}",
+    `{"last_number":1`,
+    `{"last_number":0}`,
+    `{"last_number":-1}`,
+    `{"last_number":1.5}`,
+    `{"last_number":99999999999999999999}`,
+  )
+  io.save("data/counter.json", damaged)
+  expect screen_after("n").contains("Can't start an interview: counter.json is damaged")
+  expect Archive.new("data").numbers() == [1] and io.read_text("data/counter.json") == damaged
+
+  expect screen_after("\r\x1b[AAnna\r\x06\rye").contains("Exported 1 record ")
+  expect io.read_text("data/records.jsonl").contains("Anna")
+}
+
+type Obstacle = denied | folder | broken_link
+
+test "a counter that can't be opened isn't taken for a missing one" {
+  screen_after("nAnn\r")
+  obstacle = each(Obstacle.all)
+  if obstacle is not :denied { io.remove("data/counter.json") }
+  match obstacle {
+    :denied => file_details.chmod("data/counter.json", 0)
+    :folder => io.make_folders("data/counter.json")
+    :broken_link => file_details.make_symlink("lost.json", "data/counter.json")
+  }
+
+  expect screen_after("n").contains(`Can't start an interview: "data/counter.json"`)
+  expect Archive.new("data").numbers() == [1]
 }
 
 test "when a file has taken the last id, no item is added, and the screen says so" {
