@@ -1,10 +1,12 @@
 // These tests run the real main on a simulated machine.
+import file_details
+import io
 import json
 import tasks
 import extra/tui
 import server/scenarios {
-  CommandResult, HostProcess, becomes_true, read_file, remove_file, run_command, start_command,
-  write_file,
+  CommandResult, HostProcess, becomes_true, main_host, read_file, remove_file, run_command,
+  start_command, write_file,
 }
 import ./helpers { cars_survey, sample }
 
@@ -200,5 +202,20 @@ test "a folder that has only interviews goes by them, and then remembers, even a
     _ = app.wait_for_exit(5s)
     move_out(3)
     interview_as(4, "Di")
+  })
+}
+
+fn mode_of(path: Path) -> Int? {
+  main_host().run_function(() => file_details.metadata(path, false)?.mode)
+}
+
+test "the folder, and every file in it, is private to the user" with scenarios {
+  with_machine(() => {
+    press(start("cars"), "nAnn\r\x12n\re", "Exported 1 record")
+    expect mode_of("data") == 0o700
+
+    names = main_host().run_function(() => io.list_names("data"))
+    expect names.has("interview-1.json") and names.has("records.jsonl")
+    for name in names { expect mode_of("data/{name}") == 0o600 }
   })
 }
