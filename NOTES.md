@@ -1,7 +1,7 @@
 # Notes
 
 ## Open questions about the spec
-- **Who may read the answers?** The files get the system's usual permissions, which often let every user of the machine read them. They could be private to the interviewer.
+None.
 
 ## Rules that must always hold
 1. A shelved answer has no effect on which questions are asked, on their wording or on the export.
@@ -13,6 +13,7 @@
 7. The export has every finished interview, once, and no other.
 8. Pressing Enter alone never changes a refusal, on any kind of question.
 9. A folder never gives one number to two interviews, whichever interview files are moved out, even after a crash. README.md gives the limit for a folder that has no counter.json.
+10. Nothing that the program creates can be read by another user. A file or folder that already exists keeps its permissions.
 
 ## Other rules
 - "Skipped" means that the questionnaire's conditions passed a question by. One that the interviewer passes by is "unanswered", and doesn't settle `is answered`: `if not (email is answered)` opens only for a refusal or a skip.

@@ -27,6 +27,8 @@ The folder remembers its highest number in counter.json, as in `{"last_number":2
 
 **A folder with no counter.json goes by the files that are there.** That's so if it was deleted, or if an earlier version of the program wrote the folder. It's made when the next interview starts, so put back any files that were moved out before then, or their numbers may be given again.
 
+Every file and folder that the program creates is private to the user who runs it (modes 600 and 700). Those that already exist keep their permissions, so a team can share them with `chmod`. That has to include counter.json and each new interview, since nobody can start an interview without reading and writing the first, or export without reading all of the second. If you send `export`'s output to a file, your shell sets that file's permissions.
+
 ## Questionnaires
 [examples/travel.survey](examples/travel.survey) is a longer one.
 
@@ -86,4 +88,5 @@ These hold for calls that return. Four things are checked on every call instead:
 - Drawn runs of starting, finishing, reopening and resuming, with kills, power cuts and a full disk, are typed in, and the export is compared with a plain list after each visit.
 - Interviews are started on a disk that fails and loses power, while files are moved out and in, and each number is compared with all that came before.
 - Every word of a drawn question, and of its choices or items, has to be readable on screens from 40 by 14 up. Quoted text has to be read exactly or refused. The time to read a questionnaire has to grow no faster than its size.
+- All that a run creates has to be private, under a umask of 022 or 000, and what was shared has to stay so.
 - Other tests save on a failing disk, damage the files, export while an interview is being changed, and type into the built program, with up to 6,000 questions.

@@ -75,6 +75,9 @@ fn export(folder: Path) -> u8 {
 }
 
 fn main() -> u8 {
+  // Respondents are promised confidence. A file or folder that exists keeps its permissions.
+  system.private_file_modes()
+
   command = cli.read<Command>("interviewer") catch e { return cli.report(e) }
   {
     match command {

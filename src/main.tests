@@ -211,11 +211,13 @@ fn mode_of(path: Path) -> Int? {
 
 test "the folder, and every file in it, is private to the user" with scenarios {
   with_machine(() => {
-    press(start("cars"), "nAnn\r\x12n\re", "Exported 1 record")
-    expect mode_of("data") == 0o700
+    expect mode_of("answers") is none
+    app = start_command("run cars answers", has_terminal: true)
+    press(app, "nAnn\r\x12n\re", "Exported 1 record")
+    expect mode_of("answers") == 0o700
 
-    names = main_host().run_function(() => io.list_names("data"))
+    names = main_host().run_function(() => io.list_names("answers"))
     expect names.has("interview-1.json") and names.has("records.jsonl")
-    for name in names { expect mode_of("data/{name}") == 0o600 }
+    for name in names { expect mode_of("answers/{name}") == 0o600 }
   })
 }
