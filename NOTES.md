@@ -14,6 +14,8 @@ None.
 8. Pressing Enter alone never changes a refusal, on any kind of question.
 9. A folder never gives one number to two interviews, whichever interview files are moved out, even after a crash. README.md gives the limit for a folder that has no counter.json.
 10. Nothing that the program creates can be read by another user. A file or folder that already exists keeps its permissions.
+11. What was said about one choice of a `multi` never ends up on another. While the choice is out of the answer, it affects no condition, wording or record, and it all returns with the choice, even after resuming.
+12. A `multi`'s recorded answer has only its question's choices, each once: at least one, no more than the limit, and an exclusive one only by itself.
 
 ## Other rules
 - "Skipped" means that the questionnaire's conditions passed a question by. One that the interviewer passes by is "unanswered", and doesn't settle `is answered`: `if not (email is answered)` opens only for a refusal or a skip.
@@ -23,16 +25,19 @@ None.
 - An answer stays when its wording changes. If the commute is corrected from car to bicycle, the 20 minutes that were given for the car are still exported.
 - A first reply goes on to the next gap, and not back to one that the interviewer has passed. Ending a list again counts as a correction.
 - Clearing a reply, or adding, renaming or deleting an item, stays on that question. An answer that's given after clearing counts as a first reply.
-- A resumed interview opens at its first gap. Text that was typed but not entered isn't kept.
-- Refusing a question or clearing it erases its answer. A list keeps its items, which return with their answers when it's ended again.
-- On a refused question, a list included, Enter with nothing typed or picked goes to the next question that applies. That isn't a change. A list's refusal is withdrawn by adding an item, or by clearing the reply and ending the list.
+- A resumed interview opens at its first gap. Text or ticks that weren't entered aren't kept.
+- Refusing a question or clearing it erases its answer. A list keeps its items, which return with their answers when it's ended again. A `multi` loses its ticks, and what was said about each choice is shelved until it's in the answer again.
+- On a refused question, a list included, Enter with nothing typed, picked or ticked goes to the next question that applies. That isn't a change. A list's refusal is withdrawn by adding an item, or by clearing the reply and ending the list.
 - A list opens its sections once it has been ended. One that's skipped, refused or unanswered has no repeated questions in the record.
 - Two items may have the same name.
+- On a `multi`, Enter with the recorded ticks goes to the next question that applies, and isn't a change. With no ticks it only gives a message, unless the question is refused. What's picked makes no difference.
+- Changed ticks hold the form on their question, as typed text does, but Tab still picks. Esc drops the changes and the pick together. Ticks that were changed and changed back count as unchanged.
+- `at most` may be more than the number of choices. A section's choice may be compared with an exclusive one, which it never equals.
 - Changing a finished interview reopens it, and it isn't exported until it's finished again. Giving the same reply again, or clearing a question that has none, isn't a change.
 - A change that can't be saved isn't made, and the screen says so. On a failing disk, it may still turn out to be there when the interview is resumed.
 - Only one `run` can use a folder at a time, but `export` works beside it.
-- An interview's file that can't be read is listed as unreadable and left alone. Nothing is exported until it's mended or moved out of the folder. That includes a file in which two items have the same id.
-- A `for` can't be inside another over the same list, and blocks or conditions can't nest more than 1,000 deep. `and`, `or`, `not` and `count` can't be names.
+- An interview's file that can't be read is listed as unreadable and left alone. Nothing is exported until it's mended or moved out of the folder. That includes a file in which two items have the same id, or whose ticks break rule 12 or aren't in the questionnaire's order.
+- A `for` can't be inside another over the same list or `multi`, and blocks or conditions can't nest more than 1,000 deep. `and`, `or`, `not` and `count` can't be names.
 - A key that comes within 50 ms of Esc is read as Alt and that key.
 - A stray backslash, or a `{` after a quotation's bar, isn't a mistake in the questionnaire of an interview that's already saved. The backslash is dropped, and the brace is shown.
 - The exit code is 1 for a failure, 2 for a wrong command line and 130 after Ctrl-C.
