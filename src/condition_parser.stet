@@ -76,6 +76,7 @@ fn Parser.term_like(edit self, left: Term) -> Term {
   start = @next_offset()
   match @kind(reference) {
     :list => fail @input.error_at(start, "a list can't be compared, but its count(…) can")
+    :multi(_) => fail @input.error_at(start, "a multi can't be compared")
     :text => :constant(:text(@string()))
     :number(_) => @number_term()
     :choice(_) => :constant(:choice(@code_of(reference.question)))

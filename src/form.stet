@@ -19,6 +19,8 @@ pub type Form {
   pub typed: Text = "",
   // What Tab put in the input, to be edited.
   offered: Text = "",
+  // A multi's ticks, while they differ from the recorded ones.
+  changed_ticks: List<Text>? = none,
   pub notice: Text = "",
   pub confirming: Confirmation? = none,
   pub readonly is_closed: Bool = false,
@@ -63,7 +65,11 @@ pub fn Form.go_to_first_gap(edit self) { @leave_for(@interview.route.next_gap(0)
 pub fn Form.go_to_end(edit self) { @leave_for(@interview.route.steps.size) }
 
 fn Form.leave_for(edit self, at: Size) {
-  if not @warn_of_draft() { @go_to(at) }
+  if @changed_ticks is not none {
+    @notice = "Press Enter to record the ticks, or Esc to drop the changes."
+  } else if not @warn_of_draft() {
+    @go_to(at)
+  }
 }
 
 // Returns true if something has been typed that moving on would lose.
@@ -81,11 +87,14 @@ fn Form.go_to(edit self, at: Size) {
   @reset_input()
 }
 
-fn Form.reset_input(edit self) { (@picked, @typed, @offered) = (none, "", "") }
+fn Form.reset_input(edit self) {
+  (@picked, @typed, @offered, @changed_ticks) = (none, "", "", none)
+}
 
-// Drops what has been typed or picked. If there's nothing, it suspends the interview.
+// Drops what has been typed, picked or ticked. If there's nothing, it suspends the interview.
 pub fn Form.cancel(edit self) {
-  if @typed.is_empty() and @picked is none { @is_closed = true } else { @reset_input() }
+  is_untouched = @typed.is_empty() and @picked is none and @changed_ticks is none
+  if is_untouched { @is_closed = true } else { @reset_input() }
 }
 
 // Moves through the choices or the items, or offers the recorded answer for editing.
@@ -93,6 +102,7 @@ pub fn Form.pick_next(edit self, is_forward: Bool) {
   if @warn_of_draft() { return }
   match @kind() else return {
     :choice(choices) => @picked = cycle(@picked, choices.size, is_forward)
+    :multi(multi) => @picked = cycle(@picked, multi.choices.size, is_forward)
     :list => {
       items = @interview.items(@at)
       @picked = cycle(@picked, items.size, is_forward)
@@ -116,7 +126,8 @@ fn cycle(picked: Size?, count: Size, is_forward: Bool) -> Size? {
 
 pub fn Form.enter(edit self, now: Moment) {
   spec before = (old self).interview
-  spec is_alone = unicode.trim(old @typed).is_empty() and old @picked is none
+  spec is_alone =
+    unicode.trim(old @typed).is_empty() and old @picked is none and old @changed_ticks is none
 
   // Enter alone never changes a refusal, on this question or any other.
   claim every slot: Slot {
@@ -134,6 +145,7 @@ pub fn Form.enter(edit self, now: Moment) {
   match copy @kind() else return @ask_to_finish(now) {
     :list => @enter_item(typed)
     :choice(_) => if @picked is some(at) { @choose(at) } else { @keep_reply() }
+    :multi(_) => @enter_ticks()
     :text | :number(_) if typed.is_empty() => @keep_reply()
     :text => @reply(:answered(:text(typed)))
     :number(bounds) => if typed.to_int() is some(number) and bounds.has(number) {
@@ -164,6 +176,40 @@ fn Form.keep_reply(edit self) {
 pub fn Form.choose(edit self, index: Size) {
   some(:choice(choices)) = @kind() else panic("only a choice question offers choices")
   @reply(:answered(:choice(choices[index].code)))
+}
+
+// The ticks that are on the screen, whether or not they've been entered.
+pub fn Form.ticks(self) -> List<Text> { @changed_ticks else @recorded_ticks() }
+
+fn Form.recorded_ticks(self) -> List<Text> {
+  if @interview.route.steps[@at].status is :answered(:ticked(codes)) { codes } else { [] }
+}
+
+// Ticks or unticks a choice. Nothing is recorded until Enter.
+pub fn Form.toggle(edit self, index: Size) {
+  some(:multi(multi)) = @kind() else panic("only a multi question has ticks")
+  ticks = multi.toggled(@ticks(), index) else {
+    limit = multi.limit else panic("only a limit turns a tick down")
+    @notice = "At most {limit} can be ticked. Untick one first."
+    return
+  }
+
+  @changed_ticks = if ticks == @recorded_ticks() { none } else { ticks }
+}
+
+pub fn Form.toggle_picked(edit self) {
+  if @picked is some(at) { @toggle(at) } else { @notice = "Press Tab to pick the choice to tick." }
+}
+
+fn Form.enter_ticks(edit self) {
+  ticks = @ticks()
+  if ticks.is_empty() and @interview.route.steps[@at].status is not :refused {
+    @notice = "Tick at least one choice."
+  } else if @changed_ticks is none {
+    @keep_reply()
+  } else {
+    @reply(:answered(:ticked(ticks)))
+  }
 }
 
 pub fn Form.refuse(edit self) {

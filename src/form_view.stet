@@ -3,6 +3,7 @@ import extra/term_ui as ui
 import extra/tui { Event, Run, Style }
 import ./form { Confirmation, Form, describe }
 import ./interview { Interview }
+import ./multi { Multi }
 import ./pager { Paragraph }
 import ./questionnaire { Choice, Kind, yes_or_no }
 import ./route { Status, Step }
@@ -55,16 +56,19 @@ fn handle_key(edit form: Form, event: Event, now: Moment) -> Bool {
     :key(:char('r'), :ctrl) => form.refuse()
     :key(:char('x'), :ctrl) => form.clear()
     :key(:char('d'), :ctrl) => form.ask_to_delete()
-    :key(:char(key), :plain | :shift) => {
-      some(:choice(choices)) = form.kind() else return false
-      index = hot_keys(choices).find(key.lower_ascii()) else return false
-      form.choose(index)
+    :key(:char(key), :plain | :shift) => match form.kind() {
+      some(:choice(choices)) => form.choose(choice_for(key, choices) else return false)
+      some(:multi(_)) if key == ' ' => form.toggle_picked()
+      some(:multi(multi)) => form.toggle(choice_for(key, multi.choices) else return false)
+      else => return false
     }
     else => return false
   }
 
   true
 }
+
+fn choice_for(key: Char, choices: [Choice]) -> Size? { hot_keys(choices).find(key.lower_ascii()) }
 
 // Choices beyond the last key are reached with Tab.
 fn hot_keys(choices: [Choice]) -> List<Char> {
@@ -127,13 +131,14 @@ fn question_panel(edit form: Form, columns: Size, rows: Size) {
   room = max(rows / 3, 1)
   options = match kind {
     :choice(choices) => choice_options(choices, step.status, form.picked, room)
+    :multi(multi) => tick_options(multi, form, room)
     :list => item_options(form.interview.items(form.at), form.picked, room)
     :text | :number(_) => Options {}
   }
 
   width = max(columns - columns_around_question, 1)
-  advice = hint(kind, step.status, form.picked is not none)
-  has_input = kind is not :choice(_)
+  advice = hint(kind, step.status, form.picked is not none, form.ticks().size)
+  has_input = kind is not :choice(_) | :multi(_)
   rows_below = tui.wrap([Run { text: advice }], width).size + if has_input { 1 } else { 0 }
   ui.panel(title.join(" › "), height: :fit, padding: (1, 0), () => {
     heading: Paragraph = [Run { text: wording, style: bold }]
@@ -168,10 +173,31 @@ fn choice_options(choices: [Choice], status: Status, picked: Size?, room: Size) 
   keys = hot_keys(choices)
   chosen = choices.find_where(choice => status == :answered(:choice(choice.code)))
   some_options(choices.size, picked, chosen else 0, room, at => [
-    Run { text: "{keys.get(at) else ' '} ", style: Style { color: :cyan, bold: true } },
+    key_run(keys.get(at)),
     Run { text: choices[at].label, style: Style { reverse: picked == at } },
     Run { text: if chosen == at { " ✓" } else { "" }, style: Style { color: :green } },
   ])
+}
+
+fn tick_options(multi: Multi, form: Form, room: Size) -> Options {
+  (keys, ticks) = (hot_keys(multi.choices), form.ticks())
+  some_options(multi.choices.size, form.picked, 0, room, at => [
+    key_run(keys.get(at)),
+    tick_box(ticks.has(multi.choices[at].code)),
+    Run { text: multi.choices[at].label, style: Style { reverse: form.picked == at } },
+  ])
+}
+
+fn key_run(key: Char?) -> Run {
+  Run { text: "{key else ' '} ", style: Style { color: :cyan, bold: true } }
+}
+
+fn tick_box(is_ticked: Bool) -> Run {
+  if is_ticked {
+    Run { text: "[✓] ", style: Style { color: :green } }
+  } else {
+    Run { text: "[ ] " }
+  }
 }
 
 fn item_options(items: [Item], picked: Size?, room: Size) -> Options {
@@ -199,9 +225,19 @@ fn some_options(
   Options { paragraphs, picked: picked.map(at => at - first) }
 }
 
-fn hint(kind: Kind, status: Status, is_picking: Bool) -> Text {
+fn hint(kind: Kind, status: Status, is_picking: Bool, tick_count: Size) -> Text {
   match kind {
     :choice(_) => "Press a choice's key, or Tab to it and press Enter."
+    :multi(multi) => {
+      limit = if multi.limit is some(most) { ", at most {most}" } else { "" }
+      effect = if status is :refused and tick_count == 0 {
+        "keeps the refusal"
+      } else {
+        "records the ticks"
+      }
+
+      "{tick_count} ticked{limit}. Press a choice's key, or Tab and Space. Enter {effect}."
+    }
     :list if is_picking => "Edit the name and press Enter, or press ^D to delete this item."
     :list if status is :refused =>
       "Enter alone keeps the refusal. To withdraw it, add an item, or press ^X and then Enter."

@@ -15,6 +15,7 @@ pub const cars_survey = """
   """
 
 pub fn choice(code: Str) -> Reply { :answered(:choice(code)) }
+pub fn ticked(codes: Str) -> Reply { :answered(:ticked(codes.words().map(code => copy code))) }
 pub fn number(n: Int) -> Reply { :answered(:number(n)) }
 pub fn text(words: Str) -> Reply { :answered(:text(words)) }
 

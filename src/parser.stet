@@ -4,6 +4,7 @@ part condition_parser
 
 import scan { ParseError, Scanner }
 import unicode
+import ./multi { Limit, Multi }
 import ./questionnaire {
   Bounds, Branch, Choice, Comparison, Condition, Kind, Node, Outcome, Piece, Question,
   Questionnaire, Reference, Term, yes_or_no,
@@ -50,10 +51,13 @@ fn Parser.node(edit self) -> Node {
 
   start = @next_offset()
   keyword = @input.eat_word(name_bytes)
-  if keyword is "text" | "number" | "yesno" | "choice" | "list" { return :ask(@question(keyword)) }
+  if keyword is "text" | "number" | "yesno" | "choice" | "multi" | "list" {
+    return :ask(@question(keyword))
+  }
+
   if keyword == "if" { return @branch() }
   if keyword == "for" { return @repeat() }
-  fail @input.error_at(start, "expected text, number, yesno, choice, list, if or for")
+  fail @input.error_at(start, "expected text, number, yesno, choice, multi, list, if or for")
 }
 
 fn Parser.block(edit self) -> List<Node> {
@@ -147,10 +151,16 @@ fn Parser.question(edit self, keyword: Str) -> Text {
 
   name = @new_name()
   wording = @wording()
+  rest = @next_offset()
+  if keyword != "multi" and @is_keyword_next("at") {
+    fail @input.error_at(rest, "only a multi question can have at most")
+  }
+
   kind: Kind = match keyword {
     "number" => :number(@bounds())
     "yesno" => :choice(yes_or_no)
-    "choice" => :choice(@choices())
+    "choice" => :choice(@choices(is_multi: false).0)
+    "multi" => :multi(@multi())
     "list" => :list
     else => :text
   }
@@ -172,9 +182,23 @@ fn Parser.bounds(edit self) -> Bounds {
   bounds
 }
 
-fn Parser.choices(edit self) -> List<Choice> {
+fn Parser.multi(edit self) -> Multi {
+  limit = @limit()
+  (choices, exclusive) = @choices(is_multi: true)
+  Multi { choices, exclusive, limit }
+}
+
+fn Parser.limit(edit self) -> Limit? {
+  if not @eat_keyword("at") { return none }
+  @expect_keyword("most")
+  start = @next_offset()
+  Limit.of(@number()) else fail @input.error_at(start, "the limit has to be at least 1")
+}
+
+// Returns the choices, and the codes of the exclusive ones.
+fn Parser.choices(edit self, is_multi: Bool) -> (List<Choice>, Set<Text>) {
   @input.expect_token("\{")
-  var choices = List<Choice>(), codes = Set<Text>()
+  var choices = List<Choice>(), codes = Set<Text>(), exclusive = Set<Text>()
   loop {
     start = @next_offset()
     code = @word("a choice's code")
@@ -183,7 +207,18 @@ fn Parser.choices(edit self) -> List<Choice> {
     }
 
     choices.push(Choice { code, label: @string() })
-    if @input.eat_token("}") { return choices }
+    mark = @next_offset()
+    if @input.eat("(") {
+      @expect_keyword("exclusive")
+      @input.expect_token(")")
+      if not is_multi {
+        fail @input.error_at(mark, "only a multi's choice can be exclusive")
+      }
+
+      exclusive.add(code)
+    }
+
+    if @input.eat_token("}") { return (choices, exclusive) }
   }
 }
 

@@ -42,6 +42,28 @@ test "a mistake in a question is reported where it is" {
   expect mistake(`choice a "A?" { x "X" x "Y" }`) == "2:23 there's already a choice called x"
 }
 
+test "a multi is read with its limit and its exclusive choices" {
+  (written, limit) = each(("", 0), ("at most 1", 1), ("at most 9", 9))
+  parsed = parse(`survey "A" multi a "A?" ` + written + ` { x "X" (exclusive) y "Y" }`)
+  :multi(multi) = parsed.questions["a"].kind else panic("it's a multi")
+  expect multi.choices == [Choice { code: "x", label: "X" }, Choice { code: "y", label: "Y" }]
+  expect multi.exclusive.keys() == ["x"] and multi.limit == Limit.of(limit)
+}
+
+test "a mistake in a limit or an exclusive choice is reported where it is" {
+  (line, expected) = each(
+    (`multi a "A?" at most 0 { x "X" }`, "2:22 the limit has to be at least 1"),
+    (`multi a "A?" at most -1 { x "X" }`, "2:22 the limit has to be at least 1"),
+    (`multi a "A?" at least 1 { x "X" }`, "2:17 expected the word most"),
+    (`multi a "A?" { x "X" (only) }`, "2:23 expected the word exclusive"),
+    (`multi a "A?" { x "X" x "Y" }`, "2:22 there's already a choice called x"),
+    (`choice a "A?" at most 1 { x "X" }`, "2:15 only a multi question can have at most"),
+    (`list a "A?" at most 1`, "2:13 only a multi question can have at most"),
+    (`choice a "A?" { x "X" (exclusive) }`, "2:23 only a multi's choice can be exclusive"),
+  )
+  expect mistake(line) == expected
+}
+
 const asked = `number n "N?" text t "T?" yesno y "Y?"` + "\n"
 
 fn condition_of(text: Str) -> Condition {

@@ -1,4 +1,5 @@
 // A questionnaire, once its file has been read and checked.
+import ./multi { Multi }
 import ./sheet { Value }
 
 pub data Questionnaire {
@@ -20,7 +21,7 @@ pub type Piece =
   | item(depth: Size)  // the item that a section around the question is repeating for
   | quote(Reference, fallback: Text?)
 
-pub type Kind = text | number(Bounds) | choice(List<Choice>) | list
+pub type Kind = text | number(Bounds) | choice(List<Choice>) | multi(Multi) | list
 
 // Both ends are included, and one that's missing sets no limit.
 pub data Bounds { low: Int? = none, high: Int? = none }
@@ -38,6 +39,7 @@ pub fn Kind.accepts(self, value: Value) -> Bool {
     :text => value is :text(_)
     :number(bounds) => value is :number(number) and bounds.has(number)
     :choice(choices) => value is :choice(code) and choices.any(choice => choice.code == code)
+    :multi(multi) => value is :ticked(codes) and multi.accepts(codes)
     :list => value is :listed
   }
 }

@@ -50,6 +50,9 @@ spec fn is_written_as(given: Value, items: [Item], written: Tree) -> Bool {
     :text(text) => written is :text(same) and same == text
     :choice(code) => written is :text(same) and same == code
     :number(number) => written is :number(digits) and digits.source == signed_decimal(number)
+    :ticked(codes) => written is :list(texts)
+      and texts.size == codes.size
+      and every at, code in codes { texts[at] is :text(same) and same == code }
     :listed => written is :list(names)
       and names.size == items.size
       and every at, item in items { names[at] is :text(name) and name == item.name }
@@ -83,6 +86,7 @@ fn value(step: Step) -> Tree? {
   match given {
     :text(text) | :choice(text) => :text(text)
     :number(number) => :number(json.Number.from_int(number))
+    :ticked(codes) => :list(codes.map(code => Tree.text(code)))
     :listed => :list(step.items.map(item => Tree.text(item.name)))
   }
 }

@@ -12,7 +12,7 @@ pub data Item { id: ItemId, name: Text }
 pub data Slot { question: Text, items: List<ItemId> = [] }
 
 // `listed` says that a list is complete. Its items are in the Entry.
-pub type Value = text(Text) | number(Int) | choice(code: Text) | listed
+pub type Value = text(Text) | number(Int) | choice(code: Text) | listed | ticked(codes: List<Text>)
 
 pub type Reply = answered(Value) | refused | unanswered
 

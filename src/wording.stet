@@ -1,4 +1,5 @@
 // Puts a question into words, with the earlier answers that it quotes.
+import ./multi { Multi }
 import ./questionnaire { Piece, Questionnaire }
 import ./route { Round, Route, Step, named_step }
 
@@ -63,8 +64,17 @@ pub fn answer_text(questionnaire: Questionnaire, step: Step) -> Text? {
         questionnaire.questions[step.slot.question].kind else panic("an answer fits its question")
       choices.first_where(choice => choice.code == code)?.label else panic("the code is a choice's")
     }
+    :ticked(codes) => {
+      :multi(multi) =
+        questionnaire.questions[step.slot.question].kind else panic("an answer fits its question")
+      ticks_text(multi, codes)
+    }
     :listed => spoken_list(step.items.map(item => item.name))
   }
+}
+
+pub fn ticks_text(multi: Multi, ticks: [Text]) -> Text {
+  spoken_list(multi.chosen(ticks).map(choice => choice.label))
 }
 
 fn spoken_list(names: [Text]) -> Text {

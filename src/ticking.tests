@@ -1,0 +1,148 @@
+// Types at multi questions, and reads the screen, the saved interview and the export.
+import io
+import system { FakeDisk }
+import extra/term_ui as ui
+import ./archive { Archive }
+import ./form { Form }
+import ./form_view
+import ./helpers { find, label }
+import ./interview { Interview }
+import ./parser
+
+with Fs, Disk, FileInfo, FileControl = FakeDisk.new()
+
+const up = "\x1b[A"
+const down = "\x1b[B"
+const back_tab = "\x1b[Z"
+const escape = "\x1b"
+const refuse = "\x12"
+const clear = "\x18"
+const to_finish = "\x06"
+
+type Desk { form: Form, session: ui.Session }
+
+fn desk_for(interview: Interview) -> Desk {
+  Desk { form: Form.new(Archive.new("data"), 1, interview), session: ui.Session.new((80, 24)) }
+}
+
+fn start(source: Str) -> Desk {
+  io.make_folders("data")
+  Archive.new("data").save(1, Interview.new(parser.parse(source)))
+  resume()
+}
+
+fn resume() -> Desk { desk_for(Archive.new("data").load(1)) }
+
+// Returns the screen.
+fn Desk.press(edit self, keys: Str) -> ignorable Text {
+  @session.send_keys(keys, uses_alt: false)
+  frame = @session.render((edit provider) => with ui.View = edit provider {
+    form_view.show(edit @form, Moment.epoch())
+  })
+
+  frame.text()
+}
+
+// Goes to this step first.
+fn Desk.press_at(edit self, step: Str, keys: Str) -> ignorable Text {
+  later = @form.interview.route.steps[find(@form.interview, step)..]
+  @press(to_finish + up.repeat(later.count(other => other.status.applies())))
+  expect @place() == step
+  @press(keys)
+}
+
+fn Desk.place(self) -> Text { label(@form.interview, @form.at) }
+
+// A multi's recorded codes, or else the name of the step's status.
+fn Desk.state(self, step: Str) -> Text {
+  match @form.interview.route.steps[find(@form.interview, step)].status {
+    :answered(:ticked(codes)) => codes.join(" ")
+    :answered(_) => "answered"
+    :refused => "refused"
+    :unanswered => "unanswered"
+    :skipped => "skipped"
+    :waiting => "waiting"
+  }
+}
+
+// The labels that the screen shows as ticked.
+fn ticks_on(screen: Str) -> Text {
+  screen.lines().filter_map(line => line.cut_text("[✓]").1?.trim_suffix("│").trim()).join(", ")
+}
+
+// The answers in the only record.
+fn exported() -> Text {
+  [record] = Archive.new("data").records() else panic("the interview is finished")
+  (record.cut_text(`"answers":[`).1 else panic("a record has answers")).trim_suffix("]}\n")
+}
+
+const modes = `
+  survey "Modes"
+  multi modes "How?" at most 2 { car "Car" bus "Bus" bike "Bicycle" none "None" (exclusive) }
+  text why "Why {modes|not}?"
+  `
+
+test "ticks are recorded, read out and exported in the questionnaire's order" {
+  var desk = start(modes)
+  screen = desk.press(each("31", "\t\t\t {back_tab}{back_tab} ", "3\t \t"))
+  expect ticks_on(screen) == "Car, Bicycle" and screen.contains("2 [ ] Bus")
+  expect screen.contains("2 ticked, at most 2. Press a choice's key, or Tab and Space.")
+  expect screen.contains("Why not?") and resume().state("modes") == "unanswered"
+
+  expect desk.press("\r").contains("Why Car and Bicycle?")
+  desk.press("No bus\r\r")
+  expect exported().contains(`"value":["car","bike"]`) and exported().contains(`"value":"No bus"`)
+}
+
+test "a choice that's only picked isn't recorded, and Space needs one that's picked" {
+  var desk = start(modes)
+  expect desk.press(" ").contains("Press Tab to pick")
+  expect desk.press("\t\r").contains("Tick at least one") and desk.state("modes") == "unanswered"
+}
+
+test "changed ticks hold the form until Esc brings back the recorded ones" {
+  var desk = start(modes)
+  desk.press("2\r{up}{each("1", "2", "4")}")
+  screen = desk.press(each(up, down, "\x1b[5~", "\x1b[6~", "\x07", to_finish))
+  expect screen.contains("Press Enter to record the ticks") and desk.place() == "modes"
+  expect ticks_on(desk.press(escape)) == "Bus" and not desk.form.is_closed
+  desk.press("11{down}")
+  expect desk.place() == "why"
+}
+
+test "Enter on the recorded ticks goes to the next question, and on others to the first gap" {
+  var desk = start(modes)
+  desk.press("2\rCheap\r")
+  desk.press_at("modes", each("\r", "\t\r", "42\r"))
+  expect desk.place() == "why"
+  expect desk.press_at("modes", "4\r").contains("Why None?") and desk.place() == "end"
+}
+
+test "refusing or clearing erases the ticks, entered or not" {
+  var desk = start(modes)
+  (key, state) = each((refuse, "refused"), (clear, "unanswered"))
+  desk.press("2\r{up}1{key}")
+  expect ticks_on(desk.press_at("modes", "")) == "" and resume().state("modes") == state
+}
+
+test "Enter keeps a refusal unless something is ticked, and the hint says which" {
+  var desk = start(modes)
+  expect desk.press(refuse + up + each("", "\t", "11")).contains("refusal.")
+  desk.press("\r")
+  expect desk.state("modes") == "refused" and desk.place() == "why"
+  expect not desk.press_at("modes", "1").contains("refusal.")
+  desk.press("\r")
+  expect desk.state("modes") == "car"
+}
+
+test "ticks that can't be saved stay on the screen, and can be entered again" {
+  var desk = start(modes)
+  Fs.free_bytes = 0
+  screen = desk.press("12\r")
+  expect screen.contains("Not recorded") and ticks_on(screen) == "Car, Bus"
+  expect desk.state("modes") == "unanswered"
+
+  Fs.free_bytes = 1 << 20
+  desk.press("\r")
+  expect resume().state("modes") == "car bus"
+}
