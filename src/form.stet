@@ -21,6 +21,8 @@ pub type Form {
   offered: Text = "",
   // A multi's ticks, while they differ from the recorded ones.
   changed_ticks: List<Text>? = none,
+  // The choice that was last ticked or unticked, unless Tab has moved since.
+  last_toggled: Size? = none,
   pub notice: Text = "",
   pub confirming: Confirmation? = none,
   pub readonly is_closed: Bool = false,
@@ -43,6 +45,9 @@ pub fn Form.new(take archive: Archive, number: Int, take interview: Interview) -
 pub fn Form.kind(self) -> read Kind? {
   if @at < @interview.route.steps.size { @interview.kind(@at) } else { none }
 }
+
+// The choice or the item that the screen has to keep in view.
+pub fn Form.focus(self) -> Size? { @last_toggled else @picked }
 
 // Moves by this many questions, passing over those that don't apply.
 pub fn Form.move(edit self, count: Int) {
@@ -88,7 +93,8 @@ fn Form.go_to(edit self, at: Size) {
 }
 
 fn Form.reset_input(edit self) {
-  (@picked, @typed, @offered, @changed_ticks) = (none, "", "", none)
+  (@picked, @typed, @offered) = (none, "", "")
+  (@changed_ticks, @last_toggled) = (none, none)
 }
 
 // Drops what has been typed, picked or ticked. If there's nothing, it suspends the interview.
@@ -102,7 +108,10 @@ pub fn Form.pick_next(edit self, is_forward: Bool) {
   if @warn_of_draft() { return }
   match @kind() else return {
     :choice(choices) => @picked = cycle(@picked, choices.size, is_forward)
-    :multi(multi) => @picked = cycle(@picked, multi.choices.size, is_forward)
+    :multi(multi) => {
+      @picked = cycle(@picked, multi.choices.size, is_forward)
+      @last_toggled = none
+    }
     :list => {
       items = @interview.items(@at)
       @picked = cycle(@picked, items.size, is_forward)
@@ -195,6 +204,7 @@ pub fn Form.toggle(edit self, index: Size) {
   }
 
   @changed_ticks = if ticks == @recorded_ticks() { none } else { ticks }
+  @last_toggled = index
 }
 
 pub fn Form.toggle_picked(edit self) {

@@ -8,7 +8,7 @@ import ./pager { Paragraph }
 import ./questionnaire { Choice, Kind, yes_or_no }
 import ./route { Status, Step }
 import ./sheet { Item }
-import ./wording { answer_text, question_text }
+import ./wording { answer_text, question_text, ticks_text }
 
 const page = 10
 
@@ -143,9 +143,9 @@ fn question_panel(edit form: Form, columns: Size, rows: Size) {
   ui.panel(title.join(" › "), height: :fit, padding: (1, 0), () => {
     heading: Paragraph = [Run { text: wording, style: bold }]
     pager.show(
-      "{form.at} {form.picked else -1}",
+      "{form.at} {form.focus() else -1}",
       [heading] + options.paragraphs,
-      options.picked.map(at => at + 1) else 0,
+      options.focus.map(at => at + 1) else 0,
       width,
       max(rows - rows_around_question - rows_below, 0),
     )
@@ -166,8 +166,8 @@ fn input(edit form: Form, placeholder: Str) {
   })
 }
 
-// The choices or items that are on show, and which of those is picked.
-data Options { paragraphs: List<Paragraph> = [], picked: Size? = none }
+// The choices or items that are on show, and which of those has to be in view.
+data Options { paragraphs: List<Paragraph> = [], focus: Size? = none }
 
 fn choice_options(choices: [Choice], status: Status, picked: Size?, room: Size) -> Options {
   keys = hot_keys(choices)
@@ -181,11 +181,18 @@ fn choice_options(choices: [Choice], status: Status, picked: Size?, room: Size) 
 
 fn tick_options(multi: Multi, form: Form, room: Size) -> Options {
   (keys, ticks) = (hot_keys(multi.choices), form.ticks())
-  some_options(multi.choices.size, form.picked, 0, room, at => [
+  var options = some_options(multi.choices.size, form.focus(), 0, room, at => [
     key_run(keys.get(at)),
     tick_box(ticks.has(multi.choices[at].code)),
     Run { text: multi.choices[at].label, style: Style { reverse: form.picked == at } },
   ])
+
+  // Some of the ticked choices may not be on show.
+  if multi.choices.size > room and not ticks.is_empty() {
+    options.paragraphs.push([Run { text: "Ticked: {ticks_text(multi, ticks)}" }])
+  }
+
+  options
 }
 
 fn key_run(key: Char?) -> Run {
@@ -206,15 +213,15 @@ fn item_options(items: [Item], picked: Size?, room: Size) -> Options {
   ])
 }
 
-// Gives at most `room` options. The one that's picked is among them, or else the one at `latest`.
+// Gives at most `room` options. The one at `focus` is among them, or else the one at `latest`.
 fn some_options(
   count: Size,
-  picked: Size?,
+  focus: Size?,
   latest: Size,
   room: Size,
   option: fn(Size) -> Paragraph,
 ) -> Options {
-  first = max((picked else latest) + 1 - room, 0)
+  first = max((focus else latest) + 1 - room, 0)
   end = min(first + room, count)
   var paragraphs = List<Paragraph>()
   for at in first..end { paragraphs.push(option(at)) }
@@ -222,7 +229,7 @@ fn some_options(
     paragraphs.push([Run { text: "({first + 1} to {end} of {count}: Tab shows more)", style: dim }])
   }
 
-  Options { paragraphs, picked: picked.map(at => at - first) }
+  Options { paragraphs, focus: focus.map(at => at - first) }
 }
 
 fn hint(kind: Kind, status: Status, is_picking: Bool, tick_count: Size) -> Text {

@@ -170,8 +170,9 @@ test "every word of a question and its choices or items can be read, and what's 
   wording = numbered_words("w", 1 + rng.below(400))
   options = List.filled_by(1 + rng.below(10), at => numbered_words("o{at}w", 1 + rng.below(40)))
   choices = List.filled_by(options.size, at => "c{at} \"{options[at]}\"").join(" ")
-  is_list = rng.below(2) == 0
-  question = if is_list { "list q \"{wording}\"" } else { "choice q \"{wording}\" \{ {choices} }" }
+  kind = ["list", "choice", "multi"][rng.below(3)]
+  is_list = kind == "list"
+  question = "{kind} q \"{wording}\"" + if is_list { "" } else { " \{ {choices} }" }
   var interview = Interview.new(parser.parse("survey \"Long\" {question}"))
   if is_list {
     for name in options { interview.change_list(0, :add(name)) }

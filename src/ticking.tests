@@ -146,3 +146,33 @@ test "ticks that can't be saved stay on the screen, and can be entered again" {
   desk.press("\r")
   expect resume().state("modes") == "car bus"
 }
+
+fn forty_choices() -> Desk {
+  choices = List.filled_by(40, at => "c{at + 1} \"Choice {at + 1}.\"").join(" ")
+  start("survey \"Many\" multi pick \"Which?\" at most 35 \{ {choices} }")
+}
+
+test "a choice that has no key is ticked with Shift-Tab and Space" {
+  var desk = forty_choices()
+  desk.press("{back_tab} \r")
+  expect resume().state("pick") == "c40"
+}
+
+test "ticks that are scrolled out of view are named below the choices" {
+  var desk = forty_choices()
+  expect desk.press("Z1\r{up}").contains("Ticked: Choice 1. and Choice 35.")
+}
+
+test "on a small screen, the latest tick or pick is in view, with the limit and how to answer" {
+  var desk = forty_choices()
+  desk.session = ui.Session.new(each((40, 14), (40, 16), (80, 14), (80, 24)))
+  expect desk.press(refuse + up + back_tab).contains("refusal.")
+  for at, key in "123456789abcdefghijklmnopqrstuvwxyz".char_list() {
+    screen = desk.press("{key}")
+    expect screen.contains("{key} [✓] Choice {at + 1}.")
+    expect screen.contains("{at + 1} ticked, at most 35.") and screen.contains("ticks.")
+  }
+
+  screen = desk.press("{back_tab} ")
+  expect screen.contains("[ ] Choice 39.") and screen.contains("At most 35 can be ticked.")
+}
