@@ -55,6 +55,7 @@ test "a file that's damaged or doesn't fit its questionnaire stops the export" {
     (`{"number":40}`, `{"number":4}`),
     (`{"choice":"diesel"}`, `{"choice":"coal"}`),
     (`"question":"age"`, `"question":"height"`),
+    (`"about":[1]`, `"about":["1"]`),
     ("yesno has_car", "maybe has_car"),
     (`"sheet":{`, `"sheet":`),
   )
@@ -84,4 +85,14 @@ test "an interview that began with a stray backslash or brace keeps its route" {
       + `],"next_id":0}}`,
   )
   expect archive.load(1).route.steps[1].status == :unanswered
+}
+
+test "a file from before there were multi questions keeps each answer with its item" {
+  saved = `{"questionnaire":"survey \"Cars\" list cars \"?\" for car in cars { text why \"?\" }",`
+    + `"sheet":{"entries":[[{"question":"cars","items":[]},`
+    + `{"reply":{"answered":"listed"},"items":[{"id":1,"name":"Saab"}]}],`
+    + `[{"question":"why","items":[1]},{"reply":"refused","items":[]}]],"next_id":2}}`
+  interview = decode(saved) else panic("it's read")
+  expect interview.route.steps[find(interview, "why/Saab")].status == :refused
+  expect decode(encode(interview))?.sheet == interview.sheet
 }

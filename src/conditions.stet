@@ -79,7 +79,7 @@ fn term_status(term: Term, route: Route, rounds: [Round]) -> Status {
     :answer(reference) => route.look_up(reference, rounds).status
     :count(reference) => {
       list = route.look_up(reference, rounds)
-      if list.status is :answered(_) { :answered(:number(list.items.size)) } else { list.status }
+      if list.status is :answered(_) { :answered(:number(list.members.size)) } else { list.status }
     }
   }
 }
@@ -168,7 +168,7 @@ spec fn term_meaning(term: Term, steps: [Step], rounds: [Round]) -> Status? {
     :answer(reference) => named_step(steps, reference, rounds)?.status
     :count(reference) => {
       list = try named_step(steps, reference, rounds)
-      if list.status is :answered(_) { :answered(:number(list.items.size)) } else { list.status }
+      if list.status is :answered(_) { :answered(:number(list.members.size)) } else { list.status }
     }
   }
 }

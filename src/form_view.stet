@@ -126,7 +126,7 @@ fn route_row(interview: Interview, step: Step) {
 fn question_panel(edit form: Form, columns: Size, rows: Size) {
   kind = copy form.kind() else return finishing_panel(form.interview)
   step = copy form.interview.route.steps[form.at]
-  title = step.rounds.map(round => "{round.number}. {round.item.name}") + [step.slot.question]
+  title = step.rounds.map(round => "{round.number}. {round.name}") + [step.slot.question]
   wording = question_text(form.interview.questionnaire, form.interview.route, step)
   room = max(rows / 3, 1)
   options = match kind {

@@ -80,7 +80,7 @@ fn Form.place(self) -> Text { label(@interview, @at) }
 fn Form.status(self, step: Str) -> Status { @interview.route.steps[find(@interview, step)].status }
 
 fn Form.cars(self) -> List<Text> {
-  @interview.route.steps[find(@interview, "cars")].items.map(item => item.name)
+  @interview.route.steps[find(@interview, "cars")].members.map(item => item.name)
 }
 
 test "stepping through a finished interview with Enter keeps a list's refusal" {

@@ -55,7 +55,14 @@ pub fn Interview.resume(
 fn fits(questionnaire: Questionnaire, slot: Slot, entry: Entry) -> Bool {
   question = questionnaire.questions.get(slot.question) else return false
   if entry.reply is :answered(value) and not question.kind.accepts(value) { return false }
-  slot.items.size == question.lists.size and (question.kind is :list or entry.items.is_empty())
+  if slot.about.size != question.lists.size { return false }
+  for depth, subject in slot.about {
+    if not questionnaire.questions[question.lists[depth]].kind.can_repeat_for(subject) {
+      return false
+    }
+  }
+
+  question.kind is :list or entry.items.is_empty()
 }
 
 pub fn Interview.kind(self, at: Size) -> read Kind {
@@ -114,19 +121,19 @@ pub fn Interview.change_list(edit self, at: Size, change: ListChange) {
 
   // Nothing has been said about a new item, and nothing is left of one that's deleted.
   claim every other: Slot {
-    if change is :add(_) and other.items.has((old self).sheet.next_id) {
+    if change is :add(_) and other.about.has(:item((old self).sheet.next_id)) {
       @sheet.entry(other) == Entry {}
     }
   }
 
   claim every other: Slot {
-    if change is :delete(id) and other.items.has(id) { @sheet.entry(other) == Entry {} }
+    if change is :delete(id) and other.about.has(:item(id)) { @sheet.entry(other) == Entry {} }
   }
 
   // Only the list itself changes, and what was said about an item that's deleted.
   claim every other: Slot {
     other == slot
-      or (change is :delete(id) and other.items.has(id))
+      or (change is :delete(id) and other.about.has(:item(id)))
       or @sheet.entry(other) == (old self).sheet.entry(other)
   }
 

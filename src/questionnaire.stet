@@ -1,6 +1,6 @@
 // A questionnaire, once its file has been read and checked.
 import ./multi { Multi }
-import ./sheet { Value }
+import ./sheet { SubjectId, Value }
 
 pub data Questionnaire {
   source: Text,
@@ -42,6 +42,10 @@ pub fn Kind.accepts(self, value: Value) -> Bool {
     :multi(multi) => value is :ticked(codes) and multi.accepts(codes)
     :list => value is :listed
   }
+}
+
+pub fn Kind.can_repeat_for(self, subject: SubjectId) -> Bool {
+  self is :list and subject is :item(_)
 }
 
 pub fn Bounds.has(self, number: Int) -> Bool { (@low else number) <= number <= (@high else number) }

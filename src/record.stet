@@ -1,7 +1,7 @@
 // The exported form of a finished interview: one line of JSON, which README.md describes.
 import json { Json, Tree }
-import ./route { Route, Status, Step }
-import ./sheet { Item, Value }
+import ./route { Round, Route, Status, Step }
+import ./sheet { Value }
 
 data Record is Json { interview: Int, survey: Text, finished: Moment, answers: List<Answer> }
 
@@ -33,19 +33,19 @@ spec fn reports(answer: Answer, step: Step) -> Bool {
   answer.question == step.slot.question
     and answer.about.size == step.rounds.size
     and (every depth, round in step.rounds {
-      answer.about[depth].item == round.item.name and answer.about[depth].number == round.number
+      answer.about[depth].item == round.name and answer.about[depth].number == round.number
     })
     and match step.status {
       :answered(given) => answer.status is :answered
         and answer.value is some(written)
-        and is_written_as(given, step.items, written)
+        and is_written_as(given, step.members, written)
       :refused => answer.status is :refused and answer.value is none
       :skipped => answer.status is :skipped and answer.value is none
       :unanswered | :waiting => answer.status is :unanswered and answer.value is none
     }
 }
 
-spec fn is_written_as(given: Value, items: [Item], written: Tree) -> Bool {
+spec fn is_written_as(given: Value, items: [Round], written: Tree) -> Bool {
   match given {
     :text(text) => written is :text(same) and same == text
     :choice(code) => written is :text(same) and same == code
@@ -68,7 +68,7 @@ fn answer(step: Step) -> Answer {
 
   Answer {
     question: step.slot.question,
-    about: step.rounds.map(round => Subject { item: round.item.name, number: round.number }),
+    about: step.rounds.map(round => Subject { item: round.name, number: round.number }),
     status: outcome(step.status),
     value: value(step),
   }
@@ -87,6 +87,6 @@ fn value(step: Step) -> Tree? {
     :text(text) | :choice(text) => :text(text)
     :number(number) => :number(json.Number.from_int(number))
     :ticked(codes) => :list(codes.map(code => Tree.text(code)))
-    :listed => :list(step.items.map(item => Tree.text(item.name)))
+    :listed => :list(step.members.map(item => Tree.text(item.name)))
   }
 }

@@ -1,7 +1,7 @@
 // Where each question stands, given the answers. Conditions, wording and the export all read a
 // Route and never the sheet, and a Route has no room for a shelved answer.
 import ./questionnaire { Reference }
-import ./sheet { Item, Slot, Value }
+import ./sheet { Slot, SubjectId, Value }
 
 // A question is `waiting` while an unanswered one leaves it open whether it applies.
 pub type Status = answered(Value) | refused | unanswered | skipped | waiting
@@ -9,11 +9,11 @@ pub type Status = answered(Value) | refused | unanswered | skipped | waiting
 pub fn Status.applies(self) -> Bool { self is not :skipped | :waiting }
 
 // One time through a repeating section. `number` is the item's place in its list, from 1.
-pub data Round { item: Item, number: Int }
+pub data Round { id: SubjectId, name: Text, number: Int }
 
-// `rounds` has one for each section around the question, outermost first. `items` has the answer to
-// a list question, and is empty unless that's answered.
-pub data Step { slot: Slot, rounds: List<Round>, status: Status, items: List<Item> }
+// `rounds` has one for each section around the question, outermost first. `members` has the rounds
+// of a section that repeats for this question, and is empty unless it's answered.
+pub data Step { slot: Slot, rounds: List<Round>, status: Status, members: List<Round> }
 
 // The steps are in the order of asking, and include those that don't apply.
 pub type Route { pub readonly steps: List<Step> = [], positions: Map<Slot, Size> = Map() }
@@ -22,12 +22,12 @@ pub type Route { pub readonly steps: List<Step> = [], positions: Map<Slot, Size>
   claim every slot, at in @positions { at < @steps.size and @steps[at].slot == slot }
 
   // A step's answer is stored under the same items that it's shown and exported with.
-  claim every step in @steps { step.slot.items == step.rounds.map(round => round.item.id) }
+  claim every step in @steps { step.slot.about == step.rounds.map(round => round.id) }
 
 pub fn Route.new() -> Route { Route {} }
 
 pub fn Route.push(edit self, take step: Step) {
-  proved require step.slot.items == step.rounds.map(round => round.item.id)
+  proved require step.slot.about == step.rounds.map(round => round.id)
 
   claim @steps == old @steps + [step]
 
@@ -48,7 +48,7 @@ pub fn Route.look_up(self, reference: Reference, rounds: [Round]) -> read Step {
   }
 
   // It's about none but the current items.
-  claim every own in result.rounds { rounds.any(current => current.item.id == own.item.id) }
+  claim every own in result.rounds { rounds.any(current => current.id == own.id) }
 
   // It's still the same step when the route has grown.
   claim every later: List<Step> {
@@ -57,7 +57,7 @@ pub fn Route.look_up(self, reference: Reference, rounds: [Round]) -> read Step {
 
   slot = Slot {
     question: reference.question,
-    items: reference.depths.map(depth => rounds[depth].item.id),
+    about: reference.depths.map(depth => rounds[depth].id),
   }
 
   @steps[@position(slot) else panic("the parser only lets an earlier question be mentioned")]
@@ -72,7 +72,7 @@ pub spec fn is_named(step: Step, reference: Reference, rounds: [Round]) -> Bool 
   step.slot.question == reference.question
     and step.rounds.size == reference.depths.size
     and every at, depth in reference.depths {
-      depth < rounds.size and step.rounds[at].item.id == rounds[depth].item.id
+      depth < rounds.size and step.rounds[at].id == rounds[depth].id
     }
 }
 

@@ -9,7 +9,7 @@ import ./sheet { Entry, Item, Sheet, Slot }
 
 // A question that the walk has come to.
 type Place { slot: Slot, rounds: List<Round>, applies: Truth }
-  claim @slot.items == @rounds.map(round => round.item.id)
+  claim @slot.about == @rounds.map(round => round.id)
 
 // The rest of a block.
 data Task { nodes: [Node], rounds: List<Round> = [], applies: Truth }
@@ -88,8 +88,18 @@ fn step_at(place: Place, entry: Entry) -> Step {
     (:yes, :unanswered) => :unanswered
   }
 
-  items: List<Item> = if status is :answered(_) { entry.items } else { [] }
-  Step { slot: place.slot, rounds: place.rounds, status, items }
+  members: List<Round> = if status is :answered(_) { members_of(entry) } else { [] }
+  Step { slot: place.slot, rounds: place.rounds, status, members }
+}
+
+fn members_of(entry: Entry) -> List<Round> {
+  claim are_listed(result, entry.items)
+
+  List.filled_by(entry.items.size, at => Round {
+    id: :item(entry.items[at].id),
+    name: entry.items[at].name,
+    number: at + 1,
+  })
 }
 
 fn next_place(edit tasks: List<Task>, route: Route) -> Place? {
@@ -109,7 +119,7 @@ fn next_place(edit tasks: List<Task>, route: Route) -> Place? {
     tasks.push(Task { ..task, nodes: task.nodes[1..] })
     match task.nodes[0] {
       :ask(question) => {
-        slot = Slot { question, items: task.rounds.map(round => round.item.id) }
+        slot = Slot { question, about: task.rounds.map(round => round.id) }
         return Place { slot, rounds: task.rounds, applies: task.applies }
       }
       :branch(branch) => {
@@ -123,20 +133,16 @@ fn next_place(edit tasks: List<Task>, route: Route) -> Place? {
         tasks.push(Task { ..task, nodes: branch.if_true, applies: both(task.applies, truth) })
       }
       :repeat(list, body) => {
-        items = route.look_up(list, task.rounds).items
+        members = route.look_up(list, task.rounds).members
         spec below = tasks
-        for at, item in reverse items {
+        for at, member in reverse members {
           invariant every steps: List<Step> {
             pending(tasks, steps)
-              == round_askings(body, items, at, task.rounds, task.applies, steps)
+              == round_askings(body, members, at, task.rounds, task.applies, steps)
                 + pending(below, steps)
           }
 
-          tasks.push(Task {
-            ..task,
-            nodes: body,
-            rounds: task.rounds + [Round { item, number: at + 1 }],
-          })
+          tasks.push(Task { ..task, nodes: body, rounds: task.rounds + [member] })
         }
       }
     }

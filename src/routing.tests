@@ -132,17 +132,17 @@ fn give_list(edit sheet: Sheet, list: Slot, names: [Str]) {
 fn family() -> Sheet {
   var sheet = Sheet.new()
   give_list(edit sheet, Slot { question: "people" }, ["Ann", "Bo"])
-  sheet.set_reply(Slot { question: "age", items: [0] }, number(40))
-  sheet.set_reply(Slot { question: "age", items: [1] }, number(9))
+  sheet.set_reply(Slot { question: "age", about: [:item(0)] }, number(40))
+  sheet.set_reply(Slot { question: "age", about: [:item(1)] }, number(9))
   give_list(edit sheet, Slot { question: "cars" }, ["Fiat", "Saab"])
-  give_list(edit sheet, Slot { question: "trips", items: [2] }, ["Rome"])
+  give_list(edit sheet, Slot { question: "trips", about: [:item(2)] }, ["Rome"])
   sheet
 }
 
 fn asked(sheet: Sheet) -> Text {
   follow(parser.parse(garage), sheet).steps
     .filter(step => step.status.applies())
-    .map(step => ([step.slot.question] + step.rounds.map(round => round.item.name)).join("/"))
+    .map(step => ([step.slot.question] + step.rounds.map(round => round.name)).join("/"))
     .join(" ")
 }
 

@@ -6,10 +6,19 @@ part of routing
 spec fn shows_its_own_entry(step: Step, sheet: Sheet) -> Bool {
   entry = sheet.entry(step.slot)
   match step.status {
-    :answered(value) => entry.reply == :answered(value) and step.items == entry.items
-    :refused => entry.reply is :refused and step.items.is_empty()
-    :unanswered => entry.reply is :unanswered and step.items.is_empty()
-    :skipped | :waiting => step.items.is_empty()
+    :answered(value) => entry.reply == :answered(value) and are_listed(step.members, entry.items)
+    :refused => entry.reply is :refused and step.members.is_empty()
+    :unanswered => entry.reply is :unanswered and step.members.is_empty()
+    :skipped | :waiting => step.members.is_empty()
+  }
+}
+
+// There's a round for each item, in order, with its own id, name and place.
+spec fn are_listed(members: [Round], items: [Item]) -> Bool {
+  members.size == items.size and every at, item in items {
+    members[at].id == :item(item.id)
+      and members[at].name == item.name
+      and members[at].number == at + 1
   }
 }
 
@@ -88,7 +97,7 @@ spec fn block_askings(nodes: [Node], rounds: [Round], applies: Truth, steps: [St
         + block_askings(branch.if_false, rounds, both(applies, opposite(truth)), steps)
     }
     :repeat(list, body) => match named_step(steps, list, rounds) {
-      some(listed) => round_askings(body, listed.items, 0, rounds, applies, steps)
+      some(listed) => round_askings(body, listed.members, 0, rounds, applies, steps)
       none => []
     }
   }
@@ -96,18 +105,18 @@ spec fn block_askings(nodes: [Node], rounds: [Round], applies: Truth, steps: [St
   first + block_askings(nodes[1..], rounds, applies, steps)
 }
 
-// A section is gone through once for each item, from the one at `from`.
+// A section is gone through once for each member, from the one at `from`.
 spec fn round_askings(
   body: [Node],
-  items: List<Item>,
+  members: List<Round>,
   from: Int,
   rounds: [Round],
   applies: Truth,
   steps: [Step],
 ) -> [Asking] {
-  if not (0 <= from < items.size) { return [] }
-  block_askings(body, rounds + [Round { item: items[from], number: from + 1 }], applies, steps)
-    + round_askings(body, items, from + 1, rounds, applies, steps)
+  if not (0 <= from < members.size) { return [] }
+  block_askings(body, rounds + [members[from]], applies, steps)
+    + round_askings(body, members, from + 1, rounds, applies, steps)
 }
 
 spec fn pending(tasks: [Task], steps: [Step]) -> [Asking] {

@@ -7,9 +7,25 @@ pub type ItemId = Size
 
 pub data Item { id: ItemId, name: Text }
 
-// One asking of a question. `items` has an id for each repeating section around it, outermost
+// What a section repeats for: a list's item, or a multi's choice. It's saved as a number or a text.
+pub type SubjectId = item(ItemId) | choice(code: Text)
+pub SubjectId is Json { tag = :untagged }
+
+// One asking of a question. `about` has an id for each repeating section around it, outermost
 // first.
-pub data Slot { question: Text, items: List<ItemId> = [] }
+pub data Slot { question: Text, about: List<SubjectId> = [] }
+
+pub Slot is Json {
+  version = 2
+
+  fn upgrade(take old: SlotV1) -> Slot {
+    Slot { question: old.question, about: old.items.map(id => SubjectId.item(id)) }
+  }
+}
+
+// A slot as it was saved when sections only repeated for lists.
+data SlotV1 { question: Text, items: List<ItemId> = [] }
+pub SlotV1 is Json
 
 // `listed` says that a list is complete. Its items are in the Entry.
 pub type Value = text(Text) | number(Int) | choice(code: Text) | listed | ticked(codes: List<Text>)
@@ -22,7 +38,9 @@ pub data Entry { reply: Reply = :unanswered, items: List<Item> = [] }
 
 pub type Sheet { pub readonly entries: Map<Slot, Entry> = Map(), pub readonly next_id: ItemId = 0 }
   claim every slot, _ in @entries {
-    every id in slot.items { id < @next_id }
+    every subject in slot.about {
+      if subject is :item(id) { id < @next_id }
+    }
   }
   claim every _, entry in @entries {
     every item in entry.items { item.id < @next_id }
@@ -33,6 +51,10 @@ pub Sheet is Json
 pub fn Sheet.new() -> Sheet { Sheet {} }
 
 pub fn Sheet.entry(self, slot: Slot) -> Entry { @entries.get(slot) else Entry {} }
+
+fn Sheet.has_issued_ids_of(self, slot: Slot) -> Bool {
+  not slot.about.any(subject => subject is :item(id) and id >= @next_id)
+}
 
 // No two items have the same id, even in different lists, so none can share another's answers.
 pub spec fn Sheet.ids_are_distinct(self) -> Bool {
@@ -80,7 +102,7 @@ pub fn Sheet.repeats_an_id(self) -> Bool {
 
 // allow(slow-guard): a slot has only as many ids as there are sections around its question.
 pub fn Sheet.set_reply(edit self, slot: Slot, reply: Reply) {
-  require slot.items.all(id => id < @next_id)
+  require @has_issued_ids_of(slot)
 
   claim @entry(slot) == Entry { reply, items: (old self).entry(slot).items }
   claim every other: Slot { other == slot or @entry(other) == (old self).entry(other) }
@@ -92,7 +114,7 @@ pub fn Sheet.set_reply(edit self, slot: Slot, reply: Reply) {
 
 // allow(slow-guard): a slot has only as many ids as there are sections around its question.
 pub fn Sheet.add_item(edit self, list: Slot, name: Str) {
-  require list.items.all(id => id < @next_id)
+  require @has_issued_ids_of(list)
 
   claim @entry(list).items == (old self).entry(list).items + [Item { id: old @next_id, name }]
   claim @entry(list).reply == (old self).entry(list).reply
@@ -101,7 +123,7 @@ pub fn Sheet.add_item(edit self, list: Slot, name: Str) {
 
   // The new item inherits nothing from one that was there before.
   claim every other: Slot {
-    if other.items.has(old @next_id) { @entry(other) == Entry {} }
+    if other.about.has(:item(old @next_id)) { @entry(other) == Entry {} }
   }
 
   var entry = @entry(list)
@@ -133,21 +155,21 @@ pub spec fn is_renamed(before: [Item], after: [Item], id: ItemId, name: Str) -> 
 // Erases the item and all that was said about it.
 // allow(slow-guard): this goes through every slot anyway.
 pub fn Sheet.delete_item(edit self, list: Slot, id: ItemId) {
-  require not list.items.has(id) and @entry(list).items.any(item => item.id == id)
+  require not list.about.has(:item(id)) and @entry(list).items.any(item => item.id == id)
 
   claim @entry(list).items == (old self).entry(list).items.filter(item => item.id != id)
   claim @entry(list).reply == (old self).entry(list).reply
   claim if (old self).ids_are_distinct() { @ids_are_distinct() }
   claim every other: Slot {
-    if other.items.has(id) { @entry(other) == Entry {} }
+    if other.about.has(:item(id)) { @entry(other) == Entry {} }
   }
 
   // Nothing shifts: what isn't about this item stays just where it was.
   claim every other: Slot {
-    other == list or other.items.has(id) or @entry(other) == (old self).entry(other)
+    other == list or other.about.has(:item(id)) or @entry(other) == (old self).entry(other)
   }
 
   edit entry = @entries.get(list) else panic("a list that has an item has an entry")
   entry.items.retain(item => item.id != id)
-  @entries.retain((slot, _) => not slot.items.has(id))
+  @entries.retain((slot, _) => not slot.about.has(:item(id)))
 }

@@ -1,6 +1,6 @@
 const cars = Slot { question: "cars" }
 
-fn year(car: ItemId) -> Slot { Slot { question: "year", items: [car] } }
+fn year(car: ItemId) -> Slot { Slot { question: "year", about: [:item(car)] } }
 
 fn three_cars() -> Sheet {
   var sheet = Sheet.new()

@@ -26,7 +26,7 @@ spec fn is_read_as(
 ) -> Bool {
   match piece {
     :words(words) => text == words
-    :item(depth) => depth < rounds.size and text == rounds[depth].item.name
+    :item(depth) => depth < rounds.size and text == rounds[depth].name
     :quote(reference, fallback) => named_step(steps, reference, rounds) is some(quoted)
       and if quoted.status is :answered(_) {
         answer_text(questionnaire, quoted) == text
@@ -41,7 +41,7 @@ fn piece_text(piece: Piece, questionnaire: Questionnaire, route: Route, rounds: 
 
   match piece {
     :words(words) => words
-    :item(depth) => rounds[depth].item.name
+    :item(depth) => rounds[depth].name
     :quote(reference, fallback) => {
       quoted = route.look_up(reference, rounds)
       answer_text(questionnaire, quoted) else fallback else "[{reference.question}]"
@@ -69,7 +69,7 @@ pub fn answer_text(questionnaire: Questionnaire, step: Step) -> Text? {
         questionnaire.questions[step.slot.question].kind else panic("an answer fits its question")
       ticks_text(multi, codes)
     }
-    :listed => spoken_list(step.items.map(item => item.name))
+    :listed => spoken_list(step.members.map(item => item.name))
   }
 }
 

@@ -12,7 +12,7 @@ test "three cars open three sets of questions, each naming its own car" {
   var sheet = Sheet.new()
   for name in ["Fiat", "Saab", "Mini"] { sheet.add_item(Slot { question: "cars" }, name) }
   sheet.set_reply(Slot { question: "cars" }, :answered(:listed))
-  sheet.set_reply(Slot { question: "year", items: [1] }, :answered(:number(1999)))
+  sheet.set_reply(Slot { question: "year", about: [:item(1)] }, :answered(:number(1999)))
   source = `
     list cars "Cars?"
     for car in cars { number year "{car}?" text why "A {year|newish} {car}?" }
