@@ -23,7 +23,7 @@ type Parser {
   sections: List<Section> = [],
 }
 
-// A repeating section that the parser is inside: `for item in list`.
+// A repeating section that the parser is inside: `for item in list`, where the list may be a multi.
 data Section { item: Text, list: Text }
 
 // A saved interview may have a questionnaire with a stray backslash, or a brace in a fallback. That
@@ -105,7 +105,10 @@ fn Parser.depth_of(self, list: Str) -> Size? {
 fn Parser.list_reference(edit self) -> Reference {
   start = @next_offset()
   reference = @reference()
-  if @kind(reference) is not :list { fail @input.error_at(start, "expected a list question") }
+  if @kind(reference) is not :list | :multi(_) {
+    fail @input.error_at(start, "expected a list or multi question")
+  }
+
   reference
 }
 

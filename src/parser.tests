@@ -109,7 +109,7 @@ test "a mistake in a repeating section is reported where it is" {
     == "3:26 this is already inside a section that repeats for cars"
   expect mistake(cars + `for car in cars { text car "?" }`) == "3:24 the name car is already in use"
   expect mistake(cars + `if cars = 1 { }`) == "3:11 a list can't be compared, but its count(…) can"
-  expect mistake(asked + `for x in n { }`) == "3:10 expected a list question"
+  expect mistake(asked + `for x in n { }`) == "3:10 expected a list or multi question"
 }
 
 test "a mistake in a quoted answer is reported where it is" {

@@ -9,16 +9,21 @@ pub data Questionnaire {
   body: List<Node>,
 }
 
+pub fn Questionnaire.multi(self, name: Str) -> read Multi {
+  :multi(multi) = @questions[name].kind else panic("only a multi question has ticks")
+  multi
+}
+
 pub type Node = ask(name: Text) | branch(Branch) | repeat(list: Reference, body: List<Node>)
 
 pub data Branch { condition: Condition, if_true: List<Node>, if_false: List<Node> }
 
-// `lists` has the list of each repeating section around the question, outermost first.
+// `lists` has the list or multi of each repeating section around the question, outermost first.
 pub data Question { kind: Kind, wording: List<Piece>, lists: List<Text> }
 
 pub type Piece =
   | words(Text)
-  | item(depth: Size)  // the item that a section around the question is repeating for
+  | item(depth: Size)  // the item or choice that a section around the question is repeating for
   | quote(Reference, fallback: Text?)
 
 pub type Kind = text | number(Bounds) | choice(List<Choice>) | multi(Multi) | list
@@ -45,7 +50,10 @@ pub fn Kind.accepts(self, value: Value) -> Bool {
 }
 
 pub fn Kind.can_repeat_for(self, subject: SubjectId) -> Bool {
-  self is :list and subject is :item(_)
+  match subject {
+    :item(_) => self is :list
+    :choice(code) => self is :multi(multi) and multi.choices.any(choice => choice.code == code)
+  }
 }
 
 pub fn Bounds.has(self, number: Int) -> Bool { (@low else number) <= number <= (@high else number) }

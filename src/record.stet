@@ -8,7 +8,8 @@ data Record is Json { interview: Int, survey: Text, finished: Moment, answers: L
 // The outcome is kept apart from the value, so that no answer can pass for a refusal or a skip.
 data Answer is Json { question: Text, about: List<Subject>, status: Outcome, value: Tree? }
 
-// `number` is the item's place in its list, which tells two items of the same name apart.
+// `number` is the item's place in its list, which tells two items of the same name apart. A
+// choice has its code, and its place among all of its question's choices.
 data Subject is Json { item: Text, number: Int }
 
 type Outcome = answered | refused | skipped | unanswered
@@ -33,7 +34,8 @@ spec fn reports(answer: Answer, step: Step) -> Bool {
   answer.question == step.slot.question
     and answer.about.size == step.rounds.size
     and (every depth, round in step.rounds {
-      answer.about[depth].item == round.name and answer.about[depth].number == round.number
+      answer.about[depth].item == (if round.id is :choice(code) { code } else { round.name })
+        and answer.about[depth].number == round.number
     })
     and match step.status {
       :answered(given) => answer.status is :answered
@@ -68,9 +70,16 @@ fn answer(step: Step) -> Answer {
 
   Answer {
     question: step.slot.question,
-    about: step.rounds.map(round => Subject { item: round.name, number: round.number }),
+    about: step.rounds.map(subject),
     status: outcome(step.status),
     value: value(step),
+  }
+}
+
+fn subject(round: Round) -> Subject {
+  match round.id {
+    :item(_) => Subject { item: round.name, number: round.number }
+    :choice(code) => Subject { item: code, number: round.number }
   }
 }
 

@@ -8,7 +8,8 @@ pub type Status = answered(Value) | refused | unanswered | skipped | waiting
 
 pub fn Status.applies(self) -> Bool { self is not :skipped | :waiting }
 
-// One time through a repeating section. `number` is the item's place in its list, from 1.
+// One time through a repeating section. It has an item's name and its place in its list, from 1, or
+// a choice's label and its place among all of its question's choices.
 pub data Round { id: SubjectId, name: Text, number: Int }
 
 // `rounds` has one for each section around the question, outermost first. `members` has the rounds

@@ -3,6 +3,7 @@
 part routing_proofs
 
 import ./conditions { Truth, both, evaluate, meaning, opposite }
+import ./multi { Multi }
 import ./questionnaire { Node, Questionnaire }
 import ./route { Round, Route, Status, Step, named_step }
 import ./sheet { Entry, Item, Sheet, Slot }
@@ -39,7 +40,7 @@ pub fn follow(questionnaire: Questionnaire, sheet: Sheet) -> Route {
 
     invariant walk.place is not none or walk.tasks.is_empty()
 
-    walk = walk.past(visible_entry(place, sheet))
+    walk = walk.past(questionnaire, visible_entry(place, sheet))
   }
 
   walk.route
@@ -64,8 +65,9 @@ fn Walk.new(questionnaire: Questionnaire) -> Walk {
 }
 
 // Records the question that the walk is at, and moves on to the next.
-fn Walk.past(take self, take entry: Entry) -> Walk {
-  claim old @place is some(here) and result.route.steps == old @route.steps + [step_at(here, entry)]
+fn Walk.past(take self, questionnaire: Questionnaire, take entry: Entry) -> Walk {
+  claim old @place is some(here)
+    and result.route.steps == old @route.steps + [step_at(questionnaire, here, entry)]
   claim result.place is not none or result.tasks.is_empty()
   claim every steps: List<Step> {
     if result.route.steps.is_prefix_of(steps) {
@@ -74,12 +76,12 @@ fn Walk.past(take self, take entry: Entry) -> Walk {
   }
 
   place = @place else panic("the walk hasn't ended")
-  @route.push(step_at(place, entry))
+  @route.push(step_at(questionnaire, place, entry))
   @place = next_place(edit @tasks, @route)
   self
 }
 
-fn step_at(place: Place, entry: Entry) -> Step {
+fn step_at(questionnaire: Questionnaire, place: Place, entry: Entry) -> Step {
   status: Status = match (place.applies, entry.reply) {
     (:no, _) => :skipped
     (:unknown, _) => :waiting
@@ -88,18 +90,35 @@ fn step_at(place: Place, entry: Entry) -> Step {
     (:yes, :unanswered) => :unanswered
   }
 
-  members: List<Round> = if status is :answered(_) { members_of(entry) } else { [] }
+  members: List<Round> = match status {
+    :answered(:ticked(codes)) => choice_rounds(questionnaire.multi(place.slot.question), codes)
+    :answered(_) => item_rounds(entry.items)
+    else => []
+  }
+
   Step { slot: place.slot, rounds: place.rounds, status, members }
 }
 
-fn members_of(entry: Entry) -> List<Round> {
-  claim are_listed(result, entry.items)
+fn item_rounds(items: [Item]) -> List<Round> {
+  claim are_listed(result, items)
 
-  List.filled_by(entry.items.size, at => Round {
-    id: :item(entry.items[at].id),
-    name: entry.items[at].name,
+  List.filled_by(items.size, at => Round {
+    id: :item(items[at].id),
+    name: items[at].name,
     number: at + 1,
   })
+}
+
+fn choice_rounds(multi: Multi, ticks: [Text]) -> List<Round> {
+  ticked = Set.of(ticks)
+  var rounds = List<Round>()
+  for at, choice in multi.choices {
+    if ticked.has(choice.code) and not multi.exclusive.has(choice.code) {
+      rounds.push(Round { id: :choice(choice.code), name: choice.label, number: at + 1 })
+    }
+  }
+
+  rounds
 }
 
 fn next_place(edit tasks: List<Task>, route: Route) -> Place? {

@@ -60,12 +60,19 @@ proof fn walks_agree(questionnaire: Questionnaire, a: Sheet, b: Sheet, steps: [S
 spec fn walked(questionnaire: Questionnaire, sheet: Sheet, count: Int) -> Walk? {
   if count <= 0 { return started(questionnaire) }
   before = try walked(questionnaire, sheet, count - 1)
-  if before.place is some(place) { advanced(before, visible_entry(place, sheet)) } else { before }
+  if before.place is some(place) {
+    advanced(questionnaire, before, visible_entry(place, sheet))
+  } else {
+    before
+  }
 }
 
 // To a proof, these are none if the call doesn't return.
 fn started(questionnaire: Questionnaire) -> Walk? { Walk.new(questionnaire) }
-fn advanced(walk: Walk, entry: Entry) -> Walk? { walk.past(entry) }
+
+fn advanced(questionnaire: Questionnaire, walk: Walk, entry: Entry) -> Walk? {
+  walk.past(questionnaire, entry)
+}
 
 spec fn is_step_at(walk: Walk?, step: Step) -> Bool {
   walk?.place is some(here)

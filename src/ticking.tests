@@ -176,3 +176,62 @@ test "on a small screen, the latest tick or pick is in view, with the limit and 
   screen = desk.press("{back_tab} ")
   expect screen.contains("[ ] Choice 39.") and screen.contains("At most 35 can be ticked.")
 }
+
+const people = `
+  survey "People"
+  list people "Who lives here?"
+  for person in people {
+    multi uses "What does {person} use?" { car "Car"  bus "Bus" }
+    for use in uses {
+      list trips "{use}: where to?"
+      for trip in trips { number km "How far is {trip}?" }
+    }
+  }
+  `
+
+fn Desk.shelved(self) -> Size { @form.interview.shelved().size }
+
+// Ann and Bo each take the bus to work.
+fn commuters() -> Desk {
+  var desk = start(people)
+  expect desk.press("Ann\rBo\r\r2\r").contains("Bus: where to?")
+  desk.press("Work\r\r3\r2\rWork\r\r8\r")
+  desk
+}
+
+test "a choice's nested list comes back with it, after another person is deleted" {
+  var desk = commuters()
+  expect desk.press_at("uses/Bo", "12\r").contains("2 answers shelved.")
+  desk.press_at("people", "\t\x04y")
+  if each(false, true) { desk = resume() }
+  desk.press_at("uses/Bo", "12\r")
+  expect desk.place() == "end" and desk.shelved() == 0
+
+  desk.press("\r")
+  expect exported().cut_text(`"question":"km",`).1
+    == `"about":[{"item":"Bo","number":1},{"item":"bus","number":2},{"item":"Work","number":1}],`
+      + `"status":"answered","value":8}`
+}
+
+test "deleting a person erases what's shelved about their choices too" {
+  var desk = commuters()
+  desk.press_at("uses/Ann", each("12\r", refuse, clear))
+  expect desk.shelved() == 2 and desk.form.confirming is none
+  desk.press_at("people", "\t\x04y")
+  expect desk.shelved() == 0 and desk.state("km/Bo/Bus/Work") == "answered"
+}
+
+test "a file whose ticks or choices don't fit its questionnaire is damaged" {
+  _ = commuters()
+  (was, now) = each(
+    (`"ticked":["bus"]`, `"ticked":[]`),
+    (`"ticked":["bus"]`, `"ticked":["tram"]`),
+    (`"ticked":["bus"]`, `"ticked":["bus","bus"]`),
+    (`"ticked":["bus"]`, `"choice":"bus"`),
+    (`"listed"`, `{"ticked":["bus"]}`),
+    (`[0,"bus"]`, `[0,"tram"]`),
+    (`[0,"bus"]`, `[0,1]`),
+  )
+  io.save("data/interview-1.json", io.read_text("data/interview-1.json").replace(was, now))
+  expect Archive.new("data").load(1) fails archive.Damaged { number: 1 }
+}

@@ -64,11 +64,7 @@ pub fn answer_text(questionnaire: Questionnaire, step: Step) -> Text? {
         questionnaire.questions[step.slot.question].kind else panic("an answer fits its question")
       choices.first_where(choice => choice.code == code)?.label else panic("the code is a choice's")
     }
-    :ticked(codes) => {
-      :multi(multi) =
-        questionnaire.questions[step.slot.question].kind else panic("an answer fits its question")
-      ticks_text(multi, codes)
-    }
+    :ticked(codes) => ticks_text(questionnaire.multi(step.slot.question), codes)
     :listed => spoken_list(step.members.map(item => item.name))
   }
 }
