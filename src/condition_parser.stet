@@ -23,14 +23,40 @@ fn Parser.simple_condition(edit self) -> Condition {
     return inner
   }
 
+  if @subject_test() is some(condition) { return condition }
   left = @term()
   if left is :answer(reference) and @eat_keyword("is") {
     return :has_outcome(reference, @outcome())
   }
 
+  start = @next_offset()
+  if @eat_keyword("has") {
+    if left is :answer(reference) and @kind(reference) is :multi(_) {
+      return :has_choice(reference, @code_of(reference.question))
+    }
+
+    fail @input.error_at(start, "only a multi question can be tested with has")
+  }
+
   comparison = @comparison(@is_number(left))
   right = @term_like(left)
   :compare(left, comparison, right)
+}
+
+// Reads `mode = bus` or `mode != bus`. Returns none unless the next word is one that a `for` named.
+fn Parser.subject_test(edit self) -> Condition? {
+  start = @next_offset()
+  depth = try @sections.find_where(section => @is_keyword_next(section.item))
+  section = copy @sections[depth]
+  if @questions[section.list].kind is :list {
+    fail @input.error_at(start, "a list's item can't be compared")
+  }
+
+  @expect_keyword(section.item)
+  is_negated = @input.eat_token("!=")
+  if not is_negated and not @input.eat_token("=") { fail @input.error("expected = or !=") }
+  is_choice = Condition.is_choice(depth, @code_of(section.list))
+  if is_negated { :negated(is_choice) } else { is_choice }
 }
 
 fn Parser.outcome(edit self) -> Outcome {
@@ -76,7 +102,7 @@ fn Parser.term_like(edit self, left: Term) -> Term {
   start = @next_offset()
   match @kind(reference) {
     :list => fail @input.error_at(start, "a list can't be compared, but its count(…) can")
-    :multi(_) => fail @input.error_at(start, "a multi can't be compared")
+    :multi(_) => fail @input.error_at(start, "a multi can't be compared, so use has or count(…)")
     :text => :constant(:text(@string()))
     :number(_) => @number_term()
     :choice(_) => :constant(:choice(@code_of(reference.question)))

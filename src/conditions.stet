@@ -37,6 +37,8 @@ pub fn evaluate(condition: Condition, route: Route, rounds: [Round]) -> Truth {
       compare(term_status(left, route, rounds), comparison, term_status(right, route, rounds))
     :has_outcome(reference, outcome) =>
       has_outcome(route.look_up(reference, rounds).status, outcome)
+    :has_choice(reference, code) => has_choice(route.look_up(reference, rounds).status, code)
+    :is_choice(depth, code) => truth_of(rounds[depth].id == :choice(code))
     :negated(inner) => opposite(evaluate(inner, route, rounds))
     :all_of(parts) => {
       var truth = Truth.yes
@@ -99,6 +101,17 @@ fn has_outcome(status: Status, outcome: Outcome) -> Truth {
   }
 }
 
+fn has_choice(status: Status, code: Text) -> Truth {
+  claim (result is :unknown) == (status is :unanswered | :waiting)
+  claim (result is :yes) == (status is :answered(:ticked(codes)) and codes.has(code))
+
+  match status {
+    :answered(value) => truth_of(value is :ticked(codes) and codes.has(code))
+    :refused | :skipped => :no
+    :unanswered | :waiting => :unknown
+  }
+}
+
 // A refused or skipped question has no value, so every comparison with it is false, even `!=`.
 fn compare(left: Status, comparison: Comparison, right: Status) -> Truth {
   claim if left is :refused | :skipped or right is :refused | :skipped {
@@ -156,6 +169,9 @@ pub spec fn meaning(condition: Condition, steps: [Step], rounds: [Round]) -> Tru
     )
     :has_outcome(reference, outcome) =>
       has_outcome(named_step(steps, reference, rounds)?.status else :waiting, outcome)
+    :has_choice(reference, code) =>
+      has_choice(named_step(steps, reference, rounds)?.status else :waiting, code)
+    :is_choice(depth, code) => if rounds.get(depth)?.id == :choice(code) { :yes } else { :no }
     :negated(inner) => opposite(meaning(inner, steps, rounds))
     :all_of(parts) => all_hold(parts.map(part => meaning(part, steps, rounds)))
     :any_of(parts) => one_holds(parts.map(part => meaning(part, steps, rounds)))

@@ -18,7 +18,7 @@ type Parser {
   input: Scanner,
   is_strict: Bool,
   questions: Map<Text, Question> = Map(),
-  // The codes of each choice question, which may have thousands.
+  // The codes of each choice or multi question, which may have thousands.
   codes: Map<Text, Set<Text>> = Map(),
   sections: List<Section> = [],
 }
@@ -169,6 +169,10 @@ fn Parser.question(edit self, keyword: Str) -> Text {
   }
 
   if kind is :choice(choices) { @codes[name] = Set.of(choices.map(choice => choice.code)) }
+  if kind is :multi(multi) {
+    @codes[name] = Set.of(multi.choices.map(choice => choice.code))
+  }
+
   @questions[name] = Question { kind, wording, lists: @sections.map(section => section.list) }
   name
 }

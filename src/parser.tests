@@ -112,6 +112,37 @@ test "a mistake in a repeating section is reported where it is" {
   expect mistake(asked + `for x in n { }`) == "3:10 expected a list or multi question"
 }
 
+test "a mistake in a condition on a multi or its choice is reported where it is" {
+  inside = `multi modes "?" { car "Car" bus "Bus" } list people "?" `
+    + `for person in people { for mode in modes {`
+    + "\n"
+  (condition, expected) = each(
+    ("modes has tram", "4:14 expected one of: car, bus"),
+    ("mode = tram", "4:11 expected one of: car, bus"),
+    ("mode != tram", "4:12 expected one of: car, bus"),
+    ("mode < bus", "4:9 expected = or !="),
+    ("mode has bus", "4:9 expected = or !="),
+    ("modes = car", "4:12 a multi can't be compared, so use has or count(…)"),
+    ("n = modes", "4:8 expected a number"),
+    ("person = bus", "4:4 a list's item can't be compared"),
+    ("y has yes", "4:6 only a multi question can be tested with has"),
+    ("people has car", "4:11 only a multi question can be tested with has"),
+    ("count(modes) has car", "4:17 only a multi question can be tested with has"),
+  )
+  expect mistake("{asked}{inside}if {condition} \{ } } }") == expected
+}
+
+test "the words of a multi can still be names and codes" {
+  expect mistake(`
+    yesno multi "?" multi has "?" at most 1 { has "?" and "?" } number at "?" text most "?"
+    list exclusive "?"
+    if multi = yes and has has has and has has and or at > count(exclusive) or most is refused { }
+    `)
+    == "none"
+  expect mistake(`yesno has "?" if has = yes or has is refused { }`) == "none"
+  expect mistake(`multi a "?" { has "?" } for has in a { if has = has { } }`) == "none"
+}
+
 test "a mistake in a quoted answer is reported where it is" {
   expect mistake(`text a "Is {a} right?"`) == "2:13 no earlier question is called a"
   expect mistake(asked + `text a "Is {t right?"`) == "3:15 expected } or |"

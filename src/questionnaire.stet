@@ -65,6 +65,8 @@ pub data Reference { question: Text, depths: List<Size> = [] }
 pub type Condition =
   | compare(Term, Comparison, Term)
   | has_outcome(Reference, Outcome)
+  | has_choice(Reference, code: Text)
+  | is_choice(depth: Size, code: Text)  // the section at this depth is repeating for this choice
   | negated(Condition)
   | all_of(List<Condition>)
   | any_of(List<Condition>)

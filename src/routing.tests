@@ -1,3 +1,4 @@
+import ./helpers { ticked }
 import ./parser
 import ./sheet { Reply }
 
@@ -156,4 +157,38 @@ test "a list opens no sections while it's refused or half done" {
   var sheet = family()
   sheet.set_reply(Slot { question: "cars" }, each(Reply.refused, Reply.unanswered))
   expect asked(sheet) == "people age/Ann age/Bo cars"
+}
+
+// What becomes of a question under this condition, after this reply to a multi.
+fn under_multi(condition: Str, reply: Reply, went: Reply = yes) -> Status {
+  source = `
+    yesno went "?"
+    if went = yes { multi modes "?" { car "Car" bus "Bus" none "None" (exclusive) } }
+    `
+  statuses("{source} if {condition} \{ text probe \"?\" }", [("went", went), ("modes", reply)])[2]
+}
+
+test "has looks for any ticked choice, and count leaves out an exclusive one" {
+  (codes, condition) = each(
+    ("bus", "modes has bus and not modes has car and count(modes) = 1"),
+    ("car bus", "modes has bus and modes has car and count(modes) = 2"),
+    ("none", "modes has none and modes is answered and count(modes) = 0"),
+  )
+  expect under_multi(condition, ticked(codes)) == :unanswered
+}
+
+test "has and count are false of a refused or skipped multi, and wait for an unanswered one" {
+  condition = each("modes has car", "count(modes) >= 0")
+  expect under_multi("modes is refused and not {condition}", :refused) == :unanswered
+  expect under_multi("modes is skipped and not {condition}", ticked("car"), no) == :unanswered
+  expect under_multi(each("", "not ") + condition, :unanswered) == :waiting
+}
+
+test "a condition tests the choice of the section that it names, though codes are shared" {
+  source = `
+    multi a "?" { x "X" y "Y" } multi b "?" { x "X" y "Y" }
+    for outer in a { for inner in b { if outer = y and inner != y { text probe "?" } } }
+    `
+  expect statuses(source, [("a", ticked("x y")), ("b", ticked("x y"))])[2..]
+    == [Status.skipped, :skipped, :unanswered, :skipped]
 }
