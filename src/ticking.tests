@@ -235,3 +235,135 @@ test "a file whose ticks or choices don't fit its questionnaire is damaged" {
   io.save("data/interview-1.json", io.read_text("data/interview-1.json").replace(was, now))
   expect Archive.new("data").load(1) fails archive.Damaged { number: 1 }
 }
+
+const trips = `
+  survey "Trips"
+  yesno went "Did you travel last week?"
+  if went = yes {
+    multi modes "How?" at most 3 {
+      car "Car"  bus "Bus"  bike "Bicycle"  foot "Walking"
+      none "None of these" (exclusive)
+    }
+    for mode in modes {
+      number days "{mode}: on how many days?" from 1 to 7
+      if mode = bus { yesno pass "Do you have a pass?" }
+    }
+  }
+  if modes has car { yesno parking "Do you pay to park?" } else { yesno drives "Can you drive?" }
+  if count(modes) > 1 { text best "Of {modes}, which is best?" }
+  `
+
+const car_and_bus_answers = [
+  `{"question":"went","about":[],"status":"answered","value":"yes"}`,
+  `{"question":"modes","about":[],"status":"answered","value":["car","bus"]}`,
+  `{"question":"days","about":[{"item":"car","number":1}],"status":"answered","value":5}`,
+  `{"question":"pass","about":[{"item":"car","number":1}],"status":"skipped"}`,
+  `{"question":"days","about":[{"item":"bus","number":2}],"status":"answered","value":2}`,
+  `{"question":"pass","about":[{"item":"bus","number":2}],"status":"answered","value":"yes"}`,
+  `{"question":"parking","about":[],"status":"answered","value":"no"}`,
+  `{"question":"drives","about":[],"status":"skipped"}`,
+  `{"question":"best","about":[],"status":"answered","value":"Bus"}`,
+].join(",")
+
+// Finishes an interview, and opens it again.
+fn car_and_bus() -> Desk {
+  var desk = start(trips)
+  expect desk.press("y21\r").contains("│ Car: on how many days?")
+  expect desk.press("5\r2\ryn").contains("│ Of Car and Bus, which is best?")
+  desk.press("Bus\r\r")
+  resume()
+}
+
+test "each ticked choice is asked about, and exported with its code and its place" {
+  _ = car_and_bus()
+  expect exported() == car_and_bus_answers
+}
+
+test "an unticked choice's answers go to no other, and return with it" {
+  var desk = car_and_bus()
+  expect desk.press_at("modes", "13\r").contains("2 answers shelved. Reopened")
+  expect desk.place() == "days/Bicycle"
+  desk.press("4\ry\r")
+  answers = exported()
+  expect answers.contains(`"value":["bus","bike"]`) and not answers.contains("car")
+  expect answers.contains(`[{"item":"bus","number":2}],"status":"answered","value":2}`)
+  expect answers.contains(`[{"item":"bike","number":3}],"status":"answered","value":4}`)
+  expect answers.contains(`"parking","about":[],"status":"skipped"`)
+
+  desk = resume()
+  desk.press_at("modes", "13\r")
+  expect desk.place() == "end" and desk.shelved() == 2
+  desk.press("\r")
+  expect exported() == car_and_bus_answers
+}
+
+test "an exclusive choice opens no section, and what it shelves is there after resuming" {
+  var desk = car_and_bus()
+  expect not desk.press_at("modes", "5\r").contains("days")
+  expect desk.state("modes") == "none" and desk.shelved() == 5 and desk.place() == "drives"
+
+  desk = resume()
+  desk.press_at("modes", "2\r")
+  expect desk.state("modes") == "bus" and desk.shelved() == 3 and desk.place() == "drives"
+  steps = desk.form.interview.route.steps
+  expect steps[2].status == :answered(:number(2)) and steps[3].status == :answered(:choice("yes"))
+}
+
+test "an answer needs a tick and keeps to the limit, and ticks affect nothing until Enter" {
+  var desk = start(trips)
+  expect desk.press("y\r").contains("Tick at least one") and desk.state("modes") == "unanswered"
+  screen = desk.press("1234")
+  expect ticks_on(screen) == "Car, Bus, Bicycle" and screen.contains("At most 3 can be ticked.")
+  expect desk.state("parking") == "waiting" and desk.state("drives") == "waiting"
+  expect desk.press(down).contains("Press Enter to record") and desk.place() == "modes"
+  expect ticks_on(desk.press("5")) == "None of these"
+  expect ticks_on(desk.press(escape)) == "" and not desk.form.is_closed
+}
+
+test "the same ticks, or none, change nothing, and ticks after a refusal bring all back" {
+  var desk = car_and_bus()
+  desk.press_at("modes", "11\r")
+  expect desk.place() == "days/Car" and desk.form.interview.finished_at is not none
+  expect desk.press_at("modes", "12\r").contains("Tick at least one")
+  expect exported() == car_and_bus_answers
+
+  desk.press(escape + refuse)
+  expect desk.shelved() == 5 and desk.place() == "drives"
+  expect ticks_on(desk.press_at("modes", "")) == ""
+  desk.press("\r")
+  expect desk.state("modes") == "refused" and desk.place() == "drives"
+  expect desk.press_at("modes", "12\r").contains("5 answers brought back.")
+  expect desk.place() == "end"
+}
+
+test "a multi that's skipped shelves its ticks and its sections" {
+  var desk = car_and_bus()
+  expect desk.press_at("went", "n").contains("6 answers shelved.")
+  desk.press("y\r")
+  for name in ["modes", "parking", "best"] {
+    expect exported().contains("\"{name}\",\"about\":[],\"status\":\"skipped\"")
+  }
+
+  expect not exported().contains("days") and not exported().contains("pass")
+  desk = resume()
+  desk.press_at("went", "y\r")
+  expect exported() == car_and_bus_answers
+}
+
+test "a slip in either questionnaire is reported with its line and column" {
+  (source, was, now, expected) = each(
+    (trips, "modes has car", "modes has tram", "13:14"),
+    (trips, "mode = bus", "mode = tram", "10:15"),
+    (trips, "modes has car", "modes = car", "13:12"),
+    (trips, "went = yes", "went has yes", "3:9"),
+    (trips, "at most 3", "at most 0", "4:30"),
+    (trips, "multi", "choice", "4:23"),
+    (people, "for use in uses", "if person = bus", "5:6"),
+  )
+  _ = parser.parse(source.replace(was, now)) catch e {
+    expect "{e.line}:{e.column}" == expected
+    return
+  }
+
+  panic("the slip was accepted")
+}
