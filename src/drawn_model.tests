@@ -2,19 +2,20 @@
 // It has no slots or depths: it knows the current item of each list by the list's name.
 import json
 import random { Rng }
-import ./drawn_surveys { Ask, Part, Rule, Survey, draw_survey }
-import ./helpers { number }
+import ./drawn_surveys { Ask, Part, Rule, Sort, Survey, codes, draw_survey }
+import ./helpers { number, ticked }
 import ./interview { Interview }
 import ./parser
 import ./record
 import ./sheet { Reply }
 import ./wording { question_text }
 
-// Names are often the same, so an item is known by its `tag`, which never is.
-data Thing { tag: Text, name: Text }
+// Names are often the same, so an item is known by its `tag`, which never is. A choice has a
+// `code`.
+data Thing { tag: Text, name: Text, code: Text? = none }
 data Current { list: Text, thing: Thing, number: Int }
 
-// `state` is a number, "listed", "refused", "skipped", "unanswered" or "waiting".
+// `state` is a number, "listed", "ticked a b", "refused", "skipped", "unanswered" or "waiting".
 data Row { ask: Ask, currents: List<Current>, state: Text, things: List<Thing> }
 
 type Model {
@@ -50,7 +51,14 @@ fn Model.read(self, parts: [Part], currents: [Current], applies: Int, edit rows:
         key = @key(ask.name, currents)
         var state = if applies == no { "skipped" } else { "waiting" }
         if applies == yes { state = @replies.get(key) else "unanswered" }
-        things: List<Thing> = if state == "listed" { @things.get(key) else [] } else { [] }
+        things: List<Thing> = if state == "listed" {
+          @things.get(key) else []
+        } else {
+          ticks_in(state)
+            .filter(code => code != "x")
+            .map(code => Thing { tag: "{ask.name} {code}", name: "The {code}", code })
+        }
+
         rows[key] = Row { ask, currents, state, things }
       }
       :branch(rule, if_true, if_false) => {
@@ -59,11 +67,14 @@ fn Model.read(self, parts: [Part], currents: [Current], applies: Int, edit rows:
         @read(if_false, currents, min(applies, -truth), edit rows)
       }
       :repeat(list, body) => for at, thing in copy rows[@key(list, currents)].things {
-        @read(body, currents + [Current { list, thing, number: at + 1 }], applies, edit rows)
+        place = codes.find_where(code => thing.code == code) else at
+        @read(body, currents + [Current { list, thing, number: place + 1 }], applies, edit rows)
       }
     }
   }
 }
+
+fn ticks_in(state: Str) -> List<Text> { codes.filter(code => state.words().has(code)) }
 
 fn Model.truth(self, rule: Rule, currents: [Current], rows: Rows) -> Int {
   match rule {
@@ -72,7 +83,19 @@ fn Model.truth(self, rule: Rule, currents: [Current], rows: Rows) -> Int {
       is_below(rows[@key(question, currents)].state, rows[@key(other, currents)].state)
     :has_several(list) => {
       row = rows[@key(list, currents)]
-      is_below("1", if row.state == "listed" { "{row.things.size}" } else { row.state })
+      is_below("1", if status(row) == "answered" { "{row.things.size}" } else { row.state })
+    }
+    :has_ticked(multi, code) => {
+      row = rows[@key(multi, currents)]
+      if status(row) == "unanswered" { return unknown }
+      if ticks_in(row.state).has(code) { yes } else { no }
+    }
+    :is_about(multi, code, is_equal) => if currents.any(
+      at => at.list == multi and at.thing.code == code
+    ) == is_equal {
+      yes
+    } else {
+      no
     }
     :ended_as(question, outcome) => match status(rows[@key(question, currents)]) {
       "unanswered" => unknown
@@ -105,8 +128,13 @@ fn Model.quote(self, name: Str, currents: [Current], rows: Rows) -> Text {
 
   row = rows[@key(name, currents)]
   if status(row) != "answered" { return "[{name}]" }
-  if not row.ask.is_list { return row.state }
-  match row.things.map(thing => thing.name) {
+  names = match row.ask.sort {
+    :number => return row.state
+    :list => row.things.map(thing => thing.name)
+    :multi => ticks_in(row.state).map(code => "The {code}")
+  }
+
+  match names {
     [] => "none"
     [a] => a
     [a, b] => "{a} and {b}"
@@ -115,11 +143,13 @@ fn Model.quote(self, name: Str, currents: [Current], rows: Rows) -> Text {
 }
 
 fn exported(row: Row) -> Text {
-  about = row.currents.map(at => "\{\"item\":\"{at.thing.name}\",\"number\":{at.number}}")
-  written = if row.ask.is_list {
-    json.encode(row.things.map(thing => thing.name))
-  } else {
-    row.state
+  about = row.currents.map(
+    at => "\{\"item\":\"{at.thing.code else at.thing.name}\",\"number\":{at.number}}"
+  )
+  written = match row.ask.sort {
+    :number => row.state
+    :list => json.encode(row.things.map(thing => thing.name))
+    :multi => json.encode(ticks_in(row.state))
   }
 
   value = if status(row) == "answered" { ",\"value\":{written}" } else { "" }
@@ -153,12 +183,18 @@ fn Pair.reply(edit self, at: Size, key: Str, state: Str) -> ignorable Size {
     "refused" => Reply.refused
     "unanswered" => :unanswered
     "listed" => :answered(:listed)
+    _ if state.strip_prefix("ticked ") is some(ticks) => ticked(ticks)
     else => number(state.to_int() else panic("any other state is a number"))
   })
 }
 
-fn Pair.draw_answer(edit self, is_list: Bool) -> Text {
-  if @rng.below(12) == 0 { "refused" } else if is_list { "listed" } else { "{@rng.below(100)}" }
+fn Pair.draw_answer(edit self, sort: Sort) -> Text {
+  if @rng.below(12) == 0 { return "refused" }
+  match sort {
+    :number => "{@rng.below(100)}"
+    :list => "listed"
+    :multi => "ticked " + ["x", "a", "b", "c", "a b", "a c", "b c", "a b c"][@rng.below(8)]
+  }
 }
 
 fn Pair.add_item(edit self, at: Size, key: Str) {
@@ -174,8 +210,8 @@ fn Pair.fill_gaps(edit self) {
   while @interview.route.steps.get(@interview.route.next_gap(0)) is not none {
     at = @interview.route.next_gap(0)
     (key, row) = @model.row_at(at)
-    while row.ask.is_list and @interview.items(at).size < 2 { @add_item(at, key) }
-    @reply(at, key, @draw_answer(row.ask.is_list))
+    while row.ask.sort is :list and @interview.items(at).size < 2 { @add_item(at, key) }
+    @reply(at, key, @draw_answer(row.ask.sort))
   }
 }
 
@@ -184,12 +220,12 @@ fn Model.row_at(self, at: Size) -> (Text, Row) {
   (entry.key, entry.value)
 }
 
-// Changes one question that applies. Lists are fewer, so they're picked more often.
+// Changes one question that applies. Lists and multis are fewer, so they're picked more often.
 fn Pair.correct(edit self) {
   only_lists = @rng.below(2) == 0
   var open = List<Size>()
   for at, row in @model.rows().values() {
-    if row.state is not "skipped" | "waiting" and (row.ask.is_list or not only_lists) {
+    if row.state is not "skipped" | "waiting" and (row.ask.sort is not :number or not only_lists) {
       open.push(at)
     }
   }
@@ -199,7 +235,7 @@ fn Pair.correct(edit self) {
   items = @interview.items(at)
   which = @rng.below(max(items.size, 1))
   match @rng.below(7) {
-    0 | 1 if row.ask.is_list and items.size < 3 => @add_item(at, key)
+    0 | 1 if row.ask.sort is :list and items.size < 3 => @add_item(at, key)
     2 if not items.is_empty() => {
       name = "name {@rng.below(5)}"
       @interview.change_list(at, :rename(items[which].id, name))
@@ -211,7 +247,7 @@ fn Pair.correct(edit self) {
     }
     4 => @reply(at, key, if @rng.below(2) == 0 { "refused" } else { "unanswered" })
     else => {
-      next = @reply(at, key, @draw_answer(row.ask.is_list))
+      next = @reply(at, key, @draw_answer(row.ask.sort))
       after = @model.rows().values()
       start = if row.state == "unanswered" { at } else { 0 }
       expect next - start
@@ -234,7 +270,8 @@ test "on any questionnaire, the wording, the record and the next question are th
   }
 }
 
-// The awkward ways in which this question's sections stand to those of the ones that it quotes.
+// The awkward ways in which this question's sections stand to each other, and to those of the ones
+// that it quotes.
 fn shapes(ask: Ask, survey: Survey) -> List<Text> {
   var found = List<Text>()
   for quoted in ask.quotes.filter_map(name => survey.asks.get(name)?.lists) {
@@ -247,10 +284,15 @@ fn shapes(ask: Ask, survey: Survey) -> List<Text> {
     if depths == [0, 2] { found.push("an unrelated list comes between two others") }
   }
 
+  for at in 1..ask.lists.size {
+    (outer, inner) = (survey.asks[ask.lists[at - 1]], survey.asks[ask.lists[at]])
+    found.push("a {inner.sort.name}'s section is inside a {outer.sort.name}'s")
+  }
+
   found
 }
 
-test "the drawn questionnaires repeat twice over a list, and nest unrelated lists" {
+test "the drawn questionnaires repeat twice over a list, and nest unrelated lists and multis" {
   var seen = Set<Text>()
   for seed in 0..100 {
     var pair = Pair.new(seed)
@@ -262,5 +304,5 @@ test "the drawn questionnaires repeat twice over a list, and nest unrelated list
     expect_agreement(pair.interview, pair.model)
   }
 
-  expect seen.size == 3
+  expect seen.size == 7
 }

@@ -2,9 +2,15 @@
 // Everything here is known by its name, so none of it shares the parser's depths.
 import random { Rng }
 
-// A number question, or a list. `lists` has those of the sections around it, and its wording is
-// just what it `quotes`, which is every item and question that it may mention.
-pub data Ask { name: Text, is_list: Bool, lists: List<Text>, quotes: List<Text> }
+pub type Sort = number | list | multi
+
+// Every multi has these choices, so that only its question tells two apart. Only "x" is exclusive.
+pub const codes: List<Text> = ["a", "x", "b", "c"]
+const choices_source = ` { a "The a" x "The x" (exclusive) b "The b" c "The c" }`
+
+// `lists` has the lists and multis of the sections around the question, and its wording is just
+// what it `quotes`, which is every item, choice and question that it may mention.
+pub data Ask { name: Text, sort: Sort, lists: List<Text>, quotes: List<Text> }
 
 pub type Part =
   | ask(Ask)
@@ -15,6 +21,8 @@ pub type Rule =
   | is_small(question: Text)
   | is_below(question: Text, other: Text)
   | has_several(list: Text)
+  | has_ticked(multi: Text, code: Text)
+  | is_about(multi: Text, code: Text, is_equal: Bool)
   | ended_as(question: Text, outcome: Text)
   | negated(Box<Rule>)
   | both(Box<Rule>, Box<Rule>)
@@ -23,16 +31,16 @@ pub type Rule =
 pub data Survey { parts: List<Part> = [], asks: Map<Text, Ask> = Map() }
 
 // These keep a route to about a hundred steps.
-const max_questions = 12
+const max_questions = 13
 const max_nesting = 4
 const max_sections = 3
 
 pub fn draw_survey(edit rng: Rng) -> Survey {
   var survey = Survey {}
 
-  // Two lists come first, so that there's something to repeat for and to nest.
-  for _ in 0..2 {
-    survey.parts.push(draw_ask(edit rng, edit survey.asks, [], true))
+  // Two lists and a multi come first, so that there's something to repeat for and to nest.
+  for sort in [Sort.list, :list, :multi] {
+    survey.parts.push(draw_ask(edit rng, edit survey.asks, [], sort))
   }
 
   for _ in 0..4 {
@@ -46,29 +54,29 @@ fn in_scope(asks: Map<Text, Ask>, lists: [Text]) -> List<Ask> {
   asks.values().filter(ask => ask.lists.all(list => lists.has(list)))
 }
 
-fn draw_ask(edit rng: Rng, edit asks: Map<Text, Ask>, lists: [Text], is_list: Bool) -> Part {
+fn draw_ask(edit rng: Rng, edit asks: Map<Text, Ask>, lists: [Text], sort: Sort) -> Part {
   quotes = lists.map(list => "of_{list}") + in_scope(asks, lists).map(ask => ask.name)
-  ask = Ask { name: "q{asks.size}", is_list, lists, quotes }
+  ask = Ask { name: "q{asks.size}", sort, lists, quotes }
   asks[ask.name] = ask
   :ask(ask)
 }
 
 fn draw_part(edit rng: Rng, edit asks: Map<Text, Ask>, lists: [Text], nesting: Int) -> Part {
   known = in_scope(asks, lists)
-  unused = known.filter(ask => ask.is_list and not lists.has(ask.name))
+  unused = known.filter(ask => ask.sort is not :number and not lists.has(ask.name))
   roll = if nesting < max_nesting and asks.size < max_questions { rng.below(10) } else { 9 }
   if roll < 5 - lists.size and lists.size < max_sections and rng.choice(unused) is some(list) {
     return :repeat(list.name, draw_block(edit rng, edit asks, lists + [list.name], nesting + 1))
   }
 
   if roll is 5 | 6 {
-    rule = draw_rule(edit rng, known, 2)
+    rule = draw_rule(edit rng, known, lists, 2)
     if_true = draw_block(edit rng, edit asks, lists, nesting + 1)
     return :branch(rule, if_true, draw_block(edit rng, edit asks, lists, nesting + 1))
   }
 
-  is_list = rng.below(4) == 0
-  draw_ask(edit rng, edit asks, lists, is_list)
+  sort = [Sort.list, :multi, :number, :number][rng.below(4)]
+  draw_ask(edit rng, edit asks, lists, sort)
 }
 
 fn draw_block(edit rng: Rng, edit asks: Map<Text, Ask>, lists: [Text], nesting: Int) -> List<Part> {
@@ -77,15 +85,21 @@ fn draw_block(edit rng: Rng, edit asks: Map<Text, Ask>, lists: [Text], nesting: 
   parts
 }
 
-fn draw_rule(edit rng: Rng, known: [Ask], nesting: Int) -> Rule {
+fn draw_rule(edit rng: Rng, known: [Ask], lists: [Text], nesting: Int) -> Rule {
   if nesting > 0 and rng.below(3) == 0 {
-    first = Box.of(draw_rule(edit rng, known, nesting - 1))
-    second = Box.of(draw_rule(edit rng, known, nesting - 1))
+    first = Box.of(draw_rule(edit rng, known, lists, nesting - 1))
+    second = Box.of(draw_rule(edit rng, known, lists, nesting - 1))
     return match rng.below(3) {
       0 => :negated(first)
       1 => :both(first, second)
       else => :either(first, second)
     }
+  }
+
+  code = codes[rng.below(codes.size)]
+  around = known.filter(ask => ask.sort is :multi and lists.has(ask.name))
+  if rng.below(3) == 0 and rng.choice(around) is some(multi) {
+    return :is_about(multi.name, code, rng.below(2) == 0)
   }
 
   // The later of two is more often a repeated question.
@@ -95,8 +109,13 @@ fn draw_rule(edit rng: Rng, known: [Ask], nesting: Int) -> Rule {
     return :ended_as(ask.name, ["answered", "refused", "skipped"][rng.below(3)])
   }
 
-  if ask.is_list { return :has_several(ask.name) }
-  if other.is_list or other == ask { :is_small(ask.name) } else { :is_below(ask.name, other.name) }
+  if ask.sort is :multi and rng.below(2) == 0 { return :has_ticked(ask.name, code) }
+  if ask.sort is not :number { return :has_several(ask.name) }
+  if other.sort is not :number or other == ask {
+    :is_small(ask.name)
+  } else {
+    :is_below(ask.name, other.name)
+  }
 }
 
 pub fn Survey.source(self) -> Text { "survey \"Drawn\"\n{block_source(@parts)}" }
@@ -107,7 +126,8 @@ fn part_source(part: Part) -> Text {
   match part {
     :ask(ask) => {
       wording = ask.quotes.map(name => "\{{name}};").join("")
-      "{if ask.is_list { "list" } else { "number" }} {ask.name} \"{wording}?\""
+      "{ask.sort.name} {ask.name} \"{wording}?\""
+        + if ask.sort is :multi { choices_source } else { "" }
     }
     :branch(rule, if_true, if_false) =>
       "if {rule_source(rule)} \{\n{block_source(if_true)}} else \{\n{block_source(if_false)}}"
@@ -120,6 +140,8 @@ fn rule_source(rule: Rule) -> Text {
     :is_small(question) => "{question} < 50"
     :is_below(question, other) => "{question} < {other}"
     :has_several(list) => "count({list}) > 1"
+    :has_ticked(multi, code) => "{multi} has {code}"
+    :is_about(multi, code, is_equal) => "of_{multi} {if is_equal { "=" } else { "!=" }} {code}"
     :ended_as(question, outcome) => "{question} is {outcome}"
     :negated(inner) => "not ({rule_source(inner)})"
     :both(first, second) => "({rule_source(first)} and {rule_source(second)})"

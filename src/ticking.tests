@@ -367,3 +367,75 @@ test "a slip in either questionnaire is reported with its line and column" {
 
   panic("the slip was accepted")
 }
+
+type Press = choice(Index) | tab | space | enter | drop | refusal | clearing | restart
+type Index = Int where 0 <= it < 5
+
+// A plain reading of the rules for the modes in `trips`. `picked` is 5 for none.
+data Boxes {
+  shown: [Bool; 5] = [false; 5],
+  recorded: [Bool; 5] = [false; 5],
+  is_refused: Bool = false,
+  picked: Int = 5,
+}
+
+fn Boxes.flip(edit self, at: Size) {
+  var next = @shown
+  if at == 4 { next = [false; 5] } else { next[4] = false }
+  next[at] = not @shown[at]
+  if next.count(is_ticked => is_ticked) <= 3 { @shown = next }
+}
+
+fn Boxes.press(edit self, key: Press) {
+  match key {
+    :choice(at) => @flip(at)
+    :tab => @picked = (@picked + 1) % 6
+    :space => if @picked < 5 { @flip(@picked) }
+    :enter if @shown.has(true) => self = Boxes { shown: @shown, recorded: @shown }
+    :enter => if @is_refused { @picked = 5 }
+    :drop | :restart => (@shown, @picked) = (@recorded, 5)
+    :refusal | :clearing => self = Boxes { is_refused: key is :refusal }
+  }
+}
+
+fn typed_as(key: Press) -> Text {
+  match key {
+    :choice(at) => "{at + 1}"
+    :tab => "\t"
+    :space => " "
+    :enter => "\r"
+    :drop => escape
+    :refusal => refuse
+    :clearing => clear
+    :restart => ""
+  }
+}
+
+fn those_ticked(boxes: [Bool], names: [Str]) -> List<Text> {
+  var found = List<Text>()
+  for at, name in names {
+    if boxes[at] { found.push(name) }
+  }
+
+  found
+}
+
+test "after any keys, the ticks that are shown and saved are the model's" (keys: List<Press>) {
+  var desk = start(trips), boxes = Boxes {}
+  desk.press("y")
+  for key in [Press.choice(1), :choice(3)] + keys {
+    boxes.press(key)
+    desk.press(typed_as(key))
+    if key is :restart or (key is :drop and desk.form.is_closed) { desk = resume() }
+    screen = if desk.place() == "modes" { desk.press("") } else { desk.press_at("modes", "") }
+    expect ticks_on(screen)
+      == those_ticked(boxes.shown, ["Car", "Bus", "Bicycle", "Walking", "None of these"]).join(", ")
+
+    var state = those_ticked(boxes.recorded, ["car", "bus", "bike", "foot", "none"]).join(" ")
+    if state == "" {
+      state = if boxes.is_refused { "refused" } else { "unanswered" }
+    }
+
+    expect resume().state("modes") == state
+  }
+}
