@@ -34,6 +34,7 @@ None.
 - Changed ticks hold the form on their question, as typed text does, but Tab still picks. Esc drops the changes and the pick together. Ticks that were changed and changed back count as unchanged.
 - `at most` may be more than the number of choices. A section's choice may be compared with an exclusive one, which it never equals.
 - Changing a finished interview reopens it, and it isn't exported until it's finished again. Giving the same reply again, or clearing a question that has none, isn't a change.
+- An interview from before there were `multi` questions is rewritten in today's format when it's next saved. An earlier version of the program lists that as unreadable.
 - A change that can't be saved isn't made, and the screen says so. On a failing disk, it may still turn out to be there when the interview is resumed.
 - Only one `run` can use a folder at a time, but `export` works beside it.
 - An interview's file that can't be read is listed as unreadable and left alone. Nothing is exported until it's mended or moved out of the folder. That includes a file in which two items have the same id, or whose ticks break rule 12 or aren't in the questionnaire's order.

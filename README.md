@@ -10,15 +10,16 @@ The first screen lists the interviews: `n` starts one, Enter opens one, `e` expo
 
 | In an interview | |
 |-|-|
-| `y`, `n`, `1` to `9`, `a` to `z` | Answer with that choice |
-| Enter | Record what's typed. In a list, it adds an item, and Enter alone ends the list. On any refused question, Enter alone keeps the refusal and moves on |
+| `y`, `n`, `1` to `9`, `a` to `z` | Answer with that choice. In a `multi`, tick or untick it |
+| Enter | Record what's typed or ticked. In a list, it adds an item, and Enter alone ends the list. On any refused question, Enter alone keeps the refusal and moves on |
 | Up, Down, Page Up, Page Down | Go to another question, to correct it or to leave this one unanswered |
 | Tab, Shift-Tab | Pick a choice or an item, or edit the recorded answer |
+| Space | Tick or untick the choice that's picked, in a `multi` |
 | Ctrl-N, Ctrl-P | Read on or go back, in a question that's too long for the screen |
 | Ctrl-D | Delete the item that's picked |
 | Ctrl-R, Ctrl-X | Record a refusal, or clear the reply |
 | Ctrl-G, Ctrl-F | Go to the first gap, or to Finish |
-| Esc | Drop what's typed, or else suspend the interview |
+| Esc | Drop what's typed, or the changes to the ticks, or else suspend the interview |
 
 ## The folder
 Each interview is a file, such as interview-2.json. A new one's number is one above the highest that the folder has given out or has a file for, so a file can be moved out and put back later. A crash or a failed save may pass over a number, but doesn't repeat one.
@@ -44,12 +45,24 @@ Every file and folder that the program creates is private to the user who runs i
     } else {
       text why "Why not?"
     }
+    multi modes "How else do you travel?" at most 2 {
+      bus "Bus"  bike "Bicycle"  foot "Walking"
+      none "None of these" (exclusive)
+    }
+    for mode in modes {
+      number days "{mode}: on how many days?" from 1 to 7
+      if mode = bus { yesno pass "Do you have a pass?" }
+    }
+    if modes has bike { yesno helmet "Do you wear a helmet?" }
 
-- **Questions** are `text`, `number` (whole, with an optional `from` and `to`), `yesno`, `choice` and `list`. Each has a name of its own. `if`, `else if`, `else` and `for` can be nested.
-- **Wording** quotes an earlier answer with `{name}`, and the current item with `{car}`. If there's no answer, `{name|my friend}` shows the words after the bar, and `{name}` shows `[name]`. The words after the bar can't quote anything. Write `\"`, `\{`, `\}` and `\\` for those characters. Any other backslash is a mistake.
+- **Questions** are `text`, `number` (whole, with an optional `from` and `to`), `yesno`, `choice`, `multi` and `list`. Each has a name of its own. `if`, `else if`, `else` and `for` can be nested.
+- **A `multi`** takes all the choices that apply: at least one, and no more than its optional `at most`. Ticking an `(exclusive)` choice unticks the others, and the other way round. Ticks count once Enter is pressed, and are always in the questionnaire's order.
+- **A `for`** repeats for each item of a list, or each ticked choice that isn't exclusive. When a choice leaves the answer, all that was said about it is shelved, and returns with it.
+- **Wording** quotes an earlier answer with `{name}`, and the current item or choice with `{car}` or `{mode}`. A `multi` is read out as a list of its ticked labels. If there's no answer, `{name|my friend}` shows the words after the bar, and `{name}` shows `[name]`. The words after the bar can't quote anything. Write `\"`, `\{`, `\}` and `\\` for those characters. Any other backslash is a mistake.
 - **Conditions** compare an earlier answer: `fuel = electric`, `name != "Ann"` (in any case), `year < 2010`, `count(cars) > 1`, or one number question with another. They can also ask whether it `is answered`, `is refused` or `is skipped`, and be joined by `and`, `or`, `not` and parentheses.
-- Any comparison with a refused or skipped question is false, even `!=`, so its `else` is taken. While a condition hangs on an unanswered question, neither branch is asked.
-- A repeated question can be mentioned in any `for` over the same list, where it means the answer about the current item.
+- `modes has bike` asks whether a choice is in a `multi`'s answer, and `count(modes)` counts those that aren't exclusive. Inside its `for`, `mode = bus` and `mode != bus` test the current choice. A `multi` itself can't be compared, and nor can a list's item.
+- Any comparison or `has` with a refused or skipped question is false, even `!=`, so its `else` is taken. While a condition hangs on an unanswered question, neither branch is asked.
+- A repeated question can be mentioned in any `for` over the same list or `multi`, where it means the answer about the current item or choice.
 
 A mistake in the file is reported with its line and column before any interview starts.
 
@@ -61,9 +74,11 @@ Each finished interview is one line of JSON, with every question in order. This 
       {"question":"cars","about":[],"status":"answered","value":["Fiat"]},
       {"question":"year","about":[{"item":"Fiat","number":1}],"status":"answered","value":1999},
       {"question":"fuel","about":[{"item":"Fiat","number":1}],"status":"unanswered"},
-      {"question":"why","about":[],"status":"skipped"}]}
+      {"question":"why","about":[],"status":"skipped"},
+      {"question":"modes","about":[],"status":"answered","value":["bus","foot"]},
+      {"question":"days","about":[{"item":"foot","number":3}],"status":"answered","value":5}]}
 
-Only an answered question has a `value`. `about` names the items of the sections around it, each with its place in its list.
+Only an answered question has a `value`. `about` names the items of the sections around it, each with its place in its list. A choice is named by its code and its place among all of its question's choices, ticked or not.
 
 ## What's proved
 The *route* is the list of questions, each with its status and answer. Conditions, wording and records read only the route.

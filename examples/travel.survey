@@ -44,4 +44,19 @@ choice commute "How do you usually get to work or school?" {
 }
 if not (commute = home or commute is refused) {
   number minutes "{commute}, how many minutes does it take?" from 1 to 600
+  multi problems "What bothers you most on the way?" at most 2 {
+    delays "Delays"
+    cost "Cost"
+    crowds "Crowds"
+    none "Nothing" (exclusive)
+  }
+  for problem in problems {
+    number often "{problem}: on how many days a week?" from 1 to 7
+    if problem = delays {
+      yesno late "Do they make you late?"
+    }
+  }
+  if problems has cost {
+    yesno would_switch "You mentioned {problems}. Would you switch to a cheaper way?"
+  }
 }

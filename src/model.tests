@@ -1,7 +1,7 @@
 // Compares interviews with a model of the sample questionnaire. The model has no ids, slots or
 // parser: answers live inside the car or the driver that they're about, and the routing is by hand.
 import json
-import ./helpers { blank_interview, choice, number, text }
+import ./helpers { blank_interview, choice, number, text, ticked }
 import ./interview { Interview }
 import ./record
 import ./sheet { Reply }
@@ -10,8 +10,15 @@ import ./sheet { Reply }
 // A reply is "refused", "listed" or a value as JSON.
 type Thing { name: Text = "", replies: Map<Text, Text> = Map(), parts: List<Thing> = [] }
 
-// `state` is a reply, "skipped", "unanswered" or "waiting".
-type Row { question: Text, path: List<Size>, state: Text }
+// `state` is a reply, "skipped", "unanswered" or "waiting". `problem` is an index in `problems`.
+type Row { question: Text, path: List<Size>, state: Text, problem: Size? }
+
+const problems = ["delays", "cost", "crowds"]
+
+// The household keeps a reply about a problem under a name such as "often cost".
+fn reply_name(question: Str, problem: Size?) -> Text {
+  if problem is some(at) { "{question} {problems[at]}" } else { question }
+}
 
 // In these, none means that it isn't known yet.
 fn and_also(a: Bool?, b: Bool?) -> Bool? {
@@ -30,10 +37,14 @@ fn ask(
   path: [Size],
   question: Str,
   applies: Bool?,
+  problem: Size? = none,
 ) -> ignorable Text {
   var state = if applies is none { "waiting" } else { "skipped" }
-  if applies == true { state = thing.replies.get(question) else "unanswered" }
-  rows.push(Row { question, path, state })
+  if applies == true {
+    state = thing.replies.get(reply_name(question, problem)) else "unanswered"
+  }
+
+  rows.push(Row { question, path, state, problem })
   state
 }
 
@@ -54,8 +65,22 @@ fn model_rows(home: Thing) -> List<Row> {
   is_minor = and_also(negate(is_one_of(age, ["18"])), negate(is_one_of(adult, [`"yes"`])))
   ask(edit rows, home, [], "wants_car", and_also(negate(has_car), negate(is_minor)))
   commute = ask(edit rows, home, [], "commute", true)
-  ask(edit rows, home, [], "minutes", negate(is_one_of(commute, [`"home"`, "refused"])))
+  travels = negate(is_one_of(commute, [`"home"`, "refused"]))
+  ask(edit rows, home, [], "minutes", travels)
+  problem_rows(edit rows, home, travels)
   rows
+}
+
+fn problem_rows(edit rows: List<Row>, home: Thing, travels: Bool?) {
+  named = ask(edit rows, home, [], "problems", travels)
+  for at, problem in problems {
+    if not named.contains(problem) { continue }
+    ask(edit rows, home, [], "often", true, at)
+    ask(edit rows, home, [], "late", problem == "delays", at)
+  }
+
+  is_costly = is_one_of(named, [`["delays","cost"]`])
+  ask(edit rows, home, [], "would_switch", and_also(travels, is_costly))
 }
 
 fn car_rows(edit rows: List<Row>, car: Thing, at: Size) {
@@ -79,6 +104,10 @@ fn model_answer(home: Thing, row: Row) -> Text {
     about.push(`{"item":"` + thing.name + `","number":` + "{at + 1}}")
   }
 
+  if row.problem is some(at) {
+    about.push(`{"item":"` + problems[at] + `","number":` + "{at + 1}}")
+  }
+
   outcome: Text = match row.state {
     "refused" | "skipped" | "unanswered" => "\"{row.state}\""
     "waiting" => `"unanswered"`
@@ -94,9 +123,11 @@ fn answer_to(question: Str, is_first: Bool) -> (Reply, Text) {
   (first, second) = match question {
     "cars" | "drivers" => return (:answered(:listed), "listed")
     "name" | "favorite" => return if is_first { (text("A"), `"A"`) } else { (text("B"), `"B"`) }
+    "problems" if is_first => return (ticked("delays cost"), `["delays","cost"]`)
+    "problems" => return (ticked("delays crowds"), `["delays","crowds"]`)
     "age" => ("17", "18")
     "year" => ("2009", "2010")
-    "days" | "minutes" => ("1", "2")
+    "days" | "minutes" | "often" => ("1", "2")
     "fuel" => ("diesel", "electric")
     "commute" => ("bike", "home")
     else => ("yes", "no")
@@ -120,6 +151,7 @@ fn act(edit interview: Interview, edit home: Thing, pick: u8, action: Action) {
   if suitable.is_empty() { return }
   at = suitable[pick % suitable.size]
   row = rows[at]
+  stored_as = reply_name(row.question, row.problem)
   items = interview.items(at)
   match action {
     :answer(_) | :refuse => {
@@ -130,7 +162,7 @@ fn act(edit interview: Interview, edit home: Thing, pick: u8, action: Action) {
       }
 
       next = interview.reply(at, reply)
-      home.change(row.path, thing => thing.replies[row.question] = state)
+      home.change(row.path, thing => thing.replies[stored_as] = state)
       after = model_rows(home)
       start = if row.state == "unanswered" { at } else { 0 }
       gap = after[start..].find_where(later => later.state == "unanswered")
@@ -138,13 +170,13 @@ fn act(edit interview: Interview, edit home: Thing, pick: u8, action: Action) {
     }
     :clear => {
       _ = interview.reply(at, :unanswered)
-      home.change(row.path, thing => thing.replies[row.question] = "unanswered")
+      home.change(row.path, thing => thing.replies[stored_as] = "unanswered")
     }
     :add(name) => {
       interview.change_list(at, :add("{name % 3}"))
       home.change(row.path, thing => {
         thing.parts.push(Thing { name: "{name % 3}" })
-        if row.state == "refused" { thing.replies[row.question] = "unanswered" }
+        if row.state == "refused" { thing.replies[stored_as] = "unanswered" }
       })
     }
     :rename(which) => if not items.is_empty() {

@@ -21,7 +21,9 @@ test "a record tells answered, refused, skipped and unanswered apart, whatever w
       `{"question":"favorite","about":[],"status":"skipped"},`,
       `{"question":"wants_car","about":[],"status":"unanswered"},`,
       `{"question":"commute","about":[],"status":"answered","value":"home"},`,
-      `{"question":"minutes","about":[],"status":"skipped"}]}`,
+      `{"question":"minutes","about":[],"status":"skipped"},`,
+      `{"question":"problems","about":[],"status":"skipped"},`,
+      `{"question":"would_switch","about":[],"status":"skipped"}]}`,
       "\n",
     ].join("")
 }
