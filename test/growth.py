@@ -26,8 +26,9 @@ def export_seconds(questions, interviews):
     return after.ru_utime + after.ru_stime - before.ru_utime - before.ru_stime
 
 
-def choices(count):
-    return 'choice place "Where?" {' + "".join(f' c{n:05} "Place {n}"' for n in range(count)) + " }"
+def choices(count, kind="choice"):
+    places = "".join(f' c{n:05} "Place {n}"' for n in range(count))
+    return f'{kind} place "Where?" {{{places} }}'
 
 
 def conditions(count):
@@ -48,6 +49,8 @@ SHAPES = {
     "quotations": lambda count: choices(count) + ' text why "' + "{place}" * count + '"',
     "questions": lambda count: "".join(f' text q{n} "Why?"' for n in range(count)),
     "sections": lambda count: 'list cars "Which?"' + " for car in cars { }" * count,
+    "multis": lambda count: choices(count, "multi")
+    + " for one in place { if one = c00000 or place has c00001 { } }" * count,
 }
 slow = []
 for name, shape in SHAPES.items():
