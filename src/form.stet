@@ -196,6 +196,8 @@ fn Form.recorded_ticks(self) -> List<Text> {
 
 // Ticks or unticks a choice. Nothing is recorded until Enter.
 pub fn Form.toggle(edit self, index: Size) {
+  claim identical(@interview, old @interview) and Archive.save never called
+
   some(:multi(multi)) = @kind() else panic("only a multi question has ticks")
   ticks = multi.toggled(@ticks(), index) else {
     limit = multi.limit else panic("only a limit turns a tick down")

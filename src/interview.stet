@@ -23,6 +23,18 @@ pub type Interview {
     }
   }
 
+  // Whatever ticks are recorded, shelved or not, keep to their own question's rules.
+  claim ticks_are_answers(@questionnaire, @sheet)
+
+spec fn ticks_are_answers(questionnaire: Questionnaire, sheet: Sheet) -> Bool {
+  every slot: Slot {
+    if sheet.entry(slot).reply is :answered(:ticked(codes)) {
+      questionnaire.questions.get(slot.question)?.kind is some(:multi(multi))
+        and multi.is_answer(codes)
+    }
+  }
+}
+
 pub type ListChange = add(name: Text) | rename(ItemId, name: Text) | delete(ItemId)
 
 pub fn Interview.new(take questionnaire: Questionnaire) -> Interview {
@@ -164,7 +176,7 @@ pub fn Interview.finish(edit self, now: Moment) {
 
 // Any change reopens a finished interview, so that a half-made correction is never exported.
 fn Interview.replace_sheet(edit self, take sheet: Sheet) {
-  proved require sheet.ids_are_distinct()
+  proved require sheet.ids_are_distinct() and ticks_are_answers(@questionnaire, sheet)
 
   if sheet != @sheet { @finished_at = none }
   @route = follow(@questionnaire, sheet)

@@ -1,11 +1,7 @@
 fn modes(limit: Limit?) -> Multi {
   codes: List<Text> = ["car", "none", "bus", "bike", "unsure"]
   exclusive: List<Text> = ["none", "unsure"]
-  Multi {
-    choices: codes.map(code => Choice { code, label: code }),
-    exclusive: Set.of(exclusive),
-    limit,
-  }
+  Multi.new(codes.map(code => Choice { code, label: code }), Set.of(exclusive), limit)
 }
 
 // Toggles each of these choices in turn.

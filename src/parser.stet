@@ -4,7 +4,7 @@ part condition_parser
 
 import scan { ParseError, Scanner }
 import unicode
-import ./multi { Limit, Multi }
+import ./multi { Limit, Multi, codes_differ }
 import ./questionnaire {
   Bounds, Branch, Choice, Comparison, Condition, Kind, Node, Outcome, Piece, Question,
   Questionnaire, Reference, Term, yes_or_no,
@@ -192,7 +192,7 @@ fn Parser.bounds(edit self) -> Bounds {
 fn Parser.multi(edit self) -> Multi {
   limit = @limit()
   (choices, exclusive) = @choices(is_multi: true)
-  Multi { choices, exclusive, limit }
+  Multi.new(choices, exclusive, limit)
 }
 
 fn Parser.limit(edit self) -> Limit? {
@@ -204,9 +204,13 @@ fn Parser.limit(edit self) -> Limit? {
 
 // Returns the choices, and the codes of the exclusive ones.
 fn Parser.choices(edit self, is_multi: Bool) -> (List<Choice>, Set<Text>) {
+  claim if succeeds { codes_differ(result.0) }
+
   @input.expect_token("\{")
   var choices = List<Choice>(), codes = Set<Text>(), exclusive = Set<Text>()
   loop {
+    invariant codes_differ(choices) and every choice in choices { codes.has(choice.code) }
+
     start = @next_offset()
     code = @word("a choice's code")
     if not codes.add(code) {

@@ -21,7 +21,7 @@ type Walk { route: Route, tasks: List<Task>, place: Place? = none }
 pub fn follow(questionnaire: Questionnaire, sheet: Sheet) -> Route {
   claim result.steps.map(step => asking_of(step))
     == block_askings(questionnaire.body, [], :yes, result.steps)
-  claim every step in result.steps { shows_its_own_entry(step, sheet) }
+  claim every step in result.steps { shows_its_own_entry(step, questionnaire, sheet) }
   claim walked(questionnaire, sheet, result.steps.size) is some(ended)
     and identical(result, ended.route)
     and ended.place is none
@@ -110,9 +110,13 @@ fn item_rounds(items: [Item]) -> List<Round> {
 }
 
 fn choice_rounds(multi: Multi, ticks: [Text]) -> List<Round> {
+  claim are_ticked(result, multi, ticks, multi.choices.size)
+
   ticked = Set.of(ticks)
   var rounds = List<Round>()
   for at, choice in multi.choices {
+    invariant are_ticked(rounds, multi, ticks, at)
+
     if ticked.has(choice.code) and not multi.exclusive.has(choice.code) {
       rounds.push(Round { id: :choice(choice.code), name: choice.label, number: at + 1 })
     }

@@ -3,9 +3,12 @@ part of routing
 
 // A question that applies has just the reply that the sheet holds for it, so a shelved answer is
 // back as soon as it applies. One that doesn't apply has nothing.
-spec fn shows_its_own_entry(step: Step, sheet: Sheet) -> Bool {
+spec fn shows_its_own_entry(step: Step, questionnaire: Questionnaire, sheet: Sheet) -> Bool {
   entry = sheet.entry(step.slot)
   match step.status {
+    :answered(:ticked(codes)) => entry.reply == :answered(:ticked(codes))
+      and questionnaire.questions.get(step.slot.question)?.kind is some(:multi(multi))
+      and are_ticked(step.members, multi, codes, multi.choices.size)
     :answered(value) => entry.reply == :answered(value) and are_listed(step.members, entry.items)
     :refused => entry.reply is :refused and step.members.is_empty()
     :unanswered => entry.reply is :unanswered and step.members.is_empty()
@@ -20,6 +23,25 @@ spec fn are_listed(members: [Round], items: [Item]) -> Bool {
       and members[at].name == item.name
       and members[at].number == at + 1
   }
+}
+
+// Of the first `count` choices, there's a round for just those that are ticked and aren't
+// exclusive, in the questionnaire's order, with the choice's own code, label and place.
+spec fn are_ticked(members: [Round], multi: Multi, ticks: [Text], count: Int) -> Bool {
+  (every member in members {
+    member.number <= count
+      and multi.choices.get(member.number - 1) is some(choice)
+      and member.id == :choice(choice.code)
+      and member.name == choice.label
+      and ticks.has(choice.code)
+      and not multi.exclusive.has(choice.code)
+  })
+    and (every at in 1..members.size { members[at - 1].number < members[at].number })
+    and every at, choice in multi.choices {
+      if at < count and ticks.has(choice.code) and not multi.exclusive.has(choice.code) {
+        any member in members { member.number == at + 1 }
+      }
+    }
 }
 
 // Two sheets that differ only in what's shelved give the same route.
