@@ -75,13 +75,13 @@ fn Walk.past(take self, questionnaire: Questionnaire, take entry: Entry) -> Walk
     }
   }
 
-  place = @place else panic("the walk hasn't ended")
+  place = @place.take() else panic("the walk hasn't ended")
   @route.push(step_at(questionnaire, place, entry))
   @place = next_place(edit @tasks, @route)
   self
 }
 
-fn step_at(questionnaire: Questionnaire, place: Place, entry: Entry) -> Step {
+fn step_at(questionnaire: Questionnaire, take place: Place, entry: Entry) -> Step {
   status: Status = match (place.applies, entry.reply) {
     (:no, _) => :skipped
     (:unknown, _) => :waiting
