@@ -85,13 +85,15 @@ The *route* is the list of questions, each with its status and answer. Condition
 
 | | Proved | Where the proof stops, and tests take over |
 |-|-|-|
-| Routing | The route has the questions in order, with a section once for each item, and just those that the conditions open apply. It's never out of date. | How two texts compare, and that the parser builds the questionnaire that the file describes |
+| Routing | The route has the questions in order, with a section once for each item, or each ticked choice that isn't exclusive, and just those that the conditions open apply. It's never out of date. | How two texts compare, and that the parser builds the questionnaire that the file describes |
 | Shelving | Two sets of answers that differ only in what's shelved give exactly the same route. A question that applies has just the reply that was stored for it and its items, and storing a reply changes no other. So a shelved answer returns when its question does. | The count of shelved answers on the screen |
 | Items | No two items share an id. A new one starts with no answers, a new name goes to the item that's renamed and no other, and a deleted one takes just its own answers with it. | That the item which is picked on the screen is the one that's changed |
-| Mentions | A condition, a quotation or a `for` reads a step of the question that it names, and that step is about none but the current items. The parser ties a mention to the sections over the question's own lists, and `{car}` to the section of that name. | That the parser keeps track of which sections it's inside, that the step is always there, and how a choice or a list is read out |
+| Choices | A choice's section has that choice's own code, label and place, and its answers are stored and read under that code. Changing a `multi`'s reply changes no other, so what was said about a choice is only shelved. | That a key or Space reaches the choice that it should |
+| Ticks | In any interview, recorded ticks are their own question's choices, each once: at least one, no more than the limit, and an exclusive one only by itself. That rests on a check of each answer as it's stored or loaded. Ticking or unticking a choice saves nothing, and changes no other unless one of the two is exclusive. | That the form's ticks always pass that check, that a tick is turned down just when it would pass the limit, and that Enter records what's shown |
+| Mentions | A condition, a quotation or a `for` reads a step of the question that it names, and that step is about none but the current items and choices. The parser ties a mention to the sections over the question's own lists, and `{car}` to the section of that name. | That the parser keeps track of which sections it's inside, that `mode = bus` is tied to the section of that name, that the step is always there, and how a choice, a `multi` or a list is read out |
 | Corrections | After an answer or a refusal is replaced by another and saved, the form is at the first gap, or at Finish if there's none. Clearing a reply or editing a list's items stays on the question instead. | The keys and the screens, including that what's typed or picked is the answer that's stored |
-| Refusals | Enter, with nothing typed or picked, changes no refusal, on the current question or any other. On a refused question it changes and saves nothing, so a finished interview stays finished. | That it then moves on, and that the key reaches the form as Enter |
-| Records | A record has an entry for each step, in order, with that step's own question, items, status and value. Only an answered one has a value. | Writing that as JSON text |
+| Refusals | Enter, with nothing typed, picked or ticked, changes no refusal, on the current question or any other. On a refused question it changes and saves nothing, so a finished interview stays finished. | That it then moves on, and that the key reaches the form as Enter |
+| Records | A record has an entry for each step, in order, with that step's own question, items or choices, status and value. Only an answered one has a value. | Writing that as JSON text |
 | Saving | The form only shows a change once it has been saved. If what was saved is read back, it has the same answers, and is finished if it was. | That each interview has a file of its own, which can be read back, and survives a crash or a power cut |
 | Numbering | A new interview's number is one above the highest of the counter that was read and the files that were listed. Its file is only made once saving that number in the counter has succeeded. | Reading the counter back, that it survives a crash or a power cut, and that runs take turns. So it's only tested that no number is given twice |
 | Export | It has one record for each finished interview whose file is listed in the folder, in order, and no other. If one can't be read, it fails. A new interview isn't finished, and a finished one is reopened by any change, but not by the same reply again. | Which keys finish an interview, and exporting beside a run |
@@ -99,9 +101,10 @@ The *route* is the list of questions, each with its status and answer. Condition
 These hold for calls that return. Four things are checked on every call instead: that a question which is changed applies, that its answer fits it, that an item which is renamed or deleted is in its list, and that no question is asked twice about the same items.
 
 ## What's tested
-- Random corrections are compared with two models. One routes the sample by hand. The other reads drawn questionnaires, which repeat several times over one list and nest unrelated lists, and it checks the wording too.
+- Random corrections are compared with two models. One routes the sample by hand. The other reads drawn questionnaires, which repeat several times over one list and nest unrelated lists and `multi`s, and it checks the wording too.
+- Random keys at a `multi` are compared with a row of boxes, on the screen and in the saved file.
 - Drawn runs of starting, finishing, reopening and resuming, with kills, power cuts and a full disk, are typed in, and the export is compared with a plain list after each visit.
 - Interviews are started on a disk that fails and loses power, while files are moved out and in, and each number is compared with all that came before.
 - Every word of a drawn question, and of its choices or items, has to be readable on screens from 40 by 14 up. Quoted text has to be read exactly or refused. The time to read a questionnaire has to grow no faster than its size.
 - All that a run creates has to be private, under a umask of 022 or 000, and what was shared has to stay so.
-- Other tests save on a failing disk, damage the files, export while an interview is being changed, and type into the built program, with up to 6,000 questions.
+- Other tests save on a failing disk, damage the files, export while an interview is being changed, and type into the built program, with up to 6,000 questions or 3,000 ticks.
