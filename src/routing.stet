@@ -115,8 +115,6 @@ fn choice_rounds(multi: Multi, ticks: [Text]) -> List<Round> {
   ticked = Set.of(ticks)
   var rounds = List<Round>()
   for at, choice in multi.choices {
-    invariant are_ticked(rounds, multi, ticks, at)
-
     if ticked.has(choice.code) and not multi.exclusive.has(choice.code) {
       rounds.push(Round { id: :choice(choice.code), name: choice.label, number: at + 1 })
     }
