@@ -5,7 +5,7 @@ None.
 
 ## Rules that must always hold
 1. A shelved answer has no effect on which questions are asked, on their wording or on the export.
-2. Correcting one answer never loses or changes another, so a shelved answer is back as soon as its question applies again.
+2. Correcting one answer never loses or changes another, so a shelved answer is back as soon as its question applies again, and offers it.
 3. What was said about one listed item never ends up on another, whichever items are added, renamed or deleted.
 4. Skipped, refused and unanswered are never mistaken for each other, or for an answer.
 5. After a correction, the form goes to the first question that applies and has no reply.
@@ -16,6 +16,7 @@ None.
 10. Nothing that the program creates can be read by another user. A file or folder that already exists keeps its permissions.
 11. What was said about one choice of a `multi` never ends up on another. While the choice is out of the answer, it affects no condition, wording or record, and it all returns with the choice, even after resuming.
 12. A `multi`'s recorded answer has only its question's choices, each once: at least one, no more than the limit, and an exclusive one only by itself.
+13. The answer to a `choice` with `from`, whenever it's quoted, tested in a condition or exported, is one of the choices that it offers at that moment.
 
 ## Other rules
 - "Skipped" means that the questionnaire's conditions passed a question by. One that the interviewer passes by is "unanswered", and doesn't settle `is answered`: `if not (email is answered)` opens only for a refusal or a skip.
@@ -33,11 +34,14 @@ None.
 - On a `multi`, Enter with the recorded ticks goes to the next question that applies, and isn't a change. With no ticks it only gives a message, unless the question is refused. What's picked makes no difference.
 - Changed ticks hold the form on their question, as typed text does, but Tab still picks. Esc drops the changes and the pick together. Ticks that were changed and changed back count as unchanged.
 - `at most` may be more than the number of choices. A section's choice may be compared with an exclusive one, which it never equals.
+- When the chosen one of a `choice` with `from` is unticked, the question is unanswered, and by rule 2 its answer is shelved and not erased. It's counted as shelved, and returns with the tick, even after resuming. A refusal stays, whatever is ticked.
+- Answering, refusing or clearing such a question erases the shelved answer, and is a change. The new answer or refusal counts as a first reply.
+- The keys of a `choice` with `from` start at `1` even if it offers just Yes and No. It may be compared with an exclusive choice, which it never equals.
 - Changing a finished interview reopens it, and it isn't exported until it's finished again. Giving the same reply again, or clearing a question that has none, isn't a change.
 - An interview from before there were `multi` questions is rewritten in today's format when it's next saved. An earlier version of the program lists that as unreadable.
 - A change that can't be saved isn't made, and the screen says so. On a failing disk, it may still turn out to be there when the interview is resumed.
 - Only one `run` can use a folder at a time, but `export` works beside it.
-- An interview's file that can't be read is listed as unreadable and left alone. Nothing is exported until it's mended or moved out of the folder. That includes a file in which two items have the same id, or whose ticks break rule 12 or aren't in the questionnaire's order.
+- An interview's file that can't be read is listed as unreadable and left alone. Nothing is exported until it's mended or moved out of the folder. That includes a file in which two items have the same id, whose ticks break rule 12 or aren't in the questionnaire's order, or in which a `choice` with `from` has an answer that it could never offer.
 - A `for` can't be inside another over the same list or `multi`, and blocks or conditions can't nest more than 1,000 deep. `and`, `or`, `not` and `count` can't be names.
 - A key that comes within 50 ms of Esc is read as Alt and that key.
 - A stray backslash, or a `{` after a quotation's bar, isn't a mistake in the questionnaire of an interview that's already saved. The backslash is dropped, and the brace is shown.
