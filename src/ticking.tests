@@ -3,77 +3,16 @@ import io
 import system { FakeDisk }
 import extra/term_ui as ui
 import ./archive { Archive }
-import ./form { Form }
-import ./form_view
-import ./helpers { find, label }
-import ./interview { Interview }
+import ./desk {
+  Desk, back_tab, clear, down, escape, exported, refuse, resume, start, to_finish, up,
+}
 import ./parser
 
 with Fs, Disk, FileInfo, FileControl = FakeDisk.new()
 
-const up = "\x1b[A"
-const down = "\x1b[B"
-const back_tab = "\x1b[Z"
-const escape = "\x1b"
-const refuse = "\x12"
-const clear = "\x18"
-const to_finish = "\x06"
-
-type Desk { form: Form, session: ui.Session }
-
-fn desk_for(interview: Interview) -> Desk {
-  Desk { form: Form.new(Archive.new("data"), 1, interview), session: ui.Session.new((80, 24)) }
-}
-
-fn start(source: Str) -> Desk {
-  io.make_folders("data")
-  Archive.new("data").save(1, Interview.new(parser.parse(source)))
-  resume()
-}
-
-fn resume() -> Desk { desk_for(Archive.new("data").load(1)) }
-
-// Returns the screen.
-fn Desk.press(edit self, keys: Str) -> ignorable Text {
-  @session.send_keys(keys, uses_alt: false)
-  frame = @session.render((edit provider) => with ui.View = edit provider {
-    form_view.show(edit @form, Moment.epoch())
-  })
-
-  frame.text()
-}
-
-// Goes to this step first.
-fn Desk.press_at(edit self, step: Str, keys: Str) -> ignorable Text {
-  later = @form.interview.route.steps[find(@form.interview, step)..]
-  @press(to_finish + up.repeat(later.count(other => other.status.applies())))
-  expect @place() == step
-  @press(keys)
-}
-
-fn Desk.place(self) -> Text { label(@form.interview, @form.at) }
-
-// A multi's recorded codes, or else the name of the step's status.
-fn Desk.state(self, step: Str) -> Text {
-  match @form.interview.route.steps[find(@form.interview, step)].status {
-    :answered(:ticked(codes)) => codes.join(" ")
-    :answered(_) => "answered"
-    :refused => "refused"
-    :unanswered => "unanswered"
-    :skipped => "skipped"
-    :waiting => "waiting"
-  }
-}
-
 // The labels that the screen shows as ticked.
 fn ticks_on(screen: Str) -> Text {
   screen.lines().filter_map(line => line.cut_text("[✓]").1?.trim_suffix("│").trim()).join(", ")
-}
-
-// The answers in the only record.
-fn exported() -> Text {
-  [record] = Archive.new("data").records() else panic("the interview is finished")
-  (record.cut_text(`"answers":[`).1 else panic("a record has answers")).trim_suffix("]}\n")
 }
 
 const modes = `
@@ -188,8 +127,6 @@ const people = `
     }
   }
   `
-
-fn Desk.shelved(self) -> Size { @form.interview.shelved().size }
 
 // Ann and Bo each take the bus to work.
 fn commuters() -> Desk {
