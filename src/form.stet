@@ -3,7 +3,7 @@
 import unicode
 import ./archive { Archive }
 import ./interview { Interview, ListChange }
-import ./questionnaire { Bounds, Kind }
+import ./questionnaire { Bounds, Choice, Kind }
 import ./sheet { Item, Reply, Slot }
 
 pub type Confirmation = delete(Item) | finish
@@ -107,7 +107,7 @@ pub fn Form.cancel(edit self) {
 pub fn Form.pick_next(edit self, is_forward: Bool) {
   if @warn_of_draft() { return }
   match @kind() else return {
-    :choice(choices) => @picked = cycle(@picked, choices.size, is_forward)
+    :choice(_) | :choice_from(_) => @picked = cycle(@picked, @choices().size, is_forward)
     :multi(multi) => {
       @picked = cycle(@picked, multi.choices.size, is_forward)
       @last_toggled = none
@@ -153,7 +153,7 @@ pub fn Form.enter(edit self, now: Moment) {
   typed = copy unicode.trim(@typed)
   match copy @kind() else return @ask_to_finish(now) {
     :list => @enter_item(typed)
-    :choice(_) => if @picked is some(at) { @choose(at) } else { @keep_reply() }
+    :choice(_) | :choice_from(_) => if @picked is some(at) { @choose(at) } else { @keep_reply() }
     :multi(_) => @enter_ticks()
     :text | :number(_) if typed.is_empty() => @keep_reply()
     :text => @reply(:answered(:text(typed)))
@@ -182,10 +182,9 @@ fn Form.keep_reply(edit self) {
   }
 }
 
-pub fn Form.choose(edit self, index: Size) {
-  some(:choice(choices)) = @kind() else panic("only a choice question offers choices")
-  @reply(:answered(:choice(choices[index].code)))
-}
+pub fn Form.choices(self) -> List<Choice> { @interview.choices(@at) }
+
+pub fn Form.choose(edit self, index: Size) { @reply(:answered(:choice(@choices()[index].code))) }
 
 // The ticks that are on the screen, whether or not they've been entered.
 pub fn Form.ticks(self) -> List<Text> { @changed_ticks else @recorded_ticks() }

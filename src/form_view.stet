@@ -57,9 +57,11 @@ fn handle_key(edit form: Form, event: Event, now: Moment) -> Bool {
     :key(:char('x'), :ctrl) => form.clear()
     :key(:char('d'), :ctrl) => form.ask_to_delete()
     :key(:char(key), :plain | :shift) => match form.kind() {
-      some(:choice(choices)) => form.choose(choice_for(key, choices) else return false)
+      some(:choice(choices)) => form.choose(choice_for(key, hot_keys(choices)) else return false)
+      some(:choice_from(_)) =>
+        form.choose(choice_for(key, numbered_keys(form.choices().size)) else return false)
       some(:multi(_)) if key == ' ' => form.toggle_picked()
-      some(:multi(multi)) => form.toggle(choice_for(key, multi.choices) else return false)
+      some(:multi(multi)) => form.toggle(choice_for(key, hot_keys(multi.choices)) else return false)
       else => return false
     }
     else => return false
@@ -68,12 +70,15 @@ fn handle_key(edit form: Form, event: Event, now: Moment) -> Bool {
   true
 }
 
-fn choice_for(key: Char, choices: [Choice]) -> Size? { hot_keys(choices).find(key.lower_ascii()) }
+fn choice_for(key: Char, keys: [Char]) -> Size? { keys.find(key.lower_ascii()) }
+
+fn hot_keys(choices: [Choice]) -> List<Char> {
+  if choices == yes_or_no { ['y', 'n'] } else { numbered_keys(choices.size) }
+}
 
 // Choices beyond the last key are reached with Tab.
-fn hot_keys(choices: [Choice]) -> List<Char> {
-  keys = if choices == yes_or_no { "yn" } else { "123456789abcdefghijklmnopqrstuvwxyz" }
-  keys.first_bytes(choices.size).char_list()
+fn numbered_keys(count: Size) -> List<Char> {
+  "123456789abcdefghijklmnopqrstuvwxyz".first_bytes(count).char_list()
 }
 
 fn header(form: Form) {
@@ -130,7 +135,11 @@ fn question_panel(edit form: Form, columns: Size, rows: Size) {
   wording = question_text(form.interview.questionnaire, form.interview.route, step)
   room = max(rows / 3, 1)
   options = match kind {
-    :choice(choices) => choice_options(choices, step.status, form.picked, room)
+    :choice(choices) => choice_options(choices, hot_keys(choices), step.status, form.picked, room)
+    :choice_from(_) => {
+      offered = form.choices()
+      choice_options(offered, numbered_keys(offered.size), step.status, form.picked, room)
+    }
     :multi(multi) => tick_options(multi, form, room)
     :list => item_options(form.interview.items(form.at), form.picked, room)
     :text | :number(_) => Options {}
@@ -138,7 +147,7 @@ fn question_panel(edit form: Form, columns: Size, rows: Size) {
 
   width = max(columns - columns_around_question, 1)
   advice = hint(kind, step.status, form.picked is not none, form.ticks().size)
-  has_input = kind is not :choice(_) | :multi(_)
+  has_input = kind is not :choice(_) | :choice_from(_) | :multi(_)
   rows_below = tui.wrap([Run { text: advice }], width).size + if has_input { 1 } else { 0 }
   ui.panel(title.join(" › "), height: :fit, padding: (1, 0), () => {
     heading: Paragraph = [Run { text: wording, style: bold }]
@@ -169,8 +178,13 @@ fn input(edit form: Form, placeholder: Str) {
 // The choices or items that are on show, and which of those has to be in view.
 data Options { paragraphs: List<Paragraph> = [], focus: Size? = none }
 
-fn choice_options(choices: [Choice], status: Status, picked: Size?, room: Size) -> Options {
-  keys = hot_keys(choices)
+fn choice_options(
+  choices: [Choice],
+  keys: [Char],
+  status: Status,
+  picked: Size?,
+  room: Size,
+) -> Options {
   chosen = choices.find_where(choice => status == :answered(:choice(choice.code)))
   some_options(choices.size, picked, chosen else 0, room, at => [
     key_run(keys.get(at)),
@@ -234,7 +248,7 @@ fn some_options(
 
 fn hint(kind: Kind, status: Status, is_picking: Bool, tick_count: Size) -> Text {
   match kind {
-    :choice(_) => "Press a choice's key, or Tab to it and press Enter."
+    :choice(_) | :choice_from(_) => "Press a choice's key, or Tab to it and press Enter."
     :multi(multi) => {
       limit = if multi.limit is some(most) { ", at most {most}" } else { "" }
       effect = if status is :refused and tick_count == 0 {

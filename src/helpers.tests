@@ -14,6 +14,23 @@ pub const cars_survey = """
   yesno more "Anything else?"
   """
 
+pub const people_survey = `
+  survey "People"
+  list people "Who lives here?"
+  for person in people {
+    multi uses "What does {person} use?" { car "Car"  bus "Bus"  bike "Bicycle" }
+  }
+  for person in people {
+    choice most "Which does {person} use most?" from uses
+  }
+  `
+
+// The rows of the screen that offer a choice, as in "1 Car, 2 Bus ✓".
+pub fn options_on(screen: Str) -> Text {
+  rows = screen.lines().filter_map(line => line.strip_prefix("│ ")?.trim_suffix("│").trim())
+  rows.filter(row => row.get(1) == ' ').join(", ")
+}
+
 pub fn choice(code: Str) -> Reply { :answered(:choice(code)) }
 pub fn ticked(codes: Str) -> Reply { :answered(:ticked(codes.words().map(code => copy code))) }
 pub fn number(n: Int) -> Reply { :answered(:number(n)) }

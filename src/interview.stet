@@ -1,7 +1,7 @@
 // One respondent's interview, and the changes that can be made to it. A question is named by its
 // position on the route. Changing it leaves it in that position, since nothing earlier depends on
 // it.
-import ./questionnaire { Kind, Questionnaire }
+import ./questionnaire { Choice, Kind, Questionnaire }
 import ./route { Route }
 import ./routing { follow }
 import ./sheet { Entry, Item, ItemId, Reply, Sheet, Slot, is_renamed }
@@ -66,7 +66,10 @@ pub fn Interview.resume(
 
 fn fits(questionnaire: Questionnaire, slot: Slot, entry: Entry) -> Bool {
   question = questionnaire.questions.get(slot.question) else return false
-  if entry.reply is :answered(value) and not question.kind.accepts(value) { return false }
+  if entry.reply is :answered(value) and not question.kind.accepts(value, questionnaire) {
+    return false
+  }
+
   if slot.about.size != question.lists.size { return false }
   for depth, subject in slot.about {
     if not questionnaire.questions[question.lists[depth]].kind.can_repeat_for(subject) {
@@ -81,6 +84,18 @@ pub fn Interview.kind(self, at: Size) -> read Kind {
   @questionnaire.questions[@route.steps[at].slot.question].kind
 }
 
+// What a choice question offers at present.
+pub fn Interview.choices(self, at: Size) -> List<Choice> {
+  match @kind(at) {
+    :choice(choices) => choices
+    :choice_from(source) => @route.look_up(source, @route.steps[at].rounds).members.map(member => {
+      :choice(code) = member.id else panic("a multi's members are choices")
+      Choice { code, label: member.name }
+    })
+    else => panic("only a choice question offers choices")
+  }
+}
+
 // The items that have been given for a list question, even if it isn't complete.
 pub fn Interview.items(self, at: Size) -> List<Item> { @sheet.entry(@route.steps[at].slot).items }
 
@@ -89,7 +104,7 @@ pub fn Interview.items(self, at: Size) -> List<Item> { @sheet.entry(@route.steps
 // allow(slow-guard): it only goes through one question's choices.
 pub fn Interview.reply(edit self, at: Size, reply: Reply) -> Size {
   require at < @route.steps.size and @route.steps[at].status.applies()
-  require if reply is :answered(value) { @kind(at).accepts(value) }
+  require if reply is :answered(value) { @kind(at).accepts(value, @questionnaire) }
 
   spec step = (old self).route.steps[at]
   claim @sheet.entry(step.slot) == Entry { reply, items: (old self).sheet.entry(step.slot).items }

@@ -8,7 +8,7 @@ import server/scenarios {
   CommandResult, HostProcess, becomes_true, main_host, read_file, remove_file, run_command,
   start_command, write_file,
 }
-import ./helpers { cars_survey, sample }
+import ./helpers { cars_survey, options_on, people_survey, sample }
 
 fn with_machine(scene: fn()) {
   files = [("travel", sample), ("cars", cars_survey), ("broken", "survey \"A\"\nif x = 1 \{ }")]
@@ -43,6 +43,26 @@ test "an answer that was shown is there after a kill" with scenarios {
     press(second, "\x1b", "Interview 1 is suspended.")
     second.type_text("q")
     expect second.wait_for_exit(5s) == 0
+  })
+}
+
+test "after a kill, each person is offered their own ticks" with scenarios {
+  with_machine(() => {
+    write_file("people", people_survey)
+    first = start("people")
+    press(first, "nAnn\rBo\r\r12\r23\r1", "│ Which does Bo use most?")
+    first.signal(:kill)
+    _ = first.wait_for_exit(5s)
+
+    second = start("people")
+    press(second, "\r", "│ Which does Bo use most?")
+    expect options_on(screen(second)) == "1 Bus, 2 Bicycle"
+    press(second, "1\r", "Interview 1 is finished.")
+    expect run_command("export data").stdout.ends_with(
+      `{"question":"most","about":[{"item":"Ann","number":1}],"status":"answered","value":"car"},`
+        + `{"question":"most","about":[{"item":"Bo","number":2}],"status":"answered","value":"bus"}`
+        + "]}\n"
+    )
   })
 }
 

@@ -40,6 +40,11 @@ pub fn Multi.chosen(self, codes: [Text]) -> List<Choice> {
   @choices.filter(choice => wanted.has(choice.code))
 }
 
+// Whether a question that takes its choices from this one offers this code, once it's ticked.
+pub fn Multi.can_offer(self, code: Str) -> Bool {
+  @choices.any(choice => choice.code == code) and not @exclusive.has(code)
+}
+
 fn Multi.in_order(self, codes: [Text]) -> List<Text> { @chosen(codes).map(choice => choice.code) }
 
 fn Multi.is_within_limit(self, ticks: [Text]) -> Bool { ticks.size <= (@limit else ticks.size) }

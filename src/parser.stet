@@ -13,6 +13,7 @@ import ./questionnaire {
 const name_bytes = ascii_set_where(c => c is 'a'..='z' | 'A'..='Z' | '0'..='9' | '_')
 const digits = ascii_set("0123456789")
 const reserved_names: List<Text> = ["and", "or", "not", "count"]
+const from_and_braces = "a choice can have from or braces, but not both"
 
 type Parser {
   input: Scanner,
@@ -52,12 +53,19 @@ fn Parser.node(edit self) -> Node {
   start = @next_offset()
   keyword = @input.eat_word(name_bytes)
   if keyword is "text" | "number" | "yesno" | "choice" | "multi" | "list" {
-    return :ask(@question(keyword))
+    return @asking(@question(keyword))
   }
 
   if keyword == "if" { return @branch() }
   if keyword == "for" { return @repeat() }
   fail @input.error_at(start, "expected text, number, yesno, choice, multi, list, if or for")
+}
+
+// A choice from a multi is asked as if it were inside `if count(multi) > 0`.
+fn Parser.asking(self, name: Str) -> Node {
+  :choice_from(source) = @questions[name].kind else return :ask(name)
+  condition = Condition.compare(:count(source), :above, :constant(:number(0)))
+  :branch(Branch { condition, if_true: [Node.ask(name)], if_false: [] })
 }
 
 fn Parser.block(edit self) -> List<Node> {
@@ -162,6 +170,7 @@ fn Parser.question(edit self, keyword: Str) -> Text {
   kind: Kind = match keyword {
     "number" => :number(@bounds())
     "yesno" => :choice(yes_or_no)
+    "choice" if @is_keyword_next("from") => :choice_from(@source())
     "choice" => :choice(@choices(is_multi: false).0)
     "multi" => :multi(@multi())
     "list" => :list
@@ -189,6 +198,16 @@ fn Parser.bounds(edit self) -> Bounds {
   bounds
 }
 
+// Reads `from modes`.
+fn Parser.source(edit self) -> Reference {
+  @expect_keyword("from")
+  start = @next_offset()
+  source = @reference()
+  if @kind(source) is not :multi(_) { fail @input.error_at(start, "expected a multi question") }
+  if @input.skip_to_token() == '{' { fail @input.error(from_and_braces) }
+  source
+}
+
 fn Parser.multi(edit self) -> Multi {
   limit = @limit()
   (choices, exclusive) = @choices(is_multi: true)
@@ -206,6 +225,7 @@ fn Parser.limit(edit self) -> Limit? {
 fn Parser.choices(edit self, is_multi: Bool) -> (List<Choice>, Set<Text>) {
   claim if succeeds { codes_differ(result.0) }
 
+  @refuse_from(is_multi)
   @input.expect_token("\{")
   var choices = List<Choice>(), codes = Set<Text>(), exclusive = Set<Text>()
   loop {
@@ -229,8 +249,18 @@ fn Parser.choices(edit self, is_multi: Bool) -> (List<Choice>, Set<Text>) {
       exclusive.add(code)
     }
 
-    if @input.eat_token("}") { return (choices, exclusive) }
+    if @input.eat_token("}") {
+      @refuse_from(is_multi)
+      return (choices, exclusive)
+    }
   }
+}
+
+fn Parser.refuse_from(edit self, is_multi: Bool) {
+  start = @next_offset()
+  if not @is_keyword_next("from") { return }
+  message = if is_multi { "a multi can't take its choices from another" } else { from_and_braces }
+  fail @input.error_at(start, message)
 }
 
 fn Parser.new_name(edit self) -> Text {

@@ -26,7 +26,13 @@ pub type Piece =
   | item(depth: Size)  // the item or choice that a section around the question is repeating for
   | quote(Reference, fallback: Text?)
 
-pub type Kind = text | number(Bounds) | choice(List<Choice>) | multi(Multi) | list
+pub type Kind =
+  | text
+  | number(Bounds)
+  | choice(List<Choice>)
+  | choice_from(source: Reference)  // it offers a multi's ticked choices that aren't exclusive
+  | multi(Multi)
+  | list
 
 // Both ends are included, and one that's missing sets no limit.
 pub data Bounds { low: Int? = none, high: Int? = none }
@@ -39,11 +45,14 @@ pub const yes_or_no: List<Choice> = [
   Choice { code: "no", label: "No" },
 ]
 
-pub fn Kind.accepts(self, value: Value) -> Bool {
+// Whether this could ever be the question's answer, even if it isn't offered at present.
+pub fn Kind.accepts(self, value: Value, questionnaire: Questionnaire) -> Bool {
   match self {
     :text => value is :text(_)
     :number(bounds) => value is :number(number) and bounds.has(number)
     :choice(choices) => value is :choice(code) and choices.any(choice => choice.code == code)
+    :choice_from(source) =>
+      value is :choice(code) and questionnaire.multi(source.question).can_offer(code)
     :multi(multi) => value is :ticked(codes) and multi.accepts(codes)
     :list => value is :listed
   }

@@ -1,6 +1,6 @@
 // Puts a question into words, with the earlier answers that it quotes.
 import ./multi { Multi }
-import ./questionnaire { Piece, Questionnaire }
+import ./questionnaire { Choice, Piece, Questionnaire }
 import ./route { Round, Route, Step, named_step }
 
 pub fn question_text(questionnaire: Questionnaire, route: Route, step: Step) -> Text {
@@ -60,8 +60,12 @@ pub fn answer_text(questionnaire: Questionnaire, step: Step) -> Text? {
     :text(text) => text
     :number(number) => "{number}"
     :choice(code) => {
-      :choice(choices) =
-        questionnaire.questions[step.slot.question].kind else panic("an answer fits its question")
+      choices: [Choice] = match questionnaire.questions[step.slot.question].kind {
+        :choice(own) => own
+        :choice_from(source) => questionnaire.multi(source.question).choices
+        else => panic("an answer fits its question")
+      }
+
       choices.first_where(choice => choice.code == code)?.label else panic("the code is a choice's")
     }
     :ticked(codes) => ticks_text(questionnaire.multi(step.slot.question), codes)

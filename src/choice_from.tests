@@ -1,0 +1,172 @@
+// Types at choice questions that take their choices from a multi.
+import io
+import system { FakeDisk }
+import ./archive { Archive }
+import ./desk { Desk, back_tab, clear, down, exported, refuse, resume, start, up }
+import ./helpers { options_on, people_survey }
+import ./parser
+
+with Fs, Disk, FileInfo, FileControl = FakeDisk.new()
+
+const trips = `
+  survey "Trips"
+  yesno went "Did you travel last week?"
+  if went = yes {
+    multi modes "How?" {
+      car "Car"  bus "Bus"  bike "Bicycle"  foot "Walking"
+      none "None of these" (exclusive)
+    }
+  }
+  choice main "Which did you use most?" from modes
+  if main = bike { yesno helmet "Do you wear a helmet?" }
+  text why "Why {main|not}?"
+  `
+
+// The answers in a record of `trips`. Each is given as its status, or else as its value in JSON.
+fn record(went: Str, modes: Str, main: Str, helmet: Str) -> Text {
+  answers = [
+    ("went", went),
+    ("modes", modes),
+    ("main", main),
+    ("helmet", helmet),
+    ("why", `"Cheap"`),
+  ]
+  answers
+    .map(((question, state)) => {
+      outcome = if state[0].is_letter() { "\"{state}\"" } else { "\"answered\",\"value\":{state}" }
+      "\{\"question\":\"{question}\",\"about\":[],\"status\":{outcome}}"
+    })
+    .join(",")
+}
+
+const yes = `"yes"`
+
+// Finishes an interview, and opens it again.
+fn cyclist() -> Desk {
+  var desk = start(trips)
+  expect options_on(desk.press("y32\r")) == "1 Bus, 2 Bicycle" and desk.place() == "main"
+  desk.press("3")
+  expect desk.place() == "main" and resume().state("main") == "unanswered"
+  expect desk.press("2y").contains("│ Why Bicycle?")
+  desk.press("Cheap\r\r")
+  resume()
+}
+
+test "just the ticked choices are offered, and the answer is tested, quoted and exported" {
+  _ = cyclist()
+  expect exported() == record(yes, `["bus","bike"]`, `"bike"`, yes)
+}
+
+test "another tick moves the keys, but not the answer" {
+  var desk = cyclist()
+  desk.press_at("modes", "1\r")
+  expect desk.place() == "end" and desk.shelved() == 0
+  expect options_on(desk.press_at("main", "")) == "1 Car, 2 Bus, 3 Bicycle ✓"
+  expect desk.press("1").contains("1 answer shelved.")
+  desk.press("\r")
+  expect exported() == record(yes, `["car","bus","bike"]`, `"car"`, "skipped")
+}
+
+test "it's asked even if only one is offered, and can be refused" {
+  var desk = start(trips)
+  expect options_on(desk.press("y4\r")) == "1 Walking"
+  expect desk.press("\r").contains("Give an answer") and desk.state("main") == "unanswered"
+  expect desk.press(refuse).contains("│ Why not?")
+  expect desk.press("{up}\r").contains("│ Why not?")
+  desk.press("Cheap\r\r")
+  expect exported() == record(yes, `["foot"]`, "refused", "skipped")
+}
+
+test "it's skipped if the multi is skipped or refused, or has only an exclusive tick" {
+  (keys, went, modes) =
+    each(("n", `"no"`, "skipped"), ("y5\r", yes, `["none"]`), ("y" + refuse, yes, "refused"))
+  var desk = start(trips)
+  expect desk.press(keys).contains("│ Why not?")
+  desk.press("Cheap\r\r")
+  expect exported() == record(went, modes, "skipped", "skipped")
+}
+
+test "it waits while the multi is unanswered" {
+  var desk = start(trips)
+  expect desk.state("main") == "waiting"
+  desk.press("y{down}")
+  expect desk.place() == "why" and desk.state("main") == "waiting"
+  expect desk.press("Cheap\r").contains("1 question is unanswered.")
+  desk.press("\ry")
+  expect exported() == record(yes, "unanswered", "unanswered", "unanswered")
+}
+
+test "Tab goes round just the choices that are offered, and Ctrl-X clears the answer" {
+  var desk = start(trips)
+  expect desk.press("y23\r{each("\t\t", back_tab, "\t\t\t\t\t")}\r").contains("Why Bicycle?")
+  expect options_on(desk.press(up + clear)) == "1 Bus, 2 Bicycle"
+  expect resume().state("main") == "unanswered" and desk.shelved() == 0
+}
+
+test "the keys start at 1 even if just Yes and No are offered" {
+  var desk = start(`
+    survey "Votes"
+    multi cast "How have you voted?" { yes "Yes"  no "No"  blank "Blank" }
+    choice latest "And the last time?" from cast
+    `)
+  expect options_on(desk.press("12\ry")) == "1 Yes, 2 No" and desk.place() == "latest"
+  desk.press("2\r")
+  expect exported().ends_with(`"value":"no"}`)
+}
+
+test "a file with an answer that could never have been offered is damaged" {
+  _ = cyclist()
+  saved = io.read_text("data/interview-1.json")
+  answer = each(`"choice":"tram"`, `"choice":"none"`, `"ticked":["bike"]`, `"text":"bike"`)
+  io.save("data/interview-1.json", saved.replace(`"choice":"bike"`, answer))
+  expect Archive.new("data").load(1) fails archive.Damaged { number: 1 }
+}
+
+fn mistake(source: Str) -> Text {
+  _ = parser.parse(source) catch e { return "{e.line}:{e.column} {e.message}" }
+  "none"
+}
+
+test "a mistake with from is reported with its line and column" {
+  main = `choice main "Which did you use most?" from modes`
+  (was, now, expected) = each(
+    ("from modes", "from went", "9:44 expected a multi question"),
+    ("from modes", "from trams", "9:44 no earlier question is called trams"),
+    ("from modes", "from main", "9:44 no earlier question is called main"),
+    ("from modes", `from modes choice b "?" from main`, "9:68 expected a multi question"),
+    (
+      "from modes",
+      `from modes { car "Car" }`,
+      "9:50 a choice can have from or braces, but not both",
+    ),
+    (
+      "from modes",
+      `{ car "Car" } from modes`,
+      "9:53 a choice can have from or braces, but not both",
+    ),
+    ("choice main", "multi main", "9:38 a multi can't take its choices from another"),
+    (
+      main,
+      `multi main "?" at most 1 from modes`,
+      "9:26 a multi can't take its choices from another",
+    ),
+    ("main = bike", "main = tram", "10:11 expected one of: car, bus, bike, foot, none"),
+    ("main = bike", "main has bike", "10:9 only a multi question can be tested with has"),
+  )
+  expect mistake(trips.replace(was, now)) == expected
+  expect mistake(trips.replace(main, "").replace("yesno went", "{main} yesno went"))
+    == "2:44 no earlier question is called modes"
+}
+
+test "from can't name a list, or a repeated multi outside its section" {
+  expect mistake(people_survey.replace("from uses", "from people"))
+    == "7:52 expected a multi question"
+  expect mistake(people_survey + "\n" + `choice best "?" from uses`)
+    == "9:22 uses can only be used in a section that repeats for people"
+}
+
+test "it can be compared with an exclusive choice, and from can still be a name" {
+  expect mistake(trips.replace("main = bike", "main = none")) == "none"
+  var desk = start(trips.replace(each("modes", "main", "bike"), "from"))
+  expect desk.press("y23\r2y").contains("│ Why Bicycle?")
+}
