@@ -2,7 +2,7 @@
 import io
 import system { FakeDisk }
 import ./archive { Archive }
-import ./desk { Desk, back_tab, clear, down, exported, refuse, resume, start, up }
+import ./desk { Desk, back_tab, clear, down, exported, refuse, resume, start, to_finish, up }
 import ./helpers { options_on, people_survey }
 import ./parser
 
@@ -112,6 +112,67 @@ test "the keys start at 1 even if just Yes and No are offered" {
   expect options_on(desk.press("12\ry")) == "1 Yes, 2 No" and desk.place() == "latest"
   desk.press("2\r")
   expect exported().ends_with(`"value":"no"}`)
+}
+
+// The bicycle was used most, and has now been unticked.
+fn former_cyclist() -> Desk {
+  var desk = cyclist()
+  expect desk.press_at("modes", "3\r").contains("2 answers shelved. Reopened")
+  desk
+}
+
+test "unticking the chosen one leaves it unanswered, in conditions, wording and the record" {
+  var desk = former_cyclist()
+  screen = desk.press("")
+  expect desk.place() == "main" and options_on(screen) == "1 Bus"
+  expect screen.contains("(unanswered) shelved") and screen.contains("1 unanswered, 2 shelved")
+  expect screen.contains("Why not?") and desk.state("helmet") == "waiting"
+  expect desk.press("\r").contains("Give an answer") and desk.place() == "main"
+
+  desk.press("{to_finish}\ry")
+  expect exported() == record(yes, `["bus"]`, "unanswered", "unanswered")
+}
+
+test "the answer returns with its tick, even after resuming" {
+  var desk = former_cyclist()
+  if each(false, true) { desk = resume() }
+  expect desk.press_at("modes", "3\r").contains("2 answers brought back.")
+  expect desk.place() == "end" and desk.shelved() == 0
+  desk.press("\r")
+  expect exported() == record(yes, `["bus","bike"]`, `"bike"`, yes)
+}
+
+test "an answer isn't brought back just because its question is asked again" {
+  var desk = cyclist()
+  desk.press_at("modes", each("5\r", refuse, clear))
+  expect not desk.press_at("modes", "2\r").contains("brought back")
+  expect desk.place() == "main" and desk.state("main") == "unanswered" and desk.shelved() == 2
+}
+
+test "answering, refusing or clearing erases the answer that was shelved" {
+  (key, state, quoted) =
+    each(("1", "answered", "Bus"), (refuse, "refused", "not"), (clear, "unanswered", "not"))
+  var desk = former_cyclist()
+  expect not desk.press(key).contains("brought back") and desk.shelved() == 1
+  expect desk.press_at("modes", "3\r").contains("Why {quoted}?") and desk.state("main") == state
+}
+
+test "a refusal stays when the ticks change" {
+  var desk = cyclist()
+  desk.press_at("main", refuse)
+  desk.press_at("modes", "123\r")
+  expect desk.state("main") == "refused" and desk.place() == "end"
+}
+
+test "one person's ticks shelve only their own answer, whoever is deleted" {
+  var desk = start(people_survey)
+  desk.press("Ann\rBo\r\r12\r23\r21")
+  expect desk.press_at("uses/Bo", "2\r").contains("1 answer shelved.")
+  expect desk.place() == "most/Bo" and desk.state("most/Ann") == "answered"
+  expect not desk.press_at("people", "\t\x04y").contains("brought back")
+  expect desk.press_at("uses/Bo", "2\r").contains("1 answer brought back.")
+  desk.press("\r")
+  expect exported().ends_with(`[{"item":"Bo","number":1}],"status":"answered","value":"bus"}`)
 }
 
 test "a file with an answer that could never have been offered is damaged" {

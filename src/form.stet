@@ -325,7 +325,12 @@ fn describe_change(before: Interview, after: Interview) -> Text {
   var sentences = List<Text>()
   (was_shelved, now_shelved) = (before.shelved(), after.shelved())
   shelved = now_shelved.difference(was_shelved).size
-  restored = was_shelved.count(slot => after.applies(slot))
+
+  // A shelved answer that has been replaced by a new reply hasn't come back.
+  restored = was_shelved.count(slot => {
+    after.shows_reply(slot) and after.sheet.entry(slot).reply == before.sheet.entry(slot).reply
+  })
+
   if shelved > 0 {
     sentences.push("{shelved.with_noun("answer", "answers")} shelved.")
   }

@@ -113,7 +113,7 @@ table look(status: Status) -> (Str, Str, Style) {
 fn route_row(interview: Interview, step: Step) {
   (mark, word, style) = look(step.status)
   is_shelved =
-    not step.status.applies() and interview.sheet.entry(step.slot).reply is not :unanswered
+    not step.status.is_reply() and interview.sheet.entry(step.slot).reply is not :unanswered
   outcome = answer_text(interview.questionnaire, step) else word
   question = question_text(interview.questionnaire, interview.route, step)
   ui.row(gap: 1, () => {

@@ -198,16 +198,16 @@ fn Interview.replace_sheet(edit self, take sheet: Sheet) {
   @sheet = sheet
 }
 
-// The questions that have a reply on the sheet, but don't apply at present.
+// The questions that have a reply on the sheet, but don't apply or don't offer it at present.
 pub fn Interview.shelved(self) -> Set<Slot> {
   var slots = Set<Slot>()
   for slot, entry in @sheet.entries {
-    if entry.reply is not :unanswered and not @applies(slot) { slots.add(slot) }
+    if entry.reply is not :unanswered and not @shows_reply(slot) { slots.add(slot) }
   }
 
   slots
 }
 
-pub fn Interview.applies(self, slot: Slot) -> Bool {
-  @route.position(slot) is some(at) and @route.steps[at].status.applies()
+pub fn Interview.shows_reply(self, slot: Slot) -> Bool {
+  @route.position(slot) is some(at) and @route.steps[at].status.is_reply()
 }

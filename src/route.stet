@@ -8,6 +8,8 @@ pub type Status = answered(Value) | refused | unanswered | skipped | waiting
 
 pub fn Status.applies(self) -> Bool { self is not :skipped | :waiting }
 
+pub fn Status.is_reply(self) -> Bool { self is :answered(_) | :refused }
+
 // One time through a repeating section. It has an item's name and its place in its list, from 1, or
 // a choice's label and its place among all of its question's choices.
 pub data Round { id: SubjectId, name: Text, number: Int }

@@ -6,7 +6,7 @@ import ./conditions { Truth, both, evaluate, meaning, opposite }
 import ./multi { Multi }
 import ./questionnaire { Node, Questionnaire }
 import ./route { Round, Route, Status, Step, named_step }
-import ./sheet { Entry, Item, Sheet, Slot }
+import ./sheet { Entry, Item, Sheet, Slot, Value }
 
 // A question that the walk has come to.
 type Place { slot: Slot, rounds: List<Round>, applies: Truth }
@@ -40,15 +40,28 @@ pub fn follow(questionnaire: Questionnaire, sheet: Sheet) -> Route {
 
     invariant walk.place is not none or walk.tasks.is_empty()
 
-    walk = walk.past(questionnaire, visible_entry(place, sheet))
+    walk = walk.past(questionnaire, visible_entry(questionnaire, walk.route, place, sheet))
   }
 
   walk.route
 }
 
-// This is where answers are shelved: the sheet isn't read for a question that doesn't apply.
-fn visible_entry(place: Place, sheet: Sheet) -> Entry {
-  if place.applies is :yes { sheet.entry(place.slot) } else { Entry {} }
+// This is where answers are shelved: the sheet isn't read for a question that doesn't apply, and an
+// answer that its question no longer offers is left on it.
+fn visible_entry(questionnaire: Questionnaire, route: Route, place: Place, sheet: Sheet) -> Entry {
+  if place.applies is not :yes { return Entry {} }
+  entry = sheet.entry(place.slot)
+  if entry.reply is :answered(value)
+      and questionnaire.questions[place.slot.question].kind is :choice_from(source)
+      and not is_among(value, route.look_up(source, place.rounds).members) {
+    return Entry {}
+  }
+
+  entry
+}
+
+fn is_among(value: Value, members: [Round]) -> Bool {
+  value is :choice(code) and members.any(member => member.id is :choice(ticked) and ticked == code)
 }
 
 fn Walk.new(questionnaire: Questionnaire) -> Walk {

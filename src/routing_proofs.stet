@@ -83,7 +83,7 @@ spec fn walked(questionnaire: Questionnaire, sheet: Sheet, count: Int) -> Walk? 
   if count <= 0 { return started(questionnaire) }
   before = try walked(questionnaire, sheet, count - 1)
   if before.place is some(place) {
-    advanced(questionnaire, before, visible_entry(place, sheet))
+    advanced(questionnaire, before, visible_entry(questionnaire, before.route, place, sheet))
   } else {
     before
   }
