@@ -2,8 +2,8 @@
 // It has no slots or depths: it knows the current item of each list by the list's name.
 import json
 import random { Rng }
-import ./drawn_surveys { Ask, Part, Rule, Sort, Survey, codes, draw_survey }
-import ./helpers { number, ticked }
+import ./drawn_surveys { Ask, Part, Rule, Survey, codes, draw_survey }
+import ./helpers { choice, number, ticked }
 import ./interview { Interview }
 import ./parser
 import ./record
@@ -15,8 +15,15 @@ import ./wording { question_text }
 data Thing { tag: Text, name: Text, code: Text? = none }
 data Current { list: Text, thing: Thing, number: Int }
 
-// `state` is a number, "listed", "ticked a b", "refused", "skipped", "unanswered" or "waiting".
-data Row { ask: Ask, currents: List<Current>, state: Text, things: List<Thing> }
+// `state` is a number, "listed", "ticked a b", "chose:a", "refused", "skipped", "unanswered" or
+// "waiting". `offered` has the codes that a choice question offers.
+data Row {
+  ask: Ask,
+  currents: List<Current>,
+  state: Text,
+  things: List<Thing>,
+  offered: List<Text>,
+}
 
 type Model {
   survey: Survey,
@@ -49,8 +56,18 @@ fn Model.read(self, parts: [Part], currents: [Current], applies: Int, edit rows:
     match part {
       :ask(ask) => {
         key = @key(ask.name, currents)
-        var state = if applies == no { "skipped" } else { "waiting" }
-        if applies == yes { state = @replies.get(key) else "unanswered" }
+        var is_asked = applies, offered = List<Text>()
+        if ask.from is some(multi) {
+          source = rows[@key(multi, currents)]
+          offered = ticks_in(source.state).filter(code => code != "x")
+          if offered.is_empty() {
+            is_asked = min(applies, if status(source) == "unanswered" { unknown } else { no })
+          }
+        }
+
+        var state = if is_asked == no { "skipped" } else { "waiting" }
+        if is_asked == yes { state = @replies.get(key) else "unanswered" }
+        if chosen_in(state) is some(code) and not offered.has(code) { state = "unanswered" }
         things: List<Thing> = if state == "listed" {
           @things.get(key) else []
         } else {
@@ -59,7 +76,7 @@ fn Model.read(self, parts: [Part], currents: [Current], applies: Int, edit rows:
             .map(code => Thing { tag: "{ask.name} {code}", name: "The {code}", code })
         }
 
-        rows[key] = Row { ask, currents, state, things }
+        rows[key] = Row { ask, currents, state, things, offered }
       }
       :branch(rule, if_true, if_false) => {
         truth = @truth(rule, currents, rows)
@@ -76,6 +93,8 @@ fn Model.read(self, parts: [Part], currents: [Current], applies: Int, edit rows:
 
 fn ticks_in(state: Str) -> List<Text> { codes.filter(code => state.words().has(code)) }
 
+fn chosen_in(state: Str) -> Text? { try state.strip_prefix("chose:") }
+
 fn Model.truth(self, rule: Rule, currents: [Current], rows: Rows) -> Int {
   match rule {
     :is_small(question) => is_below(rows[@key(question, currents)].state, "50")
@@ -89,6 +108,11 @@ fn Model.truth(self, rule: Rule, currents: [Current], rows: Rows) -> Int {
       row = rows[@key(multi, currents)]
       if status(row) == "unanswered" { return unknown }
       if ticks_in(row.state).has(code) { yes } else { no }
+    }
+    :has_chosen(question, code, is_equal) => {
+      row = rows[@key(question, currents)]
+      if status(row) == "unanswered" { return unknown }
+      if chosen_in(row.state) is some(chosen) and (chosen == code) == is_equal { yes } else { no }
     }
     :is_about(multi, code, is_equal) => if currents.any(
       at => at.list == multi and at.thing.code == code
@@ -130,6 +154,7 @@ fn Model.quote(self, name: Str, currents: [Current], rows: Rows) -> Text {
   if status(row) != "answered" { return "[{name}]" }
   names = match row.ask.sort {
     :number => return row.state
+    :choice => return row.state.replace("chose:", "The ")
     :list => row.things.map(thing => thing.name)
     :multi => ticks_in(row.state).map(code => "The {code}")
   }
@@ -148,6 +173,7 @@ fn exported(row: Row) -> Text {
   )
   written = match row.ask.sort {
     :number => row.state
+    :choice => json.encode(chosen_in(row.state))
     :list => json.encode(row.things.map(thing => thing.name))
     :multi => json.encode(ticks_in(row.state))
   }
@@ -165,6 +191,10 @@ fn expect_agreement(interview: Interview, model: Model) {
     step = interview.route.steps[at]
     expect question_text(interview.questionnaire, interview.route, step) == quoted.join("") + "?"
     expect (step.status is :waiting) == (row.state == "waiting")
+    if row.ask.sort is :choice {
+      expect interview.choices(at).map(offer => (offer.code, offer.label))
+        == row.offered.map(code => (code, "The {code}"))
+    }
   }
 }
 
@@ -184,15 +214,17 @@ fn Pair.reply(edit self, at: Size, key: Str, state: Str) -> ignorable Size {
     "unanswered" => :unanswered
     "listed" => :answered(:listed)
     _ if state.strip_prefix("ticked ") is some(ticks) => ticked(ticks)
+    _ if chosen_in(state) is some(code) => choice(code)
     else => number(state.to_int() else panic("any other state is a number"))
   })
 }
 
-fn Pair.draw_answer(edit self, sort: Sort) -> Text {
+fn Pair.draw_answer(edit self, row: Row) -> Text {
   if @rng.below(12) == 0 { return "refused" }
-  match sort {
+  match row.ask.sort {
     :number => "{@rng.below(100)}"
     :list => "listed"
+    :choice => "chose:" + row.offered[@rng.below(row.offered.size)]
     :multi => "ticked " + ["x", "a", "b", "c", "a b", "a c", "b c", "a b c"][@rng.below(8)]
   }
 }
@@ -211,7 +243,7 @@ fn Pair.fill_gaps(edit self) {
     at = @interview.route.next_gap(0)
     (key, row) = @model.row_at(at)
     while row.ask.sort is :list and @interview.items(at).size < 2 { @add_item(at, key) }
-    @reply(at, key, @draw_answer(row.ask.sort))
+    @reply(at, key, @draw_answer(row))
   }
 }
 
@@ -225,7 +257,8 @@ fn Pair.correct(edit self) {
   only_lists = @rng.below(2) == 0
   var open = List<Size>()
   for at, row in @model.rows().values() {
-    if row.state is not "skipped" | "waiting" and (row.ask.sort is not :number or not only_lists) {
+    if row.state is not "skipped" | "waiting"
+        and (row.ask.sort is :list | :multi or not only_lists) {
       open.push(at)
     }
   }
@@ -247,7 +280,7 @@ fn Pair.correct(edit self) {
     }
     4 => @reply(at, key, if @rng.below(2) == 0 { "refused" } else { "unanswered" })
     else => {
-      next = @reply(at, key, @draw_answer(row.ask.sort))
+      next = @reply(at, key, @draw_answer(row))
       after = @model.rows().values()
       start = if row.state == "unanswered" { at } else { 0 }
       expect next - start
@@ -270,6 +303,30 @@ test "on any questionnaire, the wording, the record and the next question are th
   }
 }
 
+// The choice questions that apply, and whose answer has been unticked.
+fn Model.unticked(self) -> List<Text> {
+  rows = @rows()
+  rows.keys().filter(key => {
+    rows[key].state == "unanswered" and (@replies.get(key) else "").starts_with("chose:")
+  })
+}
+
+test "the drawn corrections untick a chosen one, and tick it again" {
+  for seed in 0..100 {
+    var pair = Pair.new(seed)
+    pair.fill_gaps()
+    for _ in 0..12 {
+      (before, replies) = (pair.model.unticked(), copy pair.model.replies)
+      pair.correct()
+      expect_agreement(pair.interview, pair.model)
+      rows = pair.model.rows()
+      if before.any(key => rows.get(key)?.state == replies[key]) { return }
+    }
+  }
+
+  panic("no answer came back")
+}
+
 // The awkward ways in which this question's sections stand to each other, and to those of the ones
 // that it quotes.
 fn shapes(ask: Ask, survey: Survey) -> List<Text> {
@@ -282,6 +339,11 @@ fn shapes(ask: Ask, survey: Survey) -> List<Text> {
 
     if not depths.is_sorted() { found.push("two lists are nested the other way round") }
     if depths == [0, 2] { found.push("an unrelated list comes between two others") }
+  }
+
+  if ask.from is some(multi) {
+    if not survey.asks[multi].lists.is_empty() { found.push("a choice is from a repeated multi") }
+    if ask.lists.has(multi) { found.push("a choice is inside its own multi's section") }
   }
 
   for at in 1..ask.lists.size {
@@ -304,5 +366,5 @@ test "the drawn questionnaires repeat twice over a list, and nest unrelated list
     expect_agreement(pair.interview, pair.model)
   }
 
-  expect seen.size == 7
+  expect seen.size == 9
 }

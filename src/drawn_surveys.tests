@@ -2,15 +2,16 @@
 // Everything here is known by its name, so none of it shares the parser's depths.
 import random { Rng }
 
-pub type Sort = number | list | multi
+pub type Sort = number | list | multi | choice
 
 // Every multi has these choices, so that only its question tells two apart. Only "x" is exclusive.
 pub const codes: List<Text> = ["a", "x", "b", "c"]
 const choices_source = ` { a "The a" x "The x" (exclusive) b "The b" c "The c" }`
 
 // `lists` has the lists and multis of the sections around the question, and its wording is just
-// what it `quotes`, which is every item, choice and question that it may mention.
-pub data Ask { name: Text, sort: Sort, lists: List<Text>, quotes: List<Text> }
+// what it `quotes`, which is every item, choice and question that it may mention. A choice is
+// always `from` a multi.
+pub data Ask { name: Text, sort: Sort, lists: List<Text>, quotes: List<Text>, from: Text? }
 
 pub type Part =
   | ask(Ask)
@@ -22,6 +23,7 @@ pub type Rule =
   | is_below(question: Text, other: Text)
   | has_several(list: Text)
   | has_ticked(multi: Text, code: Text)
+  | has_chosen(choice: Text, code: Text, is_equal: Bool)
   | is_about(multi: Text, code: Text, is_equal: Bool)
   | ended_as(question: Text, outcome: Text)
   | negated(Box<Rule>)
@@ -56,14 +58,16 @@ fn in_scope(asks: Map<Text, Ask>, lists: [Text]) -> List<Ask> {
 
 fn draw_ask(edit rng: Rng, edit asks: Map<Text, Ask>, lists: [Text], sort: Sort) -> Part {
   quotes = lists.map(list => "of_{list}") + in_scope(asks, lists).map(ask => ask.name)
-  ask = Ask { name: "q{asks.size}", sort, lists, quotes }
+  multis = in_scope(asks, lists).filter(known => known.sort is :multi)
+  from = if sort is :choice { rng.choice(multis)?.name } else { none }
+  ask = Ask { name: "q{asks.size}", sort, lists, quotes, from }
   asks[ask.name] = ask
   :ask(ask)
 }
 
 fn draw_part(edit rng: Rng, edit asks: Map<Text, Ask>, lists: [Text], nesting: Int) -> Part {
   known = in_scope(asks, lists)
-  unused = known.filter(ask => ask.sort is not :number and not lists.has(ask.name))
+  unused = known.filter(ask => ask.sort is :list | :multi and not lists.has(ask.name))
   roll = if nesting < max_nesting and asks.size < max_questions { rng.below(10) } else { 9 }
   if roll < 5 - lists.size and lists.size < max_sections and rng.choice(unused) is some(list) {
     return :repeat(list.name, draw_block(edit rng, edit asks, lists + [list.name], nesting + 1))
@@ -75,7 +79,7 @@ fn draw_part(edit rng: Rng, edit asks: Map<Text, Ask>, lists: [Text], nesting: I
     return :branch(rule, if_true, draw_block(edit rng, edit asks, lists, nesting + 1))
   }
 
-  sort = [Sort.list, :multi, :number, :number][rng.below(4)]
+  sort = [Sort.list, :multi, :choice, :number, :number][rng.below(5)]
   draw_ask(edit rng, edit asks, lists, sort)
 }
 
@@ -110,6 +114,7 @@ fn draw_rule(edit rng: Rng, known: [Ask], lists: [Text], nesting: Int) -> Rule {
   }
 
   if ask.sort is :multi and rng.below(2) == 0 { return :has_ticked(ask.name, code) }
+  if ask.sort is :choice { return :has_chosen(ask.name, code, rng.below(2) == 0) }
   if ask.sort is not :number { return :has_several(ask.name) }
   if other.sort is not :number or other == ask {
     :is_small(ask.name)
@@ -126,7 +131,8 @@ fn part_source(part: Part) -> Text {
   match part {
     :ask(ask) => {
       wording = ask.quotes.map(name => "\{{name}};").join("")
-      "{ask.sort.name} {ask.name} \"{wording}?\""
+      from = if ask.from is some(multi) { " from {multi}" } else { "" }
+      "{ask.sort.name} {ask.name} \"{wording}?\"{from}"
         + if ask.sort is :multi { choices_source } else { "" }
     }
     :branch(rule, if_true, if_false) =>
@@ -141,6 +147,7 @@ fn rule_source(rule: Rule) -> Text {
     :is_below(question, other) => "{question} < {other}"
     :has_several(list) => "count({list}) > 1"
     :has_ticked(multi, code) => "{multi} has {code}"
+    :has_chosen(choice, code, is_equal) => "{choice} {if is_equal { "=" } else { "!=" }} {code}"
     :is_about(multi, code, is_equal) => "of_{multi} {if is_equal { "=" } else { "!=" }} {code}"
     :ended_as(question, outcome) => "{question} is {outcome}"
     :negated(inner) => "not ({rule_source(inner)})"
