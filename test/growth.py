@@ -51,6 +51,8 @@ SHAPES = {
     "sections": lambda count: 'list cars "Which?"' + " for car in cars { }" * count,
     "multis": lambda count: choices(count, "multi")
     + " for one in place { if one = c00000 or place has c00001 { } }" * count,
+    "offers": lambda count: choices(count, "multi")
+    + "".join(f' choice q{n} "Which?" from place if q{n} = c00000 {{ }}' for n in range(count)),
 }
 slow = []
 for name, shape in SHAPES.items():
