@@ -3,7 +3,7 @@
 // it.
 import ./questionnaire { Choice, Kind, Questionnaire }
 import ./route { Route }
-import ./routing { follow }
+import ./routing { follow, is_a_ticked_choice }
 import ./sheet { Entry, Item, ItemId, Reply, Sheet, Slot, is_renamed }
 
 pub type Interview {
@@ -22,6 +22,9 @@ pub type Interview {
       (step.status is :refused) == (@sheet.entry(step.slot).reply is :refused)
     }
   }
+
+  // A choice from a multi is only ever answered with one that's ticked at present.
+  claim every step in @route.steps { is_a_ticked_choice(step, @questionnaire, @route.steps) }
 
   // Whatever ticks are recorded, shelved or not, keep to their own question's rules.
   claim ticks_are_answers(@questionnaire, @sheet)
@@ -86,6 +89,11 @@ pub fn Interview.kind(self, at: Size) -> read Kind {
 
 // What a choice question offers at present.
 pub fn Interview.choices(self, at: Size) -> List<Choice> {
+  // The answer to a choice from a multi is always one of them.
+  claim if @kind(at) is :choice_from(_) and @route.steps[at].status is :answered(value) {
+    any choice in result { value == :choice(choice.code) }
+  }
+
   match @kind(at) {
     :choice(choices) => choices
     :choice_from(source) => @route.look_up(source, @route.steps[at].rounds).members.map(member => {

@@ -21,11 +21,17 @@ type Walk { route: Route, tasks: List<Task>, place: Place? = none }
 pub fn follow(questionnaire: Questionnaire, sheet: Sheet) -> Route {
   claim result.steps.map(step => asking_of(step))
     == block_askings(questionnaire.body, [], :yes, result.steps)
-  claim every step in result.steps { shows_its_own_entry(step, questionnaire, sheet) }
+  claim every step in result.steps {
+    shows_its_own_entry(step, questionnaire, sheet, result.steps)
+  }
+
+  claim every step in result.steps { is_a_ticked_choice(step, questionnaire, result.steps) }
   claim walked(questionnaire, sheet, result.steps.size) is some(ended)
     and identical(result, ended.route)
     and ended.place is none
-  claim every at, step in result.steps { is_step_at(walked(questionnaire, sheet, at), step) }
+  claim every at, step in result.steps {
+    is_step_at(walked(questionnaire, sheet, at), step, result.steps)
+  }
 
   var walk = Walk.new(questionnaire)
   while walk.place is some(place) {
@@ -35,6 +41,20 @@ pub fn follow(questionnaire: Questionnaire, sheet: Sheet) -> Route {
       if walk.route.steps.is_prefix_of(steps) {
         walk.route.steps.map(step => asking_of(step)) + still_to_ask(walk.place, walk.tasks, steps)
           == block_askings(questionnaire.body, [], :yes, steps)
+      }
+    }
+
+    invariant every steps: List<Step> {
+      if walk.route.steps.is_prefix_of(steps) {
+        every step in walk.route.steps { shows_its_own_entry(step, questionnaire, sheet, steps) }
+      }
+    }
+
+    invariant every steps: List<Step> {
+      if walk.route.steps.is_prefix_of(steps) {
+        every at, step in walk.route.steps {
+          is_step_at(walked(questionnaire, sheet, at), step, steps)
+        }
       }
     }
 
@@ -49,6 +69,10 @@ pub fn follow(questionnaire: Questionnaire, sheet: Sheet) -> Route {
 // This is where answers are shelved: the sheet isn't read for a question that doesn't apply, and an
 // answer that its question no longer offers is left on it.
 fn visible_entry(questionnaire: Questionnaire, route: Route, place: Place, sheet: Sheet) -> Entry {
+  claim every steps: List<Step> {
+    if route.steps.is_prefix_of(steps) { result == entry_at(place, questionnaire, sheet, steps) }
+  }
+
   if place.applies is not :yes { return Entry {} }
   entry = sheet.entry(place.slot)
   if entry.reply is :answered(value)

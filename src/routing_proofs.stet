@@ -2,9 +2,14 @@
 part of routing
 
 // A question that applies has just the reply that the sheet holds for it, so a shelved answer is
-// back as soon as it applies. One that doesn't apply has nothing.
-spec fn shows_its_own_entry(step: Step, questionnaire: Questionnaire, sheet: Sheet) -> Bool {
-  entry = sheet.entry(step.slot)
+// back as soon as it applies and is offered. One that doesn't apply has nothing.
+spec fn shows_its_own_entry(
+  step: Step,
+  questionnaire: Questionnaire,
+  sheet: Sheet,
+  steps: [Step],
+) -> Bool {
+  entry = offered_entry(step.slot, step.rounds, questionnaire, sheet, steps)
   match step.status {
     :answered(:ticked(codes)) => entry.reply == :answered(:ticked(codes))
       and questionnaire.questions.get(step.slot.question)?.kind is some(:multi(multi))
@@ -14,6 +19,37 @@ spec fn shows_its_own_entry(step: Step, questionnaire: Questionnaire, sheet: She
     :unanswered => entry.reply is :unanswered and step.members.is_empty()
     :skipped | :waiting => step.members.is_empty()
   }
+}
+
+// The sheet's entry, unless it's an answer to a choice from a multi that isn't among those offered.
+spec fn offered_entry(
+  slot: Slot,
+  rounds: [Round],
+  questionnaire: Questionnaire,
+  sheet: Sheet,
+  steps: [Step],
+) -> Entry {
+  entry = sheet.entry(slot)
+  :answered(value) = entry.reply else return entry
+  some(:choice_from(source)) = questionnaire.questions.get(slot.question)?.kind else return entry
+  is_offered = value is :choice(code)
+    and named_step(steps, source, rounds) is some(ticks)
+    and any member in ticks.members { member.id == :choice(code) }
+  if is_offered { entry } else { Entry {} }
+}
+
+// Nobody is said to have picked what they didn't tick, or an exclusive choice.
+pub spec fn is_a_ticked_choice(step: Step, questionnaire: Questionnaire, steps: [Step]) -> Bool {
+  :answered(value) = step.status else return true
+  some(:choice_from(source)) =
+    questionnaire.questions.get(step.slot.question)?.kind else return true
+  value is :choice(code)
+    and named_step(steps, source, step.rounds) is some(ticks)
+    and (any member in ticks.members { member.id == :choice(code) })
+    and ticks.status is :answered(:ticked(codes))
+    and codes.has(code)
+    and questionnaire.questions.get(source.question)?.kind is some(:multi(multi))
+    and not multi.exclusive.has(code)
 }
 
 // There's a round for each item, in order, with its own id, name and place.
@@ -53,7 +89,7 @@ pub fn shelved_answers_have_no_effect(
   claim result
 
   (first, second) = (follow(questionnaire, a), follow(questionnaire, b))
-  spec agree = agree_on(first.steps, a, b)
+  spec agree = agree_on(questionnaire, first.steps, a, b)
   prove if agree { identical(first, second) } by {
     walks_agree(questionnaire, a, b, first.steps, min(first.steps.size, second.steps.size))
   }
@@ -61,17 +97,20 @@ pub fn shelved_answers_have_no_effect(
   proof_only(if agree { identical(first, second) })
 }
 
-// The sheets have the same entry for each of these questions that applies.
-spec fn agree_on(steps: [Step], a: Sheet, b: Sheet) -> Bool {
+// The sheets have the same entry for each of these questions that applies, but for answers that
+// aren't offered.
+spec fn agree_on(questionnaire: Questionnaire, steps: [Step], a: Sheet, b: Sheet) -> Bool {
   every step in steps {
-    step.status is :skipped | :waiting or a.entry(step.slot) == b.entry(step.slot)
+    step.status is :skipped | :waiting
+      or offered_entry(step.slot, step.rounds, questionnaire, a, steps)
+        == offered_entry(step.slot, step.rounds, questionnaire, b, steps)
   }
 }
 
 proof fn walks_agree(questionnaire: Questionnaire, a: Sheet, b: Sheet, steps: [Step], count: Int) {
   require 0 <= count <= steps.size
-  require every at, step in steps { is_step_at(walked(questionnaire, a, at), step) }
-  require agree_on(steps, a, b)
+  require every at, step in steps { is_step_at(walked(questionnaire, a, at), step, steps) }
+  require agree_on(questionnaire, steps, a, b)
 
   claim identical(walked(questionnaire, a, count), walked(questionnaire, b, count))
 
@@ -83,10 +122,15 @@ spec fn walked(questionnaire: Questionnaire, sheet: Sheet, count: Int) -> Walk? 
   if count <= 0 { return started(questionnaire) }
   before = try walked(questionnaire, sheet, count - 1)
   if before.place is some(place) {
-    advanced(questionnaire, before, visible_entry(questionnaire, before.route, place, sheet))
+    advanced(questionnaire, before, entry_at(place, questionnaire, sheet, before.route.steps))
   } else {
     before
   }
+}
+
+spec fn entry_at(place: Place, questionnaire: Questionnaire, sheet: Sheet, steps: [Step]) -> Entry {
+  if place.applies is not :yes { return Entry {} }
+  offered_entry(place.slot, place.rounds, questionnaire, sheet, steps)
 }
 
 // To a proof, these are none if the call doesn't return.
@@ -96,9 +140,12 @@ fn advanced(questionnaire: Questionnaire, walk: Walk, entry: Entry) -> Walk? {
   walk.past(questionnaire, entry)
 }
 
-spec fn is_step_at(walk: Walk?, step: Step) -> Bool {
-  walk?.place is some(here)
+spec fn is_step_at(walk: Walk?, step: Step, steps: [Step]) -> Bool {
+  walk is some(before)
+    and before.route.steps.is_prefix_of(steps)
+    and before.place is some(here)
     and here.slot == step.slot
+    and here.rounds == step.rounds
     and (here.applies is :yes) == (step.status is not :skipped | :waiting)
 }
 
