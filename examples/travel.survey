@@ -1,4 +1,4 @@
-# A sample that uses every part of the format.
+# A sample that uses most of the format.
 survey "Household travel"
 
 text name "What is your first name?"
