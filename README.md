@@ -84,25 +84,30 @@ Each finished interview is one line of JSON, with every question in order. This 
 Only an answered question has a `value`. `about` names the items of the sections around it, each with its place in its list. A choice is named by its code and its place among all of its question's choices, ticked or not.
 
 ## What's proved
-The *route* is the list of questions, each with its status and answer. Conditions, wording and records read only the route.
+The *route* is an interview's list of questions, each with its status and answer. A repeated question is on it once for each item or choice. Conditions, wording and records get their answers only from the route.
 
-| | Proved | Where the proof stops, and tests take over |
+Three jobs are only tested, and the rules below rely on them:
+- **Reading the questionnaire:** that its questions and conditions are the ones that the file describes, and that each name in it means what it should.
+- **The keys and the screen:** that a key acts on the question, choice or item that it should, that what's typed, picked or ticked is what gets recorded, and that the screen shows it all correctly, including the count of shelved answers.
+- **The files:** that each interview has a file of its own, that it and counter.json can be read back and survive a crash or a power cut, and that only one run uses a folder at a time. That last one fails if the folder is renamed during a run ([REVIEWS.md](REVIEWS.md)).
+
+| | Proved | Only tested |
 |-|-|-|
-| Routing | The route has the questions in order, with a section once for each item, or each ticked choice that isn't exclusive, and just those that the conditions open apply. It's never out of date. | How two texts compare, and that the parser builds the questionnaire that the file describes |
-| Shelving | Two sets of answers that differ only in what's shelved give exactly the same route. A question that applies has just the reply that was stored for it and its items, or is unanswered if that's a choice which isn't offered, and storing a reply changes no other. So a shelved answer returns when its question applies and offers it. | The count of shelved answers on the screen |
-| Items | No two items share an id. A new one starts with no answers, a new name goes to the item that's renamed and no other, and a deleted one takes just its own answers with it. | That the item which is picked on the screen is the one that's changed |
-| Choices | A choice's section has that choice's own code, label and place, and its answers are stored and read under that code. Changing a `multi`'s reply changes no other, so what was said about a choice is only shelved. | That a key or Space reaches the choice that it should |
-| Ticks | In any interview, recorded ticks are their own question's choices, each once: at least one, no more than the limit, and an exclusive one only by itself. That rests on a check of each answer as it's stored or loaded. Ticking or unticking a choice saves nothing, and changes no other unless one of the two is exclusive. | That the form's ticks always pass that check, that a tick is turned down just when it would pass the limit, and that Enter records what's shown |
-| Choices from a `multi` | On any interview's route, such a question's answer is ticked in its `multi` at that moment, isn't exclusive, and is among the choices that the form is given to offer. | That it's skipped or waits when it should, and that just those choices are on the screen, with their keys |
-| Mentions | A condition, a quotation or a `for` reads a step of the question that it names, and that step is about none but the current items and choices. The parser ties a mention to the sections over the question's own lists, and `{car}` to the section of that name. | That the parser keeps track of which sections it's inside, that `mode = bus` is tied to the section of that name, that the step is always there, and how a choice, a `multi` or a list is read out |
-| Corrections | After an answer or a refusal is replaced by another and saved, the form is at the first gap, or at Finish if there's none. Clearing a reply or editing a list's items stays on the question instead. | The keys and the screens, including that what's typed or picked is the answer that's stored |
-| Refusals | Enter, with nothing typed, picked or ticked, changes no refusal, on the current question or any other. On a refused question it changes and saves nothing, so a finished interview stays finished. | That it then moves on, and that the key reaches the form as Enter |
-| Records | A record has an entry for each step, in order, with that step's own question, items or choices, status and value. Only an answered one has a value. | Writing that as JSON text |
-| Saving | The form only shows a change once it has been saved. If what was saved is read back, it has the same answers, and is finished if it was. | That each interview has a file of its own, which can be read back, and survives a crash or a power cut |
-| Numbering | A new interview's number is one above the highest of the counter that was read and the files that were listed. Its file is only made once saving that number in the counter has succeeded. | Reading the counter back, that it survives a crash or a power cut, and that runs take turns. So it's only tested that no number is given twice |
-| Export | It has one record for each finished interview whose file is listed in the folder, in order, and no other. If one can't be read, it fails. A new interview isn't finished, and a finished one is reopened by any change, but not by the same reply again. | Which keys finish an interview, and exporting beside a run |
+| Routing | The route has the questions in order. A section repeats once for each item, or each ticked choice that isn't exclusive. A question applies just when its conditions hold. The route is never out of date. | Whether two texts are equal |
+| Shelving | A shelved answer has no effect on the route. Recording one reply changes no other. A question that applies shows its own stored reply, so a shelved answer returns with its question. The exception is a `choice` with `from`, which is unanswered while its answer isn't offered. | |
+| Items | No two items share their answers. A new one starts with none, renaming one changes only its name, and deleting one erases only what was said about it. | |
+| A `for` over a `multi` | Each choice's section has that choice's own code, label, place and answers. Unticking the choice shelves those answers, and doesn't erase them. | |
+| Ticks | Recorded ticks are their own question's choices, each once: at least one, no more than the limit, and an exclusive one only by itself. That rests on a check of each answer as it's stored or loaded. Ticking or unticking a choice saves nothing, and changes no other tick unless one of the two is exclusive. | That the form keeps the ticks from one key to the next, that they always pass that check, and that a tick is turned down just when it would pass the limit |
+| A `choice` with `from` | Its answer is always ticked in its `multi` at that moment, isn't exclusive, and is among the choices offered. | That it's skipped or waits when it should, and that it offers all the right choices and no others |
+| Mentions | A condition, a quotation or a `for` reads the question that it names. If that's a repeated one, it reads the answer about the current item or choice, and never another's. | That this question is always on the route, and how a choice, a `multi` or a list is read out |
+| Corrections | When an answer or a refusal is replaced by another and saved, the form goes to the first gap, or to Finish if there's none. This doesn't cover answering a question that shows as unanswered, even if it was just cleared or has a shelved answer. | That the form stays on the question when its reply is cleared or its items are edited |
+| Refusals | Enter, with nothing typed, picked or ticked, changes no refusal. On a refused question it changes and saves nothing, so a finished interview stays finished. | That it then moves on |
+| Records | A record has an entry for each question on the route, in order, with its own name, items or choices, status and value. Only an answered one has a value. One that's still waiting on a gap is "unanswered". | Writing that as JSON text |
+| Saving | The form only shows a change as recorded once it has been saved. If the saved interview can be read back, it has the same answers, and is finished if it was. | That it comes back with the same questionnaire |
+| Numbering | A new interview's number is one above the highest that was found in counter.json or among the files. The counter is saved before the interview's file is made. | That no number is ever given twice |
+| Export | It has one record for each finished interview in the folder, in order, and no other. It fails if an interview's file can't be read. A new interview isn't finished. A finished one is reopened by any change, but not by the same reply again. | Which keys finish an interview, and exporting during a run |
 
-These hold for calls that return. Four things are checked on every call instead: that a question which is changed applies, that its answer fits it, that an item which is renamed or deleted is in its list, and that no question is asked twice about the same items.
+The proofs don't say that the program never crashes. Four rules are checked on every call instead, and the program stops if one is broken: a question that's changed has to apply, its answer has to fit it, an item that's renamed or deleted has to be in its list, and no question is asked twice about the same items.
 
 ## What's tested
 - Random corrections are compared with two models. One routes the sample by hand. The other reads drawn questionnaires, which repeat several times over one list and nest unrelated lists and `multi`s, and it checks the wording and the choices that are offered too.
