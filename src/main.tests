@@ -241,3 +241,67 @@ test "the folder, and every file in it, is private to the user" with scenarios {
     for name in names { expect mode_of("answers/{name}") == 0o600 }
   })
 }
+
+const cities_survey = `survey "S" text name "Name?" text city "City?"`
+
+fn start_cities() -> HostProcess {
+  write_file("cities", cities_survey)
+  start("cities")
+}
+
+fn rename(from: Path, to: Path) { main_host().run_function(() => io.rename(from, to)) }
+
+// The name and the contents of each file.
+fn files_in(folder: Path) -> List<(Text, Text)> {
+  main_host().run_function(() => {
+    io.list_names(folder).map(name => (copy name, io.read_text("{folder}/{name}")))
+  })
+}
+
+// The name and the city in each record.
+fn exported_cities(folder: Str) -> List<Text> {
+  run_command("export {folder}").stdout.lines().map(line => {
+    record = json.parse(line)
+    [0, 1].map(at => "{record.at("answers").item(at).at("value").text()}").join(" ")
+  })
+}
+
+test "a run whose folder is renamed goes on in it, and leaves the new one alone" with scenarios {
+  has_quit = each(false, true)
+  with_machine(() => {
+    first = start_cities()
+    press(first, "nAnn\r", "│ City?")
+    rename("data", "monday")
+
+    second = start_cities()
+    press(second, "nBo\rOslo\r\r", "Interview 1 is finished.")
+    if has_quit {
+      second.type_text("q")
+      expect second.wait_for_exit(5s) == 0
+    }
+
+    left = files_in("data")
+    press(first, "Rome\r\r", "Interview 1 is finished.")
+    expect exported_cities("data") == ["Bo Oslo"] and exported_cities("monday") == ["Ann Rome"]
+
+    press(first, "\r", "interview 1, finished")
+    expect screen(first).contains("Rome") and not screen(first).contains("Oslo")
+    press(first, "\re", "Exported 1 record to records.jsonl in the folder that was data")
+    press(first, "n", "interview 2")
+    expect files_in("data") == left
+    expect files_in("monday").map(file => file.0)
+      == ["counter.json", "interview-1.json", "interview-2.json", "records.jsonl"]
+    expect run_command("run cities monday").stderr.contains("in use by another run")
+  })
+}
+
+test "a run goes on in a folder that was renamed and has its name back" with scenarios {
+  with_machine(() => {
+    app = start_cities()
+    press(app, "nAnn\r", "│ City?")
+    rename("data", "monday")
+    rename("monday", "data")
+    press(app, "Rome\r\re", "Exported 1 record to data/records.jsonl")
+    expect exported_cities("data") == ["Ann Rome"]
+  })
+}
