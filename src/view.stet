@@ -1,4 +1,5 @@
 // The list of interviews and its keys, or else the form.
+import io
 import extra/term_ui as ui
 import extra/tui { Style }
 import ./app { App, Summary }
@@ -12,6 +13,10 @@ const columns = [
 ]
 
 pub fn show(edit app: App, now: Moment) {
+  // A path may lead to another run's folder by now, so files are only changed through the folder
+  // that's already open.
+  claim never uses files except [files.read, io.Folder.save, io.Folder.save_new]
+
   if app.form?.is_closed == true { app.close_form() }
   if edit app.form is some(form) {
     form_view.show(edit form, now)
