@@ -17,6 +17,7 @@ None.
 11. What was said about one choice of a `multi` never ends up on another. While the choice is out of the answer, it affects no condition, wording or record, and it all returns with the choice, even after resuming.
 12. A `multi`'s recorded answer has only its question's choices, each once: at least one, no more than the limit, and an exclusive one only by itself.
 13. The answer to a `choice` with `from`, whenever it's quoted, tested in a condition or exported, is one of the choices that it offers at that moment.
+14. A run never changes anything in a folder that another run is using.
 
 ## Other rules
 - "Skipped" means that the questionnaire's conditions passed a question by. One that the interviewer passes by is "unanswered", and doesn't settle `is answered`: `if not (email is answered)` opens only for a refusal or a skip.
@@ -41,6 +42,8 @@ None.
 - An interview from before there were `multi` questions is rewritten in today's format when it's next saved. An earlier version of the program lists that as unreadable.
 - A change that can't be saved isn't made, and the screen says so. On a failing disk, it may still turn out to be there when the interview is resumed.
 - Only one `run` can use a folder at a time, but `export` works beside it.
+- After the folder is renamed, `e` says that it exported to "the folder that was data". Other messages use the old name.
+- A file in the folder may be a link only if it leads straight to a file in or below the folder, as `kept/counter.json` does. An interview that's a link can be opened and exported, but not changed.
 - An interview's file that can't be read is listed as unreadable and left alone. Nothing is exported until it's mended or moved out of the folder. That includes a file in which two items have the same id, whose ticks break rule 12 or aren't in the questionnaire's order, or in which a `choice` with `from` has an answer that it could never offer.
 - A `for` can't be inside another over the same list or `multi`, and blocks or conditions can't nest more than 1,000 deep. `and`, `or`, `not` and `count` can't be names.
 - A key that comes within 50 ms of Esc is read as Alt and that key.

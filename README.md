@@ -28,6 +28,8 @@ The folder remembers its highest number in counter.json, as in `{"last_number":2
 
 **A folder with no counter.json goes by the files that are there.** That's so if it was deleted, or if an earlier version of the program wrote the folder. It's made when the next interview starts, so put back any files that were moved out before then, or their numbers may be given again.
 
+**If the folder is renamed during a run, that run goes on in it,** under its new name, and leaves alone any folder that takes the old one. If the folder is deleted, or moved to another disk, the run says that it can't save. Start it again on the copy.
+
 Every file and folder that the program creates is private to the user who runs it (modes 600 and 700). Those that already exist keep their permissions, so a team can share them with `chmod`. That has to include counter.json and each new interview, since nobody can start an interview without reading and writing the first, or export without reading all of the second. If you send `export`'s output to a file, your shell sets that file's permissions.
 
 ## Questionnaires
@@ -89,7 +91,7 @@ The *route* is an interview's list of questions, each with its status and answer
 Three jobs are only tested, and the rules below rely on them:
 - **Reading the questionnaire:** that its questions and conditions are the ones that the file describes, and that each name in it means what it should.
 - **The keys and the screen:** that a key acts on the question, choice or item that it should, that what's typed, picked or ticked is what gets recorded, and that the screen shows it all correctly, including the count of shelved answers.
-- **The files:** that each interview has a file of its own, that it and counter.json can be read back and survive a crash or a power cut, and that only one run uses a folder at a time. That last one fails if the folder is renamed during a run ([REVIEWS.md](REVIEWS.md)).
+- **The files:** that each interview has a file of its own, that it and counter.json can be read back and survive a crash or a power cut, and that only one run uses a folder at a time.
 
 | | Proved | Only tested |
 |-|-|-|
@@ -104,6 +106,7 @@ Three jobs are only tested, and the rules below rely on them:
 | Refusals | Enter, with nothing typed, picked or ticked, changes no refusal. On a refused question it changes and saves nothing, so a finished interview stays finished. | That it then moves on |
 | Records | A record has an entry for each question on the route, in order, with its own name, items or choices, status and value. Only an answered one has a value. One that's still waiting on a gap is "unanswered". | Writing that as JSON text |
 | Saving | The form only shows a change as recorded once it has been saved. If the saved interview can be read back, it has the same answers, and is finished if it was. | That it comes back with the same questionnaire |
+| A renamed folder | The screens change files only through a folder that's already open, and never by a path. | That it's the folder which the run has locked, and that interviews are read from it too |
 | Numbering | A new interview's number is one above the highest that was found in counter.json or among the files. The counter is saved before the interview's file is made. | That no number is ever given twice |
 | Export | It has one record for each finished interview in the folder, in order, and no other. It fails if an interview's file can't be read. A new interview isn't finished. A finished one is reopened by any change, but not by the same reply again. | Which keys finish an interview, and exporting during a run |
 
@@ -114,6 +117,7 @@ The proofs don't say that the program never crashes. Four rules are checked on e
 - Random keys at a `multi` are compared with a row of boxes, on the screen and in the saved file.
 - Drawn runs of starting, finishing, reopening and resuming, with kills, power cuts and a full disk, are typed in, and the export is compared with a plain list after each visit.
 - Interviews are started on a disk that fails and loses power, while files are moved out and in, and each number is compared with all that came before.
+- Folders are renamed between the jobs of several runs, and in the middle of one, and each run has to keep to its own.
 - Every word of a drawn question, and of its choices or items, has to be readable on screens from 40 by 14 up. Quoted text has to be read exactly or refused. The time to read a questionnaire has to grow no faster than its size.
 - All that a run creates has to be private, under a umask of 022 or 000, and what was shared has to stay so.
 - Other tests save on a failing disk, damage the files, export while an interview is being changed, and type into the built program, with up to 6,000 questions, or 3,000 ticks that are each offered 3,000 times.

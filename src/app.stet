@@ -16,7 +16,7 @@ pub data Summary { number: Int, progress: Progress, gaps: Int? = none, first_ans
 
 pub type App {
   pub readonly questionnaire: Questionnaire,
-  archive: Archive,
+  pub readonly archive: Archive,
   pub readonly summaries: List<Summary>,
   pub selected: Size = 0,
   pub form: Form? = none,
@@ -52,7 +52,7 @@ pub fn App.start_interview(edit self) {
 
   @selected = @summaries.size
   @summaries.push(summarize(number, interview))
-  @form = Form.new(@archive, number, interview)
+  @form = Form.new(number, interview)
 }
 
 pub fn App.open_selected(edit self) {
@@ -62,7 +62,7 @@ pub fn App.open_selected(edit self) {
     return
   }
 
-  @form = Form.new(@archive, number, interview)
+  @form = Form.new(number, interview)
 }
 
 pub fn App.close_form(edit self) {
@@ -73,10 +73,10 @@ pub fn App.close_form(edit self) {
 }
 
 pub fn App.export(edit self) {
-  (path, count) = @archive.export() catch e {
+  count = @archive.export() catch e {
     @notice = "Nothing was exported: {e}"
     return
   }
 
-  @notice = "Exported {count.with_noun("record", "records")} to {path.display()}"
+  @notice = "Exported {count.with_noun("record", "records")} to {@archive.export_place()}"
 }

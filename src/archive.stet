@@ -1,6 +1,8 @@
 // The folder of interviews. Each is a file of its own, which is replaced whole at every change.
+import file_details
 import io
 import json { Json }
+import system
 import ./interview { Interview }
 import ./parser
 import ./record
@@ -30,13 +32,35 @@ DamagedCounter is Shown {
   fn text(self) -> LogLine { "counter.json is damaged" }
 }
 
-pub type Archive { folder: Path }
+const counter_name = "counter.json"
+const records_name = "records.jsonl"
 
-pub fn Archive.new(take folder: Path) -> Archive { Archive { folder } }
+fn name_of(number: Int) -> Text { "interview-{number}.json" }
 
-fn Archive.path(self, number: Int) -> Path { "{@folder}/interview-{number}.json" }
+// The folder is kept open, since it may be renamed and another may take its name. So `opened_as` is
+// only for messages.
+pub type Archive { folder: io.Folder, opened_as: Path }
 
-fn Archive.counter_path(self) -> Path { "{@folder}/counter.json" }
+pub fn Archive.new(take path: Path) -> Archive {
+  Archive { folder: io.Folder.open_to_edit(path), opened_as: path }
+}
+
+// Fails with :busy if another run has the lock.
+pub fn Archive.lock(self) -> io.Lock { @folder.lock(0s) }
+
+// An open folder follows no links. If the name is a link to a file below the folder, this returns
+// that file's path in its place.
+fn Archive.locate(self, name: Str) -> Text {
+  if @folder.stat(name)?.kind is not some(:link) { return name }
+  link = system.decode_file_name(file_details.link_target_in(@folder, name))
+  target = link.trim_prefix("./")
+  is_there = @folder.exists(target) catch io.Error { reason: :invalid, .. } {
+    fail @folder.error(name, :denied)
+  }
+
+  if not is_there { fail @folder.error(name, :missing) }
+  target
+}
 
 // The numbers of the interviews in the folder, in order.
 pub fn Archive.numbers(self) -> List<Int> {
@@ -45,12 +69,12 @@ pub fn Archive.numbers(self) -> List<Int> {
   }
 
   claim if succeeds {
-    last io.list_names returned names and every number: Int {
+    last io.Folder.list_names returned names and every number: Int {
       result.has(number) == names.any(name => number_of(name) == number)
     }
   }
 
-  var numbers = io.list_names(@folder).filter_map(name => number_of(name)).sorted()
+  var numbers = @folder.list_names().filter_map(name => number_of(name)).sorted()
 
   // A file that a run replaces while an export is listing the folder may be listed twice.
   numbers.dedup()
@@ -77,54 +101,59 @@ pub fn Archive.add(self, interview: Interview) -> Int {
   }
 
   // A number is remembered before it's used, so a crash can pass over one, but can't repeat it.
-  claim before io.save_new(path, _, _) {
-    last Archive.remember(_, number) returned _ and path == @path(number)
+  claim before io.Folder.save_new(_, path, _, _, _) {
+    last Archive.remember(_, number) returned _ and path == name_of(number)
   }
 
   claim if succeeds {
-    last Archive.remember(_, number) returned _ and number == result and io.save_new returned _
+    last Archive.remember(_, number) returned _
+      and number == result
+      and io.Folder.save_new returned _
   }
 
   remembered = @last_number()
   highest = max(remembered, @numbers().last() else 0)
-  number = highest.checked_add(1) else fail io.error(
-    if highest == remembered { @counter_path() } else { @path(highest) },
+  number = highest.checked_add(1) else fail @folder.error(
+    if highest == remembered { counter_name } else { name_of(highest) },
     :too_large,
   )
 
   @remember(number)
-  io.save_new(@path(number), encode(interview))
+  @folder.save_new(name_of(number), encode(interview))
   number
 }
 
 // This is 0 if the folder has no counter. A link to one that's missing is a failure.
 fn Archive.last_number(self) -> Int {
-  if not io.exists(@counter_path()) { return 0 }
-  contents = io.read(@counter_path())
+  if not @folder.exists(counter_name) { return 0 }
+  contents = @folder.read(@locate(counter_name))
   counter = json.decode_saved<Counter>(contents) catch _ { fail DamagedCounter {} }
   counter.last_number
 }
 
 fn Archive.remember(self, number: InterviewNumber) {
   claim if succeeds {
-    any io.save(path, contents, durable) returned _ {
-      path == @counter_path()
+    any io.Folder.save(_, path, contents, _, durable) returned _ {
+      last Archive.locate(_, name) returned located
+        and name == counter_name
+        and path == located
         and contents == json.encode(Counter { last_number: number })
         and durable
     }
   }
 
-  io.save(@counter_path(), json.encode(Counter { last_number: number }))
+  @folder.save(@locate(counter_name), json.encode(Counter { last_number: number }))
 }
 
 pub fn Archive.save(self, number: Int, interview: Interview) {
   claim if succeeds {
-    any io.save(path, contents, _) returned _ {
-      path == @path(number) and contents == encode(interview)
+    any io.Folder.save(_, path, contents, _, _) returned _ {
+      path == name_of(number) and contents == encode(interview)
     }
   }
 
-  io.save(@path(number), encode(interview))
+  // This follows no link, since one could lead to another interview.
+  @folder.save(name_of(number), encode(interview))
 }
 
 fn encode(interview: Interview) -> Text {
@@ -137,12 +166,16 @@ fn encode(interview: Interview) -> Text {
 
 pub fn Archive.load(self, number: Int) -> Interview {
   claim if succeeds {
-    any io.read(path, _) returned contents {
-      path == @path(number) and decode(contents) is some(saved) and identical(saved, result)
+    any io.Folder.read(_, path, _) returned contents {
+      last Archive.locate(_, name) returned located
+        and name == name_of(number)
+        and path == located
+        and decode(contents) is some(saved)
+        and identical(saved, result)
     }
   }
 
-  contents = io.read(@path(number))
+  contents = @folder.read(@locate(name_of(number)))
   decode(contents) else fail Damaged { number }
 }
 
@@ -159,18 +192,32 @@ pub proof fn reads_back(interview: Interview) {
   }
 }
 
-// Writes the records to a file in the folder, and returns its path and how many there are.
-pub fn Archive.export(self) -> (Path, Size) {
-  claim before io.save(_, contents, _) {
+// Writes the records to a file in the folder, and returns how many there are.
+pub fn Archive.export(self) -> Size {
+  claim before io.Folder.save(_, _, contents, _, _) {
     last Archive.records returned lines and contents == lines.join("")
   }
 
-  claim if succeeds { io.save returned _ }
+  claim if succeeds { io.Folder.save returned _ }
 
   lines = @records()
-  path: Path = "{@folder}/records.jsonl"
-  io.save(path, lines.join(""))
-  (path, lines.size)
+  @folder.save(@locate(records_name), lines.join(""))
+  lines.size
+}
+
+// Where `export` puts the records, for a message.
+pub fn Archive.export_place(self) -> Text {
+  has_its_name = @has_its_name() catch _ { false }
+  folder = @opened_as.display()
+  if has_its_name {
+    "{folder}/{records_name}"
+  } else {
+    "{records_name} in the folder that was {folder}"
+  }
+}
+
+fn Archive.has_its_name(self) -> Bool {
+  io.stat(@opened_as) is some(named) and @folder.stat() is some(own) and named.is_same_file(own)
 }
 
 // A line for each finished interview. This fails if any file can't be read, since an export that

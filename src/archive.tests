@@ -47,6 +47,12 @@ test "finished interviews are exported once each, in order, and others aren't" {
   expect archive.records().map(line => json.parse(line).at("interview").int()) == [2, 10]
 }
 
+test "the records can be read from a folder that can't be written" {
+  empty_archive().save(1, finished())
+  file_details.chmod("data", 0o500)
+  expect Archive.new("data").records().size == 1
+}
+
 test "a file that's damaged or doesn't fit its questionnaire stops the export" {
   archive = empty_archive()
   archive.save(1, finished())

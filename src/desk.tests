@@ -19,7 +19,7 @@ pub const to_finish = "\x06"
 pub data Desk { form: Form, session: ui.Session }
 
 fn desk_for(interview: Interview) -> Desk {
-  Desk { form: Form.new(Archive.new("data"), 1, interview), session: ui.Session.new((80, 24)) }
+  Desk { form: Form.new(1, interview), session: ui.Session.new((80, 24)) }
 }
 
 pub fn start(source: Str) -> Desk {
@@ -34,7 +34,7 @@ pub fn resume() -> Desk { desk_for(Archive.new("data").load(1)) }
 pub fn Desk.press(edit self, keys: Str) -> ignorable Text {
   @session.send_keys(keys, uses_alt: false)
   frame = @session.render((edit provider) => with ui.View = edit provider {
-    form_view.show(edit @form, Moment.epoch())
+    form_view.show(edit @form, Archive.new("data"), Moment.epoch())
   })
 
   frame.text()

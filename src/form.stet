@@ -9,7 +9,6 @@ import ./sheet { Item, Reply, Slot }
 pub type Confirmation = delete(Item) | finish
 
 pub type Form {
-  archive: Archive,
   pub readonly number: Int,
   pub readonly interview: Interview,
   // A question that applies, or the finishing row, which is just past the last step.
@@ -36,9 +35,9 @@ pub type Form {
           and identical(saved, @interview))
   }
 
-pub fn Form.new(take archive: Archive, number: Int, take interview: Interview) -> Form {
+pub fn Form.new(number: Int, take interview: Interview) -> Form {
   at = interview.route.next_gap(0)
-  Form { archive, number, interview, at }
+  Form { number, interview, at }
 }
 
 // This is none on the finishing row.
@@ -133,7 +132,7 @@ fn cycle(picked: Size?, count: Size, is_forward: Bool) -> Size? {
   if next == count { none } else { next }
 }
 
-pub fn Form.enter(edit self, now: Moment) {
+pub fn Form.enter(edit self, archive: Archive, now: Moment) {
   spec before = (old self).interview
   spec is_alone =
     unicode.trim(old @typed).is_empty() and old @picked is none and old @changed_ticks is none
@@ -151,14 +150,18 @@ pub fn Form.enter(edit self, now: Moment) {
   }
 
   typed = copy unicode.trim(@typed)
-  match copy @kind() else return @ask_to_finish(now) {
-    :list => @enter_item(typed)
-    :choice(_) | :choice_from(_) => if @picked is some(at) { @choose(at) } else { @keep_reply() }
-    :multi(_) => @enter_ticks()
+  match copy @kind() else return @ask_to_finish(archive, now) {
+    :list => @enter_item(archive, typed)
+    :choice(_) | :choice_from(_) => if @picked is some(at) {
+      @choose(archive, at)
+    } else {
+      @keep_reply()
+    }
+    :multi(_) => @enter_ticks(archive)
     :text | :number(_) if typed.is_empty() => @keep_reply()
-    :text => @reply(:answered(:text(typed)))
+    :text => @reply(archive, :answered(:text(typed)))
     :number(bounds) => if typed.to_int() is some(number) and bounds.has(number) {
-      @reply(:answered(:number(number)))
+      @reply(archive, :answered(:number(number)))
     } else {
       @notice = "That isn't {describe(bounds)}."
     }
@@ -184,7 +187,9 @@ fn Form.keep_reply(edit self) {
 
 pub fn Form.choices(self) -> List<Choice> { @interview.choices(@at) }
 
-pub fn Form.choose(edit self, index: Size) { @reply(:answered(:choice(@choices()[index].code))) }
+pub fn Form.choose(edit self, archive: Archive, index: Size) {
+  @reply(archive, :answered(:choice(@choices()[index].code)))
+}
 
 // The ticks that are on the screen, whether or not they've been entered.
 pub fn Form.ticks(self) -> List<Text> { @changed_ticks else @recorded_ticks() }
@@ -212,30 +217,30 @@ pub fn Form.toggle_picked(edit self) {
   if @picked is some(at) { @toggle(at) } else { @notice = "Press Tab to pick the choice to tick." }
 }
 
-fn Form.enter_ticks(edit self) {
+fn Form.enter_ticks(edit self, archive: Archive) {
   ticks = @ticks()
   if ticks.is_empty() and @interview.route.steps[@at].status is not :refused {
     @notice = "Tick at least one choice."
   } else if @changed_ticks is none {
     @keep_reply()
   } else {
-    @reply(:answered(:ticked(ticks)))
+    @reply(archive, :answered(:ticked(ticks)))
   }
 }
 
-pub fn Form.refuse(edit self) {
-  if @kind() is not none { @reply(:refused) }
+pub fn Form.refuse(edit self, archive: Archive) {
+  if @kind() is not none { @reply(archive, :refused) }
 }
 
 // Takes the reply back, and stays on the question.
-pub fn Form.clear(edit self) {
+pub fn Form.clear(edit self, archive: Archive) {
   if @kind() is none { return }
   var changed = @interview
   _ = changed.reply(@at, :unanswered)
-  if @keep(changed) { @reset_input() }
+  if @keep(archive, changed) { @reset_input() }
 }
 
-fn Form.reply(edit self, reply: Reply) {
+fn Form.reply(edit self, archive: Archive, reply: Reply) {
   // Once a correction is saved, the form is at the first gap.
   claim if Archive.save returned _
       and (old self).interview.route.steps[old @at].status is not :unanswered {
@@ -244,21 +249,21 @@ fn Form.reply(edit self, reply: Reply) {
 
   var changed = @interview
   next = changed.reply(@at, reply)
-  if @keep(changed) { @go_to(next) }
+  if @keep(archive, changed) { @go_to(next) }
 }
 
-fn Form.enter_item(edit self, name: Str) {
+fn Form.enter_item(edit self, archive: Archive, name: Str) {
   if @picked_item() is some(item) {
     if name.is_empty() { return @ask_to_delete() }
-    @change_list(:rename(item.id, name))
+    @change_list(archive, :rename(item.id, name))
   } else if name.is_empty() {
     is_refused = @interview.route.steps[@at].status is :refused
-    if is_refused { @keep_reply() } else { @reply(:answered(:listed)) }
+    if is_refused { @keep_reply() } else { @reply(archive, :answered(:listed)) }
   } else if @interview.sheet.next_id == Size.largest() {
     // Only a file that was edited by hand can have used up the ids.
     @notice = "This interview can't take any more items."
   } else {
-    @change_list(:add(name))
+    @change_list(archive, :add(name))
   }
 }
 
@@ -274,32 +279,36 @@ pub fn Form.ask_to_delete(edit self) {
   }
 }
 
-fn Form.change_list(edit self, change: ListChange) {
+fn Form.change_list(edit self, archive: Archive, change: ListChange) {
   var changed = @interview
   changed.change_list(@at, change)
-  if @keep(changed) { @reset_input() }
+  if @keep(archive, changed) { @reset_input() }
 }
 
-fn Form.ask_to_finish(edit self, now: Moment) {
+fn Form.ask_to_finish(edit self, archive: Archive, now: Moment) {
   has_gaps = @interview.route.gap_count() > 0
-  if has_gaps and @interview.finished_at is none { @confirming = :finish } else { @finish(now) }
+  if has_gaps and @interview.finished_at is none {
+    @confirming = :finish
+  } else {
+    @finish(archive, now)
+  }
 }
 
-fn Form.finish(edit self, now: Moment) {
+fn Form.finish(edit self, archive: Archive, now: Moment) {
   var changed = @interview
   changed.finish(now)
-  if @keep(changed) { @is_closed = true }
+  if @keep(archive, changed) { @is_closed = true }
 }
 
-pub fn Form.confirm(edit self, now: Moment) {
+pub fn Form.confirm(edit self, archive: Archive, now: Moment) {
   match @confirming.take() else return {
-    :delete(item) => @change_list(:delete(item.id))
-    :finish => @finish(now)
+    :delete(item) => @change_list(archive, :delete(item.id))
+    :finish => @finish(archive, now)
   }
 }
 
 // Every change goes through here. Returns false, and changes nothing, if it can't be saved.
-fn Form.keep(edit self, take changed: Interview) -> Bool {
+fn Form.keep(edit self, archive: Archive, take changed: Interview) -> Bool {
   claim if result {
     identical(@interview, old changed)
       and any Archive.save(_, number, saved) returned _ {
@@ -311,7 +320,7 @@ fn Form.keep(edit self, take changed: Interview) -> Bool {
 
   claim result == (Archive.save returned _)
 
-  @archive.save(@number, changed) catch e {
+  archive.save(@number, changed) catch e {
     @notice = "Not recorded, since it couldn't be saved: {e.unquoted()}"
     return false
   }

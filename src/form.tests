@@ -8,16 +8,18 @@ with Fs, Disk, FileInfo, FileControl = FakeDisk.new()
 
 const now = Moment.epoch()
 
+fn folder() -> Archive { Archive.new("data") }
+
 fn form_at(interview: Interview, step: Str) -> Form {
   io.make_folders("data")
-  var form = Form.new(Archive.new("data"), 1, interview)
+  var form = Form.new(1, interview)
   form.go_to(find(interview, step))
   form
 }
 
 fn Form.type_in(edit self, text: Str) {
   @typed = text
-  @enter(now)
+  @enter(folder(), now)
 }
 
 fn Form.place(self) -> Text { label(@interview, @at) }
@@ -78,10 +80,10 @@ test "what's typed isn't dropped by moving, or taken to another question" {
 
 test "a correction says what it shelved and what it brought back" {
   var form = form_at(two_cars(), "has_car")
-  form.choose(1)
+  form.choose(folder(), 1)
   expect form.place() == "wants_car" and form.notice == "10 answers shelved."
   form.move(-1)
-  form.choose(0)
+  form.choose(folder(), 0)
   expect form.place() == "end" and form.notice == "10 answers brought back."
 }
 
@@ -93,7 +95,7 @@ test "an item is renamed, and deleted only once that's confirmed" {
   form.pick_next(true)
   form.ask_to_delete()
   expect form.interview.items(form.at).size == 2
-  form.confirm(now)
+  form.confirm(folder(), now)
   expect form.interview.items(form.at) == [Item { id: 1, name: "Volvo" }]
   expect form.status("year/Volvo") == :answered(:number(2011))
 }
@@ -101,10 +103,10 @@ test "an item is renamed, and deleted only once that's confirmed" {
 test "finishing with gaps has to be confirmed" {
   var form = form_at(blank_interview(), "name")
   form.go_to_end()
-  form.enter(now)
+  form.enter(folder(), now)
   expect form.confirming == :finish and not form.is_closed
-  form.confirm(now)
-  expect form.is_closed and form.archive.load(1).finished_at == now
+  form.confirm(folder(), now)
+  expect form.is_closed and folder().load(1).finished_at == now
 }
 
 test "an answer that can't be saved isn't shown as recorded, and can be tried again" {
@@ -114,27 +116,29 @@ test "an answer that can't be saved isn't shown as recorded, and can be tried ag
   expect form.notice.starts_with("Not recorded") and form.status("name") == :unanswered
 
   Fs.free_bytes = 1 << 20
-  form.enter(now)
-  expect form.archive.load(1).route.steps[0].status == :answered(:text("Ann"))
+  form.enter(folder(), now)
+  expect folder().load(1).route.steps[0].status == :answered(:text("Ann"))
 }
 
 test "on a failing disk, what's shown as recorded survives a power cut" {
   var form = form_at(two_cars(), "name")
-  form.archive.save(1, form.interview)
+  archive = folder()
+  archive.save(1, form.interview)
 
   // A save that reports a failure may still have reached the disk.
   var possible: List<Status> = [form.status("name")]
   simulate(
     () => for name in ["Bo", "Cy", "Di"] {
       form.go_to(0)
-      form.type_in(name)
+      form.typed = name
+      form.enter(archive, now)
       if form.status("name") == :answered(:text(name)) { possible.clear() }
       possible.push(:answered(:text(name)))
     }
   )
 
   Disk.restart(Sim.below(9))
-  resumed = form.archive.load(1)
+  resumed = folder().load(1)
   expect possible.has(resumed.route.steps[0].status)
   expect resumed.sheet.entries.size == two_cars().sheet.entries.size
 }

@@ -1,6 +1,7 @@
 // The screen of an open interview: the route, the current question below it, and the keys.
 import extra/term_ui as ui
 import extra/tui { Event, Run, Style }
+import ./archive { Archive }
 import ./form { Confirmation, Form, describe }
 import ./interview { Interview }
 import ./multi { Multi }
@@ -21,9 +22,9 @@ const columns_around_question = 4
 const dim = Style { dim: true }
 const bold = Style { bold: true }
 
-pub fn show(edit form: Form, now: Moment) {
+pub fn show(edit form: Form, archive: Archive, now: Moment) {
   if form.confirming is none {
-    ui.intercept_keys(event => handle_key(edit form, event, now))
+    ui.intercept_keys(event => handle_key(edit form, archive, event, now))
   }
 
   ui.with_size((columns, rows) => {
@@ -35,16 +36,16 @@ pub fn show(edit form: Form, now: Moment) {
   })
 
   if copy form.confirming is some(confirmation) {
-    confirmation_dialog(edit form, confirmation, now)
+    confirmation_dialog(edit form, archive, confirmation, now)
   }
 }
 
 // Returns false for a key that's left to the text input.
-fn handle_key(edit form: Form, event: Event, now: Moment) -> Bool {
+fn handle_key(edit form: Form, archive: Archive, event: Event, now: Moment) -> Bool {
   // A notice stays until the next key, unless that only asks for a redraw.
   if event is not :key(:char('l'), :ctrl) { form.notice.clear() }
   match event {
-    :key(:enter, :plain) => form.enter(now)
+    :key(:enter, :plain) => form.enter(archive, now)
     :key(:escape, _) => form.cancel()
     :key(:tab, mods) => form.pick_next(not mods.has_shift)
     :key(:up, _) => form.move(-1)
@@ -53,13 +54,14 @@ fn handle_key(edit form: Form, event: Event, now: Moment) -> Bool {
     :key(:page_down, _) => form.move(page)
     :key(:char('g'), :ctrl) => form.go_to_first_gap()
     :key(:char('f'), :ctrl) => form.go_to_end()
-    :key(:char('r'), :ctrl) => form.refuse()
-    :key(:char('x'), :ctrl) => form.clear()
+    :key(:char('r'), :ctrl) => form.refuse(archive)
+    :key(:char('x'), :ctrl) => form.clear(archive)
     :key(:char('d'), :ctrl) => form.ask_to_delete()
     :key(:char(key), :plain | :shift) => match form.kind() {
-      some(:choice(choices)) => form.choose(choice_for(key, hot_keys(choices)) else return false)
+      some(:choice(choices)) =>
+        form.choose(archive, choice_for(key, hot_keys(choices)) else return false)
       some(:choice_from(_)) =>
-        form.choose(choice_for(key, numbered_keys(form.choices().size)) else return false)
+        form.choose(archive, choice_for(key, numbered_keys(form.choices().size)) else return false)
       some(:multi(_)) if key == ' ' => form.toggle_picked()
       some(:multi(multi)) => form.toggle(choice_for(key, hot_keys(multi.choices)) else return false)
       else => return false
@@ -284,7 +286,7 @@ fn finishing_panel(interview: Interview) {
   })
 }
 
-fn confirmation_dialog(edit form: Form, confirmation: Confirmation, now: Moment) {
+fn confirmation_dialog(edit form: Form, archive: Archive, confirmation: Confirmation, now: Moment) {
   (title, consequence): (Text, Text) = match confirmation {
     :delete(item) => ("Delete {item.name}?", "All the answers about it will be erased.")
     :finish => ("Finish anyway?", "Each gap will be exported as unanswered.")
@@ -292,7 +294,7 @@ fn confirmation_dialog(edit form: Form, confirmation: Confirmation, now: Moment)
 
   ui.dialog("confirm", title, () => {
     ui.text(consequence)
-    if ui.is_pressed(:char('y'), help: "yes") { form.confirm(now) }
+    if ui.is_pressed(:char('y'), help: "yes") { form.confirm(archive, now) }
     if ui.is_pressed(:char('n'), help: "no") or ui.is_pressed(:escape) { form.confirming = none }
     ui.key_help()
   })

@@ -21,12 +21,12 @@ const to_cars = page_up + down
 
 fn open(interview: Interview) -> Form {
   io.make_folders("data")
-  Form.new(Archive.new("data"), 1, interview)
+  Form.new(1, interview)
 }
 
 fn render(edit session: ui.Session, edit form: Form) -> Frame {
   session.render((edit provider) => with ui.View = edit provider {
-    show(edit form, Moment.epoch())
+    show(edit form, Archive.new("data"), Moment.epoch())
   })
 }
 
@@ -84,8 +84,8 @@ fn Form.cars(self) -> List<Text> {
 }
 
 test "stepping through a finished interview with Enter keeps a list's refusal" {
-  archive = Archive.new("data")
   var form = open(Interview.new(parser.parse(cars_survey)))
+  archive = Archive.new("data")
   screen_after(edit form, "Ann\r{refuse}n\r")
   exported = archive.records()
   expect exported[0].contains(`"cars","about":[],"status":"refused"`)

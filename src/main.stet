@@ -36,13 +36,14 @@ fn load_questionnaire(path: Path) -> Questionnaire {
 fn run(questionnaire_path: Path, folder: Path) -> u8 {
   questionnaire = load_questionnaire(questionnaire_path)
   io.make_folders(folder)
+  archive = Archive.new(folder)
 
   // Two runs could otherwise open the same interview, and save over each other's answers.
-  _lock = io.lock("{folder}/", 0s) catch io.Error { reason: :busy, .. } {
+  _lock = archive.lock() catch io.Error { reason: :busy, .. } {
     fail Failure { message: "{folder.display()} is in use by another run" }
   }
 
-  var app = App.new(questionnaire, Archive.new(folder))
+  var app = App.new(questionnaire, archive)
   (ending, received) = terminal.full_screen(time_to_stop, screen => with ScreenIo = screen.io() {
     // With no mouse, text can be selected as usual. Without Alt, a key such as Option-Left would
     // arrive as Esc, and drop what's typed.

@@ -25,7 +25,7 @@ fn work(edit app: App, job: Job, name: Str) {
     :answer => if edit app.form is some(form) {
       form.move(-1)
       form.typed = name
-      form.enter(Moment.epoch())
+      form.enter(app.archive, Moment.epoch())
       expect form.notice == ""
     }
     :export => app.export()

@@ -19,7 +19,7 @@ pub fn show(edit app: App, now: Moment) {
 
   if app.form?.is_closed == true { app.close_form() }
   if edit app.form is some(form) {
-    form_view.show(edit form, now)
+    form_view.show(edit form, app.archive, now)
   } else {
     interview_list(edit app)
   }

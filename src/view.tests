@@ -103,6 +103,24 @@ test "a counter that can't be opened isn't taken for a missing one" {
   expect Archive.new("data").numbers() == [1]
 }
 
+test "a file may be a link to another inside the folder, but not to one outside" {
+  screen_after("nAnn\r\x06\rye")
+  io.make_folders("data/kept")
+  for name in ["interview-1.json", "counter.json", "records.jsonl"] {
+    io.rename("data/{name}", "data/kept/{name}")
+    file_details.make_symlink_below(io.Folder.open_to_edit("data"), name, "kept/{name}")
+  }
+
+  expect screen_after("nBo\r\x06\rye").contains("Exported 2 records")
+  expect io.read_text("data/kept/counter.json") == `{"last_number":2}`
+  expect io.read_text("data/kept/records.jsonl").contains("Bo")
+  expect screen_after("\r\x12").contains("Not recorded")
+
+  io.rename("data/interview-2.json", "outside.json")
+  file_details.make_symlink("../outside.json", "data/interview-2.json")
+  expect screen_after("e").contains(`Nothing was exported: "data/interview-2.json": access is`)
+}
+
 test "when a file has taken the last id, no item is added, and the screen says so" {
   screen_after("nAnn\r40\ry")
   saved = io.read_text("data/interview-1.json")
