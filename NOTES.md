@@ -1,7 +1,7 @@
 # Notes
 
 ## Open questions about the spec
-None.
+- If two labels of a typed choice are both "Other", and a third is "Other car", should typing Other record the third? The ticket's words allow that, but it would break rule 15, so the message says that several match, and Tab picks one.
 
 ## Rules that must always hold
 1. A shelved answer has no effect on which questions are asked, on their wording or on the export.
@@ -18,6 +18,7 @@ None.
 12. A `multi`'s recorded answer has only its question's choices, each once: at least one, no more than the limit, and an exclusive one only by itself.
 13. The answer to a `choice` with `from`, whenever it's quoted, tested in a condition or exported, is one of the choices that it offers at that moment.
 14. A run never changes anything in a folder that another run is using.
+15. What's typed at a typed choice records only the label that it names, and only on Enter.
 
 ## Other rules
 - "Skipped" means that the questionnaire's conditions passed a question by. One that the interviewer passes by is "unanswered", and doesn't settle `is answered`: `if not (email is answered)` opens only for a refusal or a skip.
@@ -38,6 +39,9 @@ None.
 - When the chosen one of a `choice` with `from` is unticked, the question is unanswered, and by rule 2 its answer is shelved and not erased. It's counted as shelved, and returns with the tick, even after resuming. A refusal stays, whatever is ticked.
 - Answering, refusing or clearing such a question erases the shelved answer, and is a change. The new answer or refusal counts as a first reply.
 - The keys of a `choice` with `from` start at `1` even if it offers just Yes and No. It may be compared with an exclusive choice, which it never equals.
+- A label's number is compared with its key by value, so "01" or "+1" as the first label doesn't make a choice typed. "1-2", "2nd" and "1.5" aren't whole numbers. Any kind of space ends a word.
+- Typed text is compared with a label as texts are in a condition, so accents count, and so do spaces inside it. A choice's code doesn't name it.
+- At a typed choice, text that matches nothing doesn't fall back on the pick. The pick stays, and counts again if the text is erased. Esc drops both.
 - Changing a finished interview reopens it, and it isn't exported until it's finished again. Giving the same reply again, or clearing a question that has none, isn't a change.
 - An interview from before there were `multi` questions is rewritten in today's format when it's next saved. An earlier version of the program lists that as unreadable.
 - A change that can't be saved isn't made, and the screen says so. On a failing disk, it may still turn out to be there when the interview is resumed.

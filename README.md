@@ -10,7 +10,7 @@ The first screen lists the interviews: `n` starts one, Enter opens one, `e` expo
 
 | In an interview | |
 |-|-|
-| `y`, `n`, `1` to `9`, `a` to `z` | Answer with that choice. In a `multi`, tick or untick it |
+| `y`, `n`, `1` to `9`, `a` to `z` | Answer with the choice that has that key. In a `multi`, tick or untick it |
 | Enter | Record what's typed or ticked. In a list, it adds an item, and Enter alone ends the list. On any refused question, Enter alone keeps the refusal and moves on |
 | Up, Down, Page Up, Page Down | Go to another question, to correct it or to leave this one unanswered |
 | Tab, Shift-Tab | Pick a choice or an item, or edit the recorded answer |
@@ -20,6 +20,8 @@ The first screen lists the interviews: `n` starts one, Enter opens one, `e` expo
 | Ctrl-R, Ctrl-X | Record a refusal, or clear the reply |
 | Ctrl-G, Ctrl-F | Go to the first gap, or to Finish |
 | Esc | Drop what's typed, or the changes to the ticks, or else suspend the interview |
+
+**Some choices are typed,** and show a line to type in and no keys. That's any `choice` that offers more than nine, or in which a label's first word is a whole number other than its own key, as on a scale from 0. Enter records the label that equals what's typed, or else the only one that begins with it and then a space, so `new` will do for New Zealand, but `Den` won't for Denmark. Case and surrounding spaces don't matter. If none or several match, a message says so, and the text stays. Tab and Enter choose too, but text that's typed after a pick outranks it.
 
 ## The folder
 Each interview is a file, such as interview-2.json. A new one's number is one above the highest that the folder has given out or has a file for, so a file can be moved out and put back later. A crash or a failed save may pass over a number, but doesn't repeat one.
@@ -60,7 +62,7 @@ Every file and folder that the program creates is private to the user who runs i
 
 - **Questions** are `text`, `number` (whole, with an optional `from` and `to`), `yesno`, `choice`, `multi` and `list`. Each has a name of its own. `if`, `else if`, `else` and `for` can be nested.
 - **A `multi`** takes all the choices that apply: at least one, and no more than its optional `at most`. Ticking an `(exclusive)` choice unticks the others, and the other way round. Ticks count once Enter is pressed, and are always in the questionnaire's order.
-- **A `choice` with `from`** in place of its braces offers an earlier `multi`'s ticked choices that aren't exclusive, in the questionnaire's order, with keys from `1`. It's asked even if there's only one. It waits while the `multi` is unanswered, and is skipped if there's nothing to offer. If the chosen one is unticked, the question is unanswered, and its answer is shelved until the tick returns or the question is answered, refused or cleared. A condition can compare it with any of the `multi`'s codes, as in `main = bike`.
+- **A `choice` with `from`** in place of its braces offers an earlier `multi`'s ticked choices that aren't exclusive, in the questionnaire's order, with keys from `1` unless those make it a typed choice. It's asked even if there's only one. It waits while the `multi` is unanswered, and is skipped if there's nothing to offer. If the chosen one is unticked, the question is unanswered, and its answer is shelved until the tick returns or the question is answered, refused or cleared. A condition can compare it with any of the `multi`'s codes, as in `main = bike`.
 - **A `for`** repeats for each item of a list, or each ticked choice that isn't exclusive. When a choice leaves the answer, all that was said about it is shelved, and returns with it.
 - **Wording** quotes an earlier answer with `{name}`, and the current item or choice with `{car}` or `{mode}`. A `multi` is read out as a list of its ticked labels. If there's no answer, `{name|my friend}` shows the words after the bar, and `{name}` shows `[name]`. The words after the bar can't quote anything. Write `\"`, `\{`, `\}` and `\\` for those characters. Any other backslash is a mistake.
 - **Conditions** compare an earlier answer: `fuel = electric`, `name != "Ann"` (in any case), `year < 2010`, `count(cars) > 1`, or one number question with another. They can also ask whether it `is answered`, `is refused` or `is skipped`, and be joined by `and`, `or`, `not` and parentheses.
@@ -101,6 +103,7 @@ Three jobs are only tested, and the rules below rely on them:
 | A `for` over a `multi` | Each choice's section has that choice's own code, label, place and answers. Unticking the choice shelves those answers, and doesn't erase them. | |
 | Ticks | Recorded ticks are their own question's choices, each once: at least one, no more than the limit, and an exclusive one only by itself. That rests on a check of each answer as it's stored or loaded. Ticking or unticking a choice saves nothing, and changes no other tick unless one of the two is exclusive. | That the form keeps the ticks from one key to the next, that they always pass that check, and that a tick is turned down just when it would pass the limit |
 | A `choice` with `from` | Its answer is always ticked in its `multi` at that moment, isn't exclusive, and is among the choices offered. | That it's skipped or waits when it should, and that it offers all the right choices and no others |
+| A typed choice | Once a choice is given some text, it changes nothing, or else records an offered label that matches the text, whatever is picked. | Which choices are typed, that the text is only given on Enter, whether it matches a label, and which of several matches is taken, if any |
 | Mentions | A condition, a quotation or a `for` reads the question that it names. If that's a repeated one, it reads the answer about the current item or choice, and never another's. | That this question is always on the route, and how a choice, a `multi` or a list is read out |
 | Corrections | When an answer or a refusal is replaced by another and saved, the form goes to the first gap, or to Finish if there's none. This doesn't cover answering a question that shows as unanswered, even if it was just cleared or has a shelved answer. | That the form stays on the question when its reply is cleared or its items are edited |
 | Refusals | Enter, with nothing typed, picked or ticked, changes no refusal. On a refused question it changes and saves nothing, so a finished interview stays finished. | That it then moves on |
@@ -115,6 +118,7 @@ The proofs don't say that the program never crashes. Four rules are checked on e
 ## What's tested
 - Random corrections are compared with two models. One routes the sample by hand. The other reads drawn questionnaires, which repeat several times over one list and nest unrelated lists and `multi`s, and it checks the wording and the choices that are offered too.
 - Random keys at a `multi` are compared with a row of boxes, on the screen and in the saved file.
+- Drawn words and numbers are typed at drawn choices, and what's saved is compared with a model, before Enter and after it.
 - Drawn runs of starting, finishing, reopening and resuming, with kills, power cuts and a full disk, are typed in, and the export is compared with a plain list after each visit.
 - Interviews are started on a disk that fails and loses power, while files are moved out and in, and each number is compared with all that came before.
 - Folders are renamed between the jobs of several runs, and in the middle of one, and each run has to keep to its own.

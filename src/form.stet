@@ -5,6 +5,7 @@ import ./archive { Archive }
 import ./interview { Interview, ListChange }
 import ./questionnaire { Bounds, Choice, Kind }
 import ./sheet { Item, Reply, Slot }
+import ./typed_choice
 
 pub type Confirmation = delete(Item) | finish
 
@@ -152,11 +153,7 @@ pub fn Form.enter(edit self, archive: Archive, now: Moment) {
   typed = copy unicode.trim(@typed)
   match copy @kind() else return @ask_to_finish(archive, now) {
     :list => @enter_item(archive, typed)
-    :choice(_) | :choice_from(_) => if @picked is some(at) {
-      @choose(archive, at)
-    } else {
-      @keep_reply()
-    }
+    :choice(_) | :choice_from(_) => @enter_choice(archive, typed)
     :multi(_) => @enter_ticks(archive)
     :text | :number(_) if typed.is_empty() => @keep_reply()
     :text => @reply(archive, :answered(:text(typed)))
@@ -189,6 +186,26 @@ pub fn Form.choices(self) -> List<Choice> { @interview.choices(@at) }
 
 pub fn Form.choose(edit self, archive: Archive, index: Size) {
   @reply(archive, :answered(:choice(@choices()[index].code)))
+}
+
+fn Form.enter_choice(edit self, archive: Archive, typed: Str) {
+  // Whatever is picked, text records a label that it names, or else nothing.
+  spec before = (old self).interview
+  claim typed.is_empty() or identical(@interview, before) or any choice in before.choices(old @at) {
+    typed_choice.names(typed, choice.label)
+      and @interview.sheet.entry(before.route.steps[old @at].slot).reply
+        == :answered(:choice(choice.code))
+  }
+
+  if typed.is_empty() {
+    return if @picked is some(at) { @choose(archive, at) } else { @keep_reply() }
+  }
+
+  match typed_choice.matches(@choices(), typed) {
+    [] => @notice = "No choice matches that."
+    [choice] => @reply(archive, :answered(:choice(choice.code)))
+    else => @notice = "Several choices match that."
+  }
 }
 
 // The ticks that are on the screen, whether or not they've been entered.

@@ -9,6 +9,7 @@ import ./pager { Paragraph }
 import ./questionnaire { Choice, Kind, yes_or_no }
 import ./route { Status, Step }
 import ./sheet { Item }
+import ./typed_choice { is_typed }
 import ./wording { answer_text, question_text, ticks_text }
 
 const page = 10
@@ -58,10 +59,8 @@ fn handle_key(edit form: Form, archive: Archive, event: Event, now: Moment) -> B
     :key(:char('x'), :ctrl) => form.clear(archive)
     :key(:char('d'), :ctrl) => form.ask_to_delete()
     :key(:char(key), :plain | :shift) => match form.kind() {
-      some(:choice(choices)) =>
-        form.choose(archive, choice_for(key, hot_keys(choices)) else return false)
-      some(:choice_from(_)) =>
-        form.choose(archive, choice_for(key, numbered_keys(form.choices().size)) else return false)
+      some(:choice(_) | :choice_from(_)) =>
+        form.choose(archive, choice_for(key, choice_keys(form)) else return false)
       some(:multi(_)) if key == ' ' => form.toggle_picked()
       some(:multi(multi)) => form.toggle(choice_for(key, hot_keys(multi.choices)) else return false)
       else => return false
@@ -73,6 +72,18 @@ fn handle_key(edit form: Form, archive: Archive, event: Event, now: Moment) -> B
 }
 
 fn choice_for(key: Char, keys: [Char]) -> Size? { keys.find(key.lower_ascii()) }
+
+// The keys that answer the current question at once. Only a choice that isn't typed has any.
+fn choice_keys(form: Form) -> List<Char> {
+  match form.kind() {
+    some(:choice(choices)) if not is_typed(choices) => hot_keys(choices)
+    some(:choice_from(_)) => {
+      offered = form.choices()
+      if is_typed(offered) { [] } else { numbered_keys(offered.size) }
+    }
+    else => []
+  }
+}
 
 fn hot_keys(choices: [Choice]) -> List<Char> {
   if choices == yes_or_no { ['y', 'n'] } else { numbered_keys(choices.size) }
@@ -136,20 +147,18 @@ fn question_panel(edit form: Form, columns: Size, rows: Size) {
   title = step.rounds.map(round => "{round.number}. {round.name}") + [step.slot.question]
   wording = question_text(form.interview.questionnaire, form.interview.route, step)
   room = max(rows / 3, 1)
+  keys = choice_keys(form)
   options = match kind {
-    :choice(choices) => choice_options(choices, hot_keys(choices), step.status, form.picked, room)
-    :choice_from(_) => {
-      offered = form.choices()
-      choice_options(offered, numbered_keys(offered.size), step.status, form.picked, room)
-    }
+    :choice(choices) => choice_options(choices, keys, step.status, form.picked, room)
+    :choice_from(_) => choice_options(form.choices(), keys, step.status, form.picked, room)
     :multi(multi) => tick_options(multi, form, room)
     :list => item_options(form.interview.items(form.at), form.picked, room)
     :text | :number(_) => Options {}
   }
 
   width = max(columns - columns_around_question, 1)
-  advice = hint(kind, step.status, form.picked is not none, form.ticks().size)
-  has_input = kind is not :choice(_) | :choice_from(_) | :multi(_)
+  has_input = keys.is_empty() and kind is not :multi(_)
+  advice = hint(kind, step.status, has_input, form.picked is not none, form.ticks().size)
   rows_below = tui.wrap([Run { text: advice }], width).size + if has_input { 1 } else { 0 }
   ui.panel(title.join(" › "), height: :fit, padding: (1, 0), () => {
     heading: Paragraph = [Run { text: wording, style: bold }]
@@ -189,7 +198,7 @@ fn choice_options(
 ) -> Options {
   chosen = choices.find_where(choice => status == :answered(:choice(choice.code)))
   some_options(choices.size, picked, chosen else 0, room, at => [
-    key_run(keys.get(at)),
+    if keys.is_empty() { Run { text: "" } } else { key_run(keys[at]) },
     Run { text: choices[at].label, style: Style { reverse: picked == at } },
     Run { text: if chosen == at { " ✓" } else { "" }, style: Style { color: :green } },
   ])
@@ -248,8 +257,9 @@ fn some_options(
   Options { paragraphs, focus: focus.map(at => at - first) }
 }
 
-fn hint(kind: Kind, status: Status, is_picking: Bool, tick_count: Size) -> Text {
+fn hint(kind: Kind, status: Status, has_input: Bool, is_picking: Bool, tick_count: Size) -> Text {
   match kind {
+    :choice(_) | :choice_from(_) if has_input => "Type a choice or Tab to it, and press Enter."
     :choice(_) | :choice_from(_) => "Press a choice's key, or Tab to it and press Enter."
     :multi(multi) => {
       limit = if multi.limit is some(most) { ", at most {most}" } else { "" }

@@ -42,6 +42,9 @@ TOGGLE_LAST = "\r" + "\x1b[5~" * 301 + "\x1b[Z \r"
 started = time.monotonic()
 terminal = Terminal("run", "many.survey", "data")
 terminal.press(TOGGLE_LAST, "3,000 answers shelved.")
+terminal.press("place\r", "Several choices match that.")
+terminal.press(" c3000\r", "No choice matches that.")
+terminal.press("\x15place c2998\r\x1b[A", "2991 to 2998 of 2999")
 terminal.press("\x1b[Z\r\x06\ry", "Finished")
 print(f"a correction and 300 moves: {time.monotonic() - started:.2f} s")
 assert exported() == [CODES[:-1], "c2999"] + ["unanswered"] * 2998
