@@ -305,3 +305,49 @@ test "a run goes on in a folder that was renamed and has its name back" with sce
     expect exported_cities("data") == ["Ann Rome"]
   })
 }
+
+// Finishes and exports Ann's interview, copies its file under this name, and finishes Bo's.
+fn run_with_copy(name: Str) -> HostProcess {
+  app = start_cities()
+  press(app, "nAnn\rRome\r\re", "Exported 1 record")
+  write_file("data/{name}", read_file("data/interview-1.json") else panic("it was saved"))
+  press(app, "nBo\rOslo\r\r", "is finished.")
+  app
+}
+
+test "a misnamed interview stops the export, and nothing else" with scenarios {
+  name = each("interview-1 (1).json", "interview-03.json", "Interview-4.JSON", "interview-0.json")
+  with_machine(() => {
+    app = run_with_copy(name)
+    expect screen(app).contains("Interview 2 is finished.")
+    before = files_in("data")
+    expect run_command("export data") == CommandResult {
+      exit_code: 1,
+      stderr: "interviewer: {name} is misnamed, so rename it or move it out of the folder\n",
+    }
+
+    press(app, "e", "Nothing was exported: {name} is misnamed")
+    app.type_text("q")
+    expect app.wait_for_exit(5s) == 0
+
+    again = start_cities()
+    press(again, "", "Bo")
+    expect screen(again).count("Finished") == 2 and not screen(again).contains("Unreadable")
+    press(again, "\r", "interview 1, finished")
+    expect files_in("data") == before
+  })
+}
+
+test "a copy is exported if it has an interview's name, and ignored if it's unlike one"
+    with scenarios {
+  (name, count) = each(
+    ("interview-1.json.bak", 2),
+    ("._interview-1.json", 2),
+    ("interviews.json", 2),
+    ("interview-5.json", 3),
+  )
+  with_machine(() => {
+    press(run_with_copy(name), "e", "Exported {count} records")
+    expect exported_cities("data").size == count
+  })
+}
