@@ -90,6 +90,11 @@ fn number_of(file_name: Str) -> Int? {
   if number > 0 and file_name == "interview-{number}.json" { number } else { none }
 }
 
+fn looks_like_an_interview(file_name: Str) -> Bool {
+  lower = file_name.lower_ascii()
+  lower.starts_with("interview-") and lower.ends_with(".json")
+}
+
 // Saves an interview under a new number, which it returns. The caller has to hold the folder's
 // lock.
 pub fn Archive.add(self, interview: Interview) -> Int {
@@ -223,6 +228,15 @@ fn Archive.has_its_name(self) -> Bool {
 // A line for each finished interview. This fails if any file can't be read, since an export that
 // left it out would look complete.
 pub fn Archive.records(self) -> List<Text> {
+  // No file that's named like an interview is passed over.
+  claim if succeeds {
+    last io.Folder.list_names returned names and every name in names {
+      if looks_like_an_interview(name) {
+        any Archive.load(_, number) returned _ { name == name_of(number) }
+      }
+    }
+  }
+
   // Each interview is loaded once, in order, and the lines are the records of just those loads.
   claim before Archive.load(_, number) {
     last Archive.numbers returned listed and listed.get(Archive.load.calls.size) == number

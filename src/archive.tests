@@ -47,6 +47,18 @@ test "finished interviews are exported once each, in order, and others aren't" {
   expect archive.records().map(line => json.parse(line).at("interview").int()) == [2, 10]
 }
 
+test "a file that's named like an interview is exported, or else stops the export" {
+  start = each("interview-", "Interview-", "INTERVIEW-")
+  middle = each("2", "02", "0", "-2", "+2", "", "2 (1)", "two", "2.json", "٢", "9".repeat(20))
+  name = start + middle + each(".json", ".Json", ".JSON")
+  archive = empty_archive()
+  archive.save(1, finished())
+  io.copy_file("data/interview-1.json", "data/{name}")
+  outcome = ("{archive.export()} records") catch _ { "stopped" }
+  expect outcome == if name == "interview-2.json" { "2 records" } else { "stopped" }
+  expect io.exists("data/records.jsonl") == (name == "interview-2.json")
+}
+
 test "the records can be read from a folder that can't be written" {
   empty_archive().save(1, finished())
   file_details.chmod("data", 0o500)
