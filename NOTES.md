@@ -19,6 +19,7 @@
 13. The answer to a `choice` with `from`, whenever it's quoted, tested in a condition or exported, is one of the choices that it offers at that moment.
 14. A run never changes anything in a folder that another run is using.
 15. What's typed at a typed choice records only the label that it names, and only on Enter.
+16. An export that succeeds has passed over no file named like an interview, apart from unfinished interviews.
 
 ## Other rules
 - "Skipped" means that the questionnaire's conditions passed a question by. One that the interviewer passes by is "unanswered", and doesn't settle `is answered`: `if not (email is answered)` opens only for a refusal or a skip.

@@ -26,6 +26,8 @@ The first screen lists the interviews: `n` starts one, Enter opens one, `e` expo
 ## The folder
 Each interview is a file, such as interview-2.json. A new one's number is one above the highest that the folder has given out or has a file for, so a file can be moved out and put back later. A crash or a failed save may pass over a number, but doesn't repeat one.
 
+**A misnamed interview stops the export,** as a damaged one does, until it's renamed or moved out. That's a file such as `interview-1 (1).json` or `Interview-03.JSON`, whose name begins with `interview-` and ends with `.json`, in any case, but isn't exactly an interview's. It's never changed, isn't listed and doesn't affect numbering.
+
 The folder remembers its highest number in counter.json, as in `{"last_number":2}`. If that can't be read, no interview can be started until it's mended, but the others still open and export.
 
 **A folder with no counter.json goes by the files that are there.** That's so if it was deleted, or if an earlier version of the program wrote the folder. It's made when the next interview starts, so put back any files that were moved out before then, or their numbers may be given again.
@@ -111,7 +113,7 @@ Three jobs are only tested, and the rules below rely on them:
 | Saving | The form only shows a change as recorded once it has been saved. If the saved interview can be read back, it has the same answers, and is finished if it was. | That it comes back with the same questionnaire |
 | A renamed folder | The screens change files only through a folder that's already open, and never by a path. | That it's the folder which the run has locked, and that interviews are read from it too |
 | Numbering | A new interview's number is one above the highest that was found in counter.json or among the files. The counter is saved before the interview's file is made. | That no number is ever given twice |
-| Export | It has one record for each finished interview in the folder, in order, and no other. It fails if an interview's file can't be read. A new interview isn't finished. A finished one is reopened by any change, but not by the same reply again. | Which keys finish an interview, and exporting during a run |
+| Export | It has one record for each finished interview in the folder, in order, and no other. It fails if an interview's file can't be read, and only succeeds if it has loaded every file that was listed with a name like an interview's. A new interview isn't finished. A finished one is reopened by any change, but not by the same reply again. | Which names are like an interview's, which keys finish an interview, and exporting during a run |
 
 The proofs don't say that the program never crashes. Four rules are checked on every call instead, and the program stops if one is broken: a question that's changed has to apply, its answer has to fit it, an item that's renamed or deleted has to be in its list, and no question is asked twice about the same items.
 

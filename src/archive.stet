@@ -19,6 +19,14 @@ Damaged is Shown {
   fn text(self) -> LogLine { "interview-{@number}.json is damaged" }
 }
 
+pub data Misnamed { name: Text }
+
+Misnamed is Shown {
+  fn text(self) -> LogLine {
+    "{system.unquoted_line(@name)} is misnamed, so rename it or move it out of the folder"
+  }
+}
+
 // The folder's memory of the highest number that it has given out, which outlasts that interview's
 // file.
 data Counter { last_number: InterviewNumber }
@@ -65,16 +73,19 @@ fn Archive.locate(self, name: Str) -> Text {
 // The numbers of the interviews in the folder, in order.
 pub fn Archive.numbers(self) -> List<Int> {
   claim if succeeds {
-    every at in 1..result.size { result[at - 1] < result[at] }
+    last io.Folder.list_names returned names and result == numbers_among(names)
   }
 
-  claim if succeeds {
-    last io.Folder.list_names returned names and every number: Int {
-      result.has(number) == names.any(name => number_of(name) == number)
-    }
+  numbers_among(@folder.list_names())
+}
+
+fn numbers_among(names: [Text]) -> List<Int> {
+  claim every at in 1..result.size { result[at - 1] < result[at] }
+  claim every number: Int {
+    result.has(number) == names.any(name => number_of(name) == number)
   }
 
-  var numbers = @folder.list_names().filter_map(name => number_of(name)).sorted()
+  var numbers = names.filter_map(name => number_of(name)).sorted()
 
   // A file that a run replaces while an export is listing the folder may be listed twice.
   numbers.dedup()
@@ -93,6 +104,10 @@ fn number_of(file_name: Str) -> Int? {
 fn looks_like_an_interview(file_name: Str) -> Bool {
   lower = file_name.lower_ascii()
   lower.starts_with("interview-") and lower.ends_with(".json")
+}
+
+fn is_misnamed(file_name: Str) -> Bool {
+  looks_like_an_interview(file_name) and number_of(file_name) is none
 }
 
 // Saves an interview under a new number, which it returns. The caller has to hold the folder's
@@ -225,8 +240,8 @@ fn Archive.has_its_name(self) -> Bool {
   io.stat(@opened_as) is some(named) and @folder.stat() is some(own) and named.is_same_file(own)
 }
 
-// A line for each finished interview. This fails if any file can't be read, since an export that
-// left it out would look complete.
+// A line for each finished interview. This fails if any file is misnamed or can't be read, since
+// an export that left it out would look complete.
 pub fn Archive.records(self) -> List<Text> {
   // No file that's named like an interview is passed over.
   claim if succeeds {
@@ -239,20 +254,30 @@ pub fn Archive.records(self) -> List<Text> {
 
   // Each interview is loaded once, in order, and the lines are the records of just those loads.
   claim before Archive.load(_, number) {
-    last Archive.numbers returned listed and listed.get(Archive.load.calls.size) == number
+    last numbers_among returned listed and listed.get(Archive.load.calls.size) == number
   }
 
   claim if succeeds {
-    last Archive.numbers returned listed
+    last numbers_among returned listed
       and Archive.load.calls.size == listed.size
       and Archive.load never failed
       and result == records_of(listed, Archive.load.calls.map(call => call.result))
   }
 
+  file_names = @folder.list_names()
+  if file_names.first_where(name => is_misnamed(name)) is some(name) { fail Misnamed { name } }
+
   var lines = List<Text>()
-  numbers = @numbers()
+  numbers = numbers_among(file_names)
+  prove every name in file_names {
+    if looks_like_an_interview(name) {
+      number_of(name) is some(number) and numbers.has(number) and name == name_of(number)
+    }
+  }
+
   for at, number in numbers {
     invariant Archive.load.calls.size == at and Archive.load never failed
+    invariant every done in numbers[..at] { Archive.load(number: done) returned _ }
     invariant lines == records_of(numbers, Archive.load.calls.map(call => call.result))
 
     if record_of(number, @load(number)) is some(line) { lines.push(line) }

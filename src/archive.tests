@@ -42,7 +42,6 @@ test "finished interviews are exported once each, in order, and others aren't" {
   archive.save(10, finished())
   archive.save(3, two_cars())
   archive.save(2, finished())
-  io.copy_file("data/interview-2.json", "data/interview-02.json")
   io.copy_file("data/interview-2.json", "data/interview-2.json.bak")
   expect archive.records().map(line => json.parse(line).at("interview").int()) == [2, 10]
 }

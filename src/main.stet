@@ -89,6 +89,7 @@ fn main() -> u8 {
     match e {
       Failure(failure) => io.report(1, "interviewer: {failure.message}")
       archive.Damaged(damaged) => io.report(1, "interviewer: {damaged}")
+      archive.Misnamed(misnamed) => io.report(1, "interviewer: {misnamed}")
       io.Error(error) => io.report(1, "interviewer: {error}")
     }
   }
