@@ -351,3 +351,37 @@ test "a copy is exported if it has an interview's name, and ignored if it's unli
     expect exported_cities("data").size == count
   })
 }
+
+test "a CR alone is reported with its line and column" with scenarios {
+  (source, place) = each(
+    ("survey \"S\"\rtext a \"A\"\r# note\rtext b \"B\"\r", "1:11"),
+    ("survey \"S\"\ntext a \"A\"\n# note\rtext b \"B\"\n", "3:7"),
+  )
+  with_machine(() => {
+    write_file("old", source)
+    expect run_command("run old data") == CommandResult {
+      exit_code: 1,
+      stderr: "interviewer: old:{place}: lines must end in LF or CRLF, and not in CR alone\n",
+    }
+
+    write_file("new", source.replace("\r", "\n").replace("\n", "\r\n"))
+    press(start("new"), "nx\r", "│ B ")
+  })
+}
+
+test "an interview that was saved with a CR alone keeps the questions that it began with"
+    with scenarios {
+  with_machine(() => {
+    write_file(
+      "data/interview-1.json",
+      `{"questionnaire":"survey \"S\"\rtext a \"A\"\r# note\rtext b \"B\"\r","sheet":{"entries":[[`
+        + `{"stet_version":2,"question":"a","about":[]},`
+        + `{"reply":{"answered":{"text":"x"}},"items":[]}`
+        + `]],"next_id":0},"finished_at":"2027-01-06T11:29:44.458786Z"}`,
+    )
+    only_a = `"answers":[{"question":"a","about":[],"status":"answered","value":`
+    expect run_command("export data").stdout.ends_with("{only_a}\"x\"}]}\n")
+    press(start(), "\r\x1b[Ay\r\r", "Interview 1 is finished.")
+    expect run_command("export data").stdout.ends_with("{only_a}\"y\"}]}\n")
+  })
+}
