@@ -1,6 +1,8 @@
 // Returns the mistake in a questionnaire whose second line is `line`.
-fn mistake(line: Str) -> Text {
-  _ = parse("survey \"Test\"\n{line}") catch e { return "{e.line}:{e.column} {e.message}" }
+fn mistake(line: Str) -> Text { mistake_in("survey \"Test\"\n{line}") }
+
+fn mistake_in(source: Str) -> Text {
+  _ = parse(source) catch e { return "{e.line}:{e.column} {e.message}" }
   "none"
 }
 
@@ -25,6 +27,26 @@ test "each kind of question is read" {
 
 test "a file from a Windows editor is read" {
   expect parse("\u{feff}survey \"A\"\r\ntext a \"A?\"\r\n").questions.size == 1
+}
+
+test "a CR changes nothing before an LF, and anywhere else it's reported where it is" {
+  source = """
+    survey "S"  # a comment
+    number n "N?" from 1
+
+    # another
+    if n >= 2 \{ text why "Why \{n|not}?" }
+    """
+  at = each(0..source.size + 1)
+  edited = "{each("", "\u{feff}")}{source[..at]}\r{source[at..]}"
+  if source.get(at) == '\n' {
+    expect Questionnaire { ..parse(edited), source } == parse(source)
+    return
+  }
+
+  lines = source[..at].split('\n').list()
+  place = "{lines.size}:{lines[lines.size - 1].size + 1}"
+  expect mistake_in(edited) == "{place} lines must end in LF or CRLF, and not in CR alone"
 }
 
 test "a mistake in a question is reported where it is" {
