@@ -53,4 +53,5 @@
 - A `for` can't be inside another over the same list or `multi`, and blocks or conditions can't nest more than 1,000 deep. `and`, `or`, `not` and `count` can't be names.
 - A key that comes within 50 ms of Esc is read as Alt and that key.
 - A stray backslash, or a `{` after a quotation's bar, isn't a mistake in the questionnaire of an interview that's already saved. The backslash is dropped, and the brace is shown.
+- A CR with no LF after it is reported ahead of any other mistake. In the questionnaire of an interview that's already saved, it's read as a space, and doesn't end a comment.
 - The exit code is 1 for a failure, 2 for a wrong command line and 130 after Ctrl-C.

@@ -72,7 +72,7 @@ Every file and folder that the program creates is private to the user who runs i
 - Any comparison or `has` with a refused or skipped question is false, even `!=`, so its `else` is taken. While a condition hangs on an unanswered question, neither branch is asked.
 - A repeated question can be mentioned, or named after `from`, in any `for` over the same list or `multi`, where it means the answer about the current item or choice.
 
-A mistake in the file is reported with its line and column before any interview starts.
+A mistake in the file is reported with its line and column before any interview starts. Lines must end in LF or CRLF, and any other CR is a mistake.
 
 ## Records
 Each finished interview is one line of JSON, with every question in order. This one is spread out and shortened:
@@ -124,6 +124,6 @@ The proofs don't say that the program never crashes. Four rules are checked on e
 - Drawn runs of starting, finishing, reopening and resuming, with kills, power cuts and a full disk, are typed in, and the export is compared with a plain list after each visit.
 - Interviews are started on a disk that fails and loses power, while files are moved out and in, and each number is compared with all that came before.
 - Folders are renamed between the jobs of several runs, and in the middle of one, and each run has to keep to its own.
-- Every word of a drawn question, and of its choices or items, has to be readable on screens from 40 by 14 up. Quoted text has to be read exactly or refused. The time to read a questionnaire has to grow no faster than its size.
+- Every word of a drawn question, and of its choices or items, has to be readable on screens from 40 by 14 up. Quoted text has to be read exactly or refused, and a CR is tried at every place in a questionnaire. The time to read a questionnaire has to grow no faster than its size.
 - All that a run creates has to be private, under a umask of 022 or 000, and what was shared has to stay so.
 - Other tests save on a failing disk, damage the files, export while an interview is being changed, and type into the built program, with up to 6,000 questions, or 3,000 ticks that are each offered 3,000 times.

@@ -27,11 +27,16 @@ type Parser {
 // A repeating section that the parser is inside: `for item in list`, where the list may be a multi.
 data Section { item: Text, list: Text }
 
-// A saved interview may have a questionnaire with a stray backslash, or a brace in a fallback. That
-// has to be read as it was when the interview began, so it's parsed with `is_strict` false.
+// A saved interview may have a questionnaire with a stray backslash or CR, or a brace in a
+// fallback. That has to be read as it was when the interview began, so it's parsed with `is_strict`
+// false.
 pub fn parse(source: Str, is_strict: Bool = true) -> Questionnaire fails ParseError {
   text = source.trim_prefix("\u{feff}")
   var parser = Parser { input: scan.new(text, scan.Comments { line: "#" }), is_strict }
+  if is_strict and find_lone_cr(text) is some(at) {
+    fail parser.input.error_at(at, "lines must end in LF or CRLF, and not in CR alone")
+  }
+
   parser.expect_keyword("survey")
   title = parser.string()
 
@@ -45,6 +50,15 @@ pub fn parse(source: Str, is_strict: Bool = true) -> Questionnaire fails ParseEr
   if parser.questions.is_empty() { fail parser.input.error("expected a question") }
 
   Questionnaire { source, title, questions: parser.questions, body }
+}
+
+// An editor may show such a CR as the end of a line, but it wouldn't end a comment.
+fn find_lone_cr(text: Str) -> Size? {
+  for at, byte in text.bytes {
+    if byte == '\r' and text.get(at + 1) != '\n' { return at }
+  }
+
+  none
 }
 
 fn Parser.node(edit self) -> Node {
