@@ -59,6 +59,10 @@ pub fn Archive.lock(self) -> io.Lock { @folder.lock(0s) }
 // An open folder follows no links. If the name is a link to a file below the folder, this returns
 // that file's path in its place.
 fn Archive.locate(self, name: Str) -> Text {
+  claim if succeeds and result != name {
+    any io.Folder.stat(_, path) returned found { path == name and found?.kind is some(:link) }
+  }
+
   if @folder.stat(name)?.kind is not some(:link) { return name }
   link = system.decode_file_name(file_details.link_target_in(@folder, name))
   target = link.trim_prefix("./")
@@ -258,7 +262,9 @@ pub fn Archive.records(self) -> List<Text> {
   }
 
   claim if succeeds {
-    last numbers_among returned listed
+    last io.Folder.list_names returned names
+      and last numbers_among(among) returned listed
+      and among == names
       and Archive.load.calls.size == listed.size
       and Archive.load never failed
       and result == records_of(listed, Archive.load.calls.map(call => call.result))
