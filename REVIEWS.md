@@ -1,5 +1,7 @@
 # Reviews
 
+The first review's two bugs have since been fixed, and the second's questions 1, 2 and 5 settled. The other findings stand.
+
 ## 2027-01-06, at 9ce12bc
 
 I typed into the built program on a terminal. I found two bugs, and neither is in routing, shelving or `choice … from`.
