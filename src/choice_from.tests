@@ -2,8 +2,9 @@
 import io
 import system { FakeDisk }
 import ./archive { Archive }
-import ./desk { Desk, back_tab, clear, down, exported, refuse, resume, start, to_finish, up }
+import ./desk { Desk, exported, resume, start }
 import ./helpers { options_on, people_survey }
+import ./keys { back_tab, clear, delete_first_item, down, enter, finish_anyway, refuse, tab, up }
 import ./parser
 
 with Fs, Disk, FileInfo, FileControl = FakeDisk.new()
@@ -44,11 +45,11 @@ const yes = `"yes"`
 // Finishes an interview, and opens it again.
 fn cyclist() -> Desk {
   var desk = start(trips)
-  expect options_on(desk.press("y32\r")) == "1 Bus, 2 Bicycle" and desk.place() == "main"
+  expect options_on(desk.press("y32{enter}")) == "1 Bus, 2 Bicycle" and desk.place() == "main"
   desk.press("3")
   expect desk.place() == "main" and resume().state("main") == "unanswered"
   expect desk.press("2y").contains("│ Why Bicycle?")
-  desk.press("Cheap\r\r")
+  desk.press("Cheap{enter}{enter}")
   resume()
 }
 
@@ -59,30 +60,30 @@ test "just the ticked choices are offered, and the answer is tested, quoted and 
 
 test "another tick moves the keys, but not the answer" {
   var desk = cyclist()
-  desk.press_at("modes", "1\r")
+  desk.press_at("modes", "1{enter}")
   expect desk.place() == "end" and desk.shelved() == 0
   expect options_on(desk.press_at("main", "")) == "1 Car, 2 Bus, 3 Bicycle ✓"
   expect desk.press("1").contains("1 answer shelved.")
-  desk.press("\r")
+  desk.press(enter)
   expect exported() == record(yes, `["car","bus","bike"]`, `"car"`, "skipped")
 }
 
 test "it's asked even if only one is offered, and can be refused" {
   var desk = start(trips)
-  expect options_on(desk.press("y4\r")) == "1 Walking"
-  expect desk.press("\r").contains("Give an answer") and desk.state("main") == "unanswered"
+  expect options_on(desk.press("y4{enter}")) == "1 Walking"
+  expect desk.press(enter).contains("Give an answer") and desk.state("main") == "unanswered"
   expect desk.press(refuse).contains("│ Why not?")
-  expect desk.press("{up}\r").contains("│ Why not?")
-  desk.press("Cheap\r\r")
+  expect desk.press("{up}{enter}").contains("│ Why not?")
+  desk.press("Cheap{enter}{enter}")
   expect exported() == record(yes, `["foot"]`, "refused", "skipped")
 }
 
 test "it's skipped if the multi is skipped or refused, or has only an exclusive tick" {
   (keys, went, modes) =
-    each(("n", `"no"`, "skipped"), ("y5\r", yes, `["none"]`), ("y" + refuse, yes, "refused"))
+    each(("n", `"no"`, "skipped"), ("y5{enter}", yes, `["none"]`), ("y" + refuse, yes, "refused"))
   var desk = start(trips)
   expect desk.press(keys).contains("│ Why not?")
-  desk.press("Cheap\r\r")
+  desk.press("Cheap{enter}{enter}")
   expect exported() == record(went, modes, "skipped", "skipped")
 }
 
@@ -91,14 +92,15 @@ test "it waits while the multi is unanswered" {
   expect desk.state("main") == "waiting"
   desk.press("y{down}")
   expect desk.place() == "why" and desk.state("main") == "waiting"
-  expect desk.press("Cheap\r").contains("1 question is unanswered.")
-  desk.press("\ry")
+  expect desk.press("Cheap{enter}").contains("1 question is unanswered.")
+  desk.press("{enter}y")
   expect exported() == record(yes, "unanswered", "unanswered", "unanswered")
 }
 
 test "Tab goes round just the choices that are offered, and Ctrl-X clears the answer" {
   var desk = start(trips)
-  expect desk.press("y23\r{each("\t\t", back_tab, "\t\t\t\t\t")}\r").contains("Why Bicycle?")
+  pick_bicycle = each(tab.repeat(2), back_tab, tab.repeat(5))
+  expect desk.press("y23{enter}{pick_bicycle}{enter}").contains("Why Bicycle?")
   expect options_on(desk.press(up + clear)) == "1 Bus, 2 Bicycle"
   expect resume().state("main") == "unanswered" and desk.shelved() == 0
 }
@@ -109,15 +111,15 @@ test "the keys start at 1 even if just Yes and No are offered" {
     multi cast "How have you voted?" { yes "Yes"  no "No"  blank "Blank" }
     choice latest "And the last time?" from cast
     `)
-  expect options_on(desk.press("12\ry")) == "1 Yes, 2 No" and desk.place() == "latest"
-  desk.press("2\r")
+  expect options_on(desk.press("12{enter}y")) == "1 Yes, 2 No" and desk.place() == "latest"
+  desk.press("2{enter}")
   expect exported().ends_with(`"value":"no"}`)
 }
 
 // The bicycle was used most, and has now been unticked.
 fn former_cyclist() -> Desk {
   var desk = cyclist()
-  expect desk.press_at("modes", "3\r").contains("2 answers shelved. Reopened")
+  expect desk.press_at("modes", "3{enter}").contains("2 answers shelved. Reopened")
   desk
 }
 
@@ -127,25 +129,25 @@ test "unticking the chosen one leaves it unanswered, in conditions, wording and 
   expect desk.place() == "main" and options_on(screen) == "1 Bus"
   expect screen.contains("(unanswered) shelved") and screen.contains("1 unanswered, 2 shelved")
   expect screen.contains("Why not?") and desk.state("helmet") == "waiting"
-  expect desk.press("\r").contains("Give an answer") and desk.place() == "main"
+  expect desk.press(enter).contains("Give an answer") and desk.place() == "main"
 
-  desk.press("{to_finish}\ry")
+  desk.press(finish_anyway)
   expect exported() == record(yes, `["bus"]`, "unanswered", "unanswered")
 }
 
 test "the answer returns with its tick, even after resuming" {
   var desk = former_cyclist()
   if each(false, true) { desk = resume() }
-  expect desk.press_at("modes", "3\r").contains("2 answers brought back.")
+  expect desk.press_at("modes", "3{enter}").contains("2 answers brought back.")
   expect desk.place() == "end" and desk.shelved() == 0
-  desk.press("\r")
+  desk.press(enter)
   expect exported() == record(yes, `["bus","bike"]`, `"bike"`, yes)
 }
 
 test "an answer isn't brought back just because its question is asked again" {
   var desk = cyclist()
-  desk.press_at("modes", each("5\r", refuse, clear))
-  expect not desk.press_at("modes", "2\r").contains("brought back")
+  desk.press_at("modes", each("5{enter}", refuse, clear))
+  expect not desk.press_at("modes", "2{enter}").contains("brought back")
   expect desk.place() == "main" and desk.state("main") == "unanswered" and desk.shelved() == 2
 }
 
@@ -154,24 +156,25 @@ test "answering, refusing or clearing erases the answer that was shelved" {
     each(("1", "answered", "Bus"), (refuse, "refused", "not"), (clear, "unanswered", "not"))
   var desk = former_cyclist()
   expect not desk.press(key).contains("brought back") and desk.shelved() == 1
-  expect desk.press_at("modes", "3\r").contains("Why {quoted}?") and desk.state("main") == state
+  expect desk.press_at("modes", "3{enter}").contains("Why {quoted}?")
+    and desk.state("main") == state
 }
 
 test "a refusal stays when the ticks change" {
   var desk = cyclist()
   desk.press_at("main", refuse)
-  desk.press_at("modes", "123\r")
+  desk.press_at("modes", "123{enter}")
   expect desk.state("main") == "refused" and desk.place() == "end"
 }
 
 test "one person's ticks shelve only their own answer, whoever is deleted" {
   var desk = start(people_survey)
-  desk.press("Ann\rBo\r\r12\r23\r21")
-  expect desk.press_at("uses/Bo", "2\r").contains("1 answer shelved.")
+  desk.press("Ann{enter}Bo{enter}{enter}12{enter}23{enter}21")
+  expect desk.press_at("uses/Bo", "2{enter}").contains("1 answer shelved.")
   expect desk.place() == "most/Bo" and desk.state("most/Ann") == "answered"
-  expect not desk.press_at("people", "\t\x04y").contains("brought back")
-  expect desk.press_at("uses/Bo", "2\r").contains("1 answer brought back.")
-  desk.press("\r")
+  expect not desk.press_at("people", delete_first_item).contains("brought back")
+  expect desk.press_at("uses/Bo", "2{enter}").contains("1 answer brought back.")
+  desk.press(enter)
   expect exported().ends_with(`[{"item":"Bo","number":1}],"status":"answered","value":"bus"}`)
 }
 
@@ -229,5 +232,5 @@ test "from can't name a list, or a repeated multi outside its section" {
 test "it can be compared with an exclusive choice, and from can still be a name" {
   expect mistake(trips.replace("main = bike", "main = none")) == "none"
   var desk = start(trips.replace(each("modes", "main", "bike"), "from"))
-  expect desk.press("y23\r2y").contains("│ Why Bicycle?")
+  expect desk.press("y23{enter}2y").contains("│ Why Bicycle?")
 }

@@ -6,15 +6,8 @@ import ./form { Form }
 import ./form_view
 import ./helpers { find, label }
 import ./interview { Interview }
+import ./keys { to_finish, up }
 import ./parser
-
-pub const up = "\x1b[A"
-pub const down = "\x1b[B"
-pub const back_tab = "\x1b[Z"
-pub const escape = "\x1b"
-pub const refuse = "\x12"
-pub const clear = "\x18"
-pub const to_finish = "\x06"
 
 pub data Desk { form: Form, session: ui.Session }
 

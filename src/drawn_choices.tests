@@ -1,7 +1,8 @@
 // Types at drawn choices, and compares what's saved with a model that goes word by word.
 import random { Rng }
 import system { FakeDisk }
-import ./desk { Desk, down, escape, refuse, resume, start, up }
+import ./desk { Desk, resume, start }
+import ./keys { down, enter, escape, refuse, tab, up }
 import ./route { Status }
 
 with Fs, Disk, FileInfo, FileControl = FakeDisk.new()
@@ -58,9 +59,9 @@ fn expect_saved(status: Status) {
 // leave.
 fn visit(edit desk: Desk, edit rng: Rng, labels: [Words], status: Status) -> Status {
   tabs = if rng.below(2) == 0 { 0 } else { 1 + rng.below(min(labels.size, 3)) }
-  desk.press("\t".repeat(tabs))
+  desk.press(tab.repeat(tabs))
   if rng.below(4) == 0 {
-    desk.press(" \r{if tabs == 0 and status is :unanswered { escape } else { "" }}")
+    desk.press(" {enter}{if tabs == 0 and status is :unanswered { escape } else { "" }}")
     return if tabs == 0 { status } else { answer(tabs - 1) }
   }
 
@@ -79,7 +80,7 @@ fn visit(edit desk: Desk, edit rng: Rng, labels: [Words], status: Status) -> Sta
     return :refused
   }
 
-  screen = desk.press("\r")
+  screen = desk.press(enter)
   if meant(labels, typed) is some(at) { return answer(at) }
   expect screen.contains(" match") and desk.form.typed == text
   desk.press(escape)

@@ -7,6 +7,9 @@ import system { FakeDisk }
 import extra/term_ui as ui
 import ./app { App }
 import ./archive { Archive }
+import ./keys {
+  backspace, clear, delete_first_item, down, enter, escape, page_up, refuse, tab, to_finish,
+}
 import ./parser
 import ./view
 
@@ -14,10 +17,8 @@ with Fs, Disk, FileInfo, FileControl = FakeDisk.new()
 
 const source = `survey "Pets" text name "Name?" list pets "Pets?"`
 
-const to_name = "\x1b[5~"
-const to_pets = "\x1b[5~\x1b[B"
-const to_finish = "\x06"
-const escape = "\x1b"
+const to_name = page_up
+const to_pets = "{page_up}{down}"
 
 type Word = ann | bo
 type Change = say(Word) | refuse | clear | add_pet(Word) | rename_pet(Word) | delete_pet | end_pets
@@ -42,32 +43,32 @@ fn Answers.change(edit self, change: Change) -> Text {
   match change {
     :say(word) => {
       @name = word.name
-      "{to_name}{word.name}\r"
+      "{to_name}{word.name}{enter}"
     }
     :refuse => {
       @name = "refused"
-      "{to_name}\x12"
+      "{to_name}{refuse}"
     }
     :clear => {
       @name = "unanswered"
-      "{to_name}\x18"
+      "{to_name}{clear}"
     }
     :add_pet(word) => {
       @pets.push(word.name)
-      "{to_pets}{word.name}\r"
+      "{to_pets}{word.name}{enter}"
     }
     :rename_pet(_) | :delete_pet if @pets.is_empty() => ""
     :rename_pet(word) => {
       was = replace(edit @pets[0], word.name)
-      "{to_pets}\t{"\x7f".repeat(was.size)}{word.name}\r"
+      "{to_pets}{tab}{backspace.repeat(was.size)}{word.name}{enter}"
     }
     :delete_pet => {
       _ = @pets.remove(0)
-      "{to_pets}\t\x04y"
+      "{to_pets}{delete_first_item}"
     }
     :end_pets => {
       @has_ended_pets = true
-      "{to_pets}\r"
+      "{to_pets}{enter}"
     }
   }
 }
@@ -115,7 +116,7 @@ fn Desk.press(edit self, keys: Str, now: Moment) {
 fn Desk.visit(edit self, edit respondents: List<Respondent>, visit: Visit, now: Moment) {
   if visit.earlier is some(which) and not respondents.is_empty() {
     @app.selected = which % respondents.size
-    @press("\r", now)
+    @press(enter, now)
   } else {
     @press("n", now)
     respondents.push(Respondent {})
@@ -136,10 +137,10 @@ fn Desk.visit(edit self, edit respondents: List<Respondent>, visit: Visit, now: 
   is_asked = respondent.answers.has_gaps() and respondent.finished is none
   match visit.ending {
     :finish => {
-      @press(to_finish + if is_asked { "\ry" } else { "\r" }, now)
+      @press(to_finish + if is_asked { "{enter}y" } else { enter }, now)
       if can_save { respondent.finished = respondent.finished else now }
     }
-    :think_better => @press(to_finish + if is_asked { "\rn" } else { "" }, now)
+    :think_better => @press(to_finish + if is_asked { "{enter}n" } else { "" }, now)
     :suspend => {}
     :kill => self = Desk.new()
     :power_cut(seed) => {

@@ -4,19 +4,15 @@ import system { FakeDisk }
 import extra/tui { Frame }
 import ./archive { Archive }
 import ./helpers { blank_interview, cars_survey, find, label, two_cars }
+import ./keys {
+  back_tab, clear, delete_first_item, delete_item, down, enter, escape, page_up, read_back, read_on,
+  refuse, tab, to_finish, to_first_gap, up,
+}
 import ./parser
 import ./route { Status }
 
 with Fs, Disk, FileInfo, FileControl = FakeDisk.new()
 
-const up = "\x1b[A"
-const down = "\x1b[B"
-const page_up = "\x1b[5~"
-const back_tab = "\x1b[Z"
-const read_on = "\x0e"
-const read_back = "\x10"
-const refuse = "\x12"
-const clear = "\x18"
 const to_cars = page_up + down
 
 fn open(interview: Interview) -> Form {
@@ -42,7 +38,8 @@ fn has_row(screen: Str, left: Str, right: Str) -> Bool {
 
 test "listing three cars opens three sets of questions" {
   var form = open(blank_interview())
-  var screen = screen_after(edit form, "Ann\r40\rYFiat\rSaab\rMini\r\r")
+  var screen =
+    screen_after(edit form, "Ann{enter}40{enter}YFiat{enter}Saab{enter}Mini{enter}{enter}")
   expect screen.contains("1. Fiat › year") and screen.contains("from 1900 to 2030")
   for car in ["Fiat", "Saab", "Mini"] {
     expect screen.contains("In which year was the {car} built?")
@@ -52,7 +49,7 @@ test "listing three cars opens three sets of questions" {
 
 test "each status has its own word on the screen" {
   var form = open(blank_interview())
-  screen = screen_after(edit form, "Ann\r\x12{down}n")
+  screen = screen_after(edit form, "Ann{enter}{refuse}{down}n")
   expect has_row(screen, "first name", "Ann")
     and has_row(screen, "How old are you, Ann?", "(refused)")
   expect has_row(screen, "18 or over", "(unanswered)")
@@ -69,10 +66,10 @@ test "going back to change an answer shelves what hung on it" {
 
 test "an item is deleted after y, and kept after n" {
   var form = open(two_cars())
-  screen = screen_after(edit form, "{page_up}{up}\t\x04")
+  screen = screen_after(edit form, "{page_up}{up}{tab}{delete_item}")
   expect screen.contains("Delete Fiat?")
   expect screen_after(edit form, "n").contains("Fiat and Saab")
-  expect not screen_after(edit form, "\x04y").contains("Fiat")
+  expect not screen_after(edit form, "{delete_item}y").contains("Fiat")
 }
 
 fn Form.place(self) -> Text { label(@interview, @at) }
@@ -86,13 +83,13 @@ fn Form.cars(self) -> List<Text> {
 test "stepping through a finished interview with Enter keeps a list's refusal" {
   var form = open(Interview.new(parser.parse(cars_survey)))
   archive = Archive.new("data")
-  screen_after(edit form, "Ann\r{refuse}n\r")
+  screen_after(edit form, "Ann{enter}{refuse}n{enter}")
   exported = archive.records()
   expect exported[0].contains(`"cars","about":[],"status":"refused"`)
   expect exported[0].contains(`"why","about":[],"status":"skipped"`)
 
   form = open(archive.load(1))
-  screen_after(edit form, "{page_up}\r\r")
+  screen_after(edit form, "{page_up}{enter}{enter}")
   expect form.place() == "more" and form.interview.finished_at is not none
   expect archive.records() == exported
 }
@@ -100,23 +97,23 @@ test "stepping through a finished interview with Enter keeps a list's refusal" {
 // Bo has listed a Fiat from 1999, and then refused to name any cars.
 fn withdrawn_fiat() -> Form {
   var form = open(Interview.new(parser.parse(cars_survey)))
-  screen_after(edit form, "Bo\rFiat\r\r1999\rn{to_cars}{refuse}")
+  screen_after(edit form, "Bo{enter}Fiat{enter}{enter}1999{enter}n{to_cars}{refuse}")
   form
 }
 
 test "Enter leaves a refused list's items out, until it's cleared and ended" {
   var form = withdrawn_fiat()
-  expect screen_after(edit form, "{to_cars}\r").contains("1 shelved")
+  expect screen_after(edit form, "{to_cars}{enter}").contains("1 shelved")
   expect form.place() == "more" and form.status("cars") == :refused
 
-  screen_after(edit form, "{to_cars}{clear}\r")
+  screen_after(edit form, "{to_cars}{clear}{enter}")
   expect form.status("cars") == :answered(:listed) and form.cars() == ["Fiat"]
   expect form.status("year/Fiat") == :answered(:number(1999)) and form.place() == "end"
 }
 
 test "adding an item to a refused list, and ending it, brings back the others" {
   var form = withdrawn_fiat()
-  screen_after(edit form, "{to_cars}Audi\r\r")
+  screen_after(edit form, "{to_cars}Audi{enter}{enter}")
   expect form.cars() == ["Fiat", "Audi"] and form.status("year/Fiat") == :answered(:number(1999))
   expect form.place() == "year/Audi"
 }
@@ -134,7 +131,7 @@ test "a choice that has no key is reached with Tab" {
   var form =
     open(Interview.new(parser.parse("survey \"Many\" choice pick \"Which?\" \{ {choices} }")))
   expect screen_after(edit form, back_tab).contains("33 to 40 of 40")
-  expect has_row(screen_after(edit form, "\r"), "Which?", "Choice 39")
+  expect has_row(screen_after(edit form, enter), "Which?", "Choice 39")
 }
 
 test "a long consent statement can be read to its end" {
@@ -185,29 +182,29 @@ test "every word of a question and its choices or items can be read, and what's 
   form.move(-1)
   expect_readable(edit session, edit form, wording)
   for at, option in options {
-    session.send_keys("\t")
+    session.send_keys(tab)
     expect ui.highlighted_text(render(edit session, edit form)).contains("o{at}w0")
     expect_readable(edit session, edit form, option)
   }
 }
 
 table Press    | keys: Str {
-  enter        | "\r"
+  enter        | enter
   digit        | "1"
-  year         | "2000\r"
+  year         | "2000{enter}"
   yes          | "y"
   no           | "n"
-  previous     | "\x1b[A"
-  next         | "\x1b[B"
-  far_back     | "\x1b[5~"
-  tab          | "\t"
-  escape       | "\x1b"
-  gap          | "\x07"
-  finish       | "\x06"
-  refuse       | "\x12"
-  clear        | "\x18"
-  delete       | "\x04"
-  delete_first | "\t\x04y"
+  previous     | up
+  next         | down
+  far_back     | page_up
+  tab          | tab
+  escape       | escape
+  gap          | to_first_gap
+  finish       | to_finish
+  refuse       | refuse
+  clear        | clear
+  delete       | delete_item
+  delete_first | delete_first_item
 }
 
 test "after any keys, the form is at a question that applies, and all it shows is saved" (

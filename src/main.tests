@@ -9,6 +9,10 @@ import server/scenarios {
   start_command, write_file,
 }
 import ./helpers { cars_survey, options_on, people_survey, sample }
+import ./keys {
+  alt, enter, escape, finish_anyway, interrupt, left_arrow, line_end, line_start, page_up, refuse,
+  up,
+}
 
 fn with_machine(scene: fn()) {
   files = [("travel", sample), ("cars", cars_survey), ("broken", "survey \"A\"\nif x = 1 \{ }")]
@@ -34,13 +38,13 @@ fn press(app: HostProcess, keys: Str, expected: Str) {
 test "an answer that was shown is there after a kill" with scenarios {
   with_machine(() => {
     first = start()
-    press(first, "nAnn\r", "How old are you, Ann?")
+    press(first, "nAnn{enter}", "How old are you, Ann?")
     first.signal(:kill)
     _ = first.wait_for_exit(5s)
 
     second = start()
-    press(second, "\r", "How old are you, Ann?")
-    press(second, "\x1b", "Interview 1 is suspended.")
+    press(second, enter, "How old are you, Ann?")
+    press(second, escape, "Interview 1 is suspended.")
     second.type_text("q")
     expect second.wait_for_exit(5s) == 0
   })
@@ -50,14 +54,14 @@ test "after a kill, each person is offered their own ticks" with scenarios {
   with_machine(() => {
     write_file("people", people_survey)
     first = start("people")
-    press(first, "nAnn\rBo\r\r12\r23\r1", "│ Which does Bo use most?")
+    press(first, "nAnn{enter}Bo{enter}{enter}12{enter}23{enter}1", "│ Which does Bo use most?")
     first.signal(:kill)
     _ = first.wait_for_exit(5s)
 
     second = start("people")
-    press(second, "\r", "│ Which does Bo use most?")
+    press(second, enter, "│ Which does Bo use most?")
     expect options_on(screen(second)) == "1 Bus, 2 Bicycle"
-    press(second, "1\r", "Interview 1 is finished.")
+    press(second, "1{enter}", "Interview 1 is finished.")
     expect run_command("export data").stdout.ends_with(
       `{"question":"most","about":[{"item":"Ann","number":1}],"status":"answered","value":"car"},`
         + `{"question":"most","about":[{"item":"Bo","number":2}],"status":"answered","value":"bus"}`
@@ -70,7 +74,7 @@ test "going back a word with Alt-B doesn't erase what's typed" with scenarios {
   with_machine(() => {
     app = start()
     press(app, "nAnn Lee", "> Ann Lee")
-    press(app, "\x1bbMay \r", "How old are you, Ann May Lee?")
+    press(app, "{alt}bMay {enter}", "How old are you, Ann May Lee?")
   })
 }
 
@@ -78,11 +82,11 @@ test "no key that's pressed with Alt drops what's typed, or leaves the question"
   with_machine(() => {
     app = start()
     press(app, "nAnn ", "> Ann")
-    for key in List.filled_by(96, at => "{Char(u8(32 + at))}") + ["\r", "\x1b[D"] {
+    for key in List.filled_by(96, at => "{Char(u8(32 + at))}") + [enter, left_arrow] {
       // The last word is there for Alt-Backspace, and Ctrl-E goes back to the end.
-      app.type_text("\x05 Lee\x1b{key}")
+      app.type_text("{line_end} Lee{alt}{key}")
       _ = tasks.sleep(1s)
-      press(app, "\x01", "> Ann ")
+      press(app, line_start, "> Ann ")
     }
   })
 }
@@ -93,7 +97,7 @@ test "a second run on the same folder is refused, and Ctrl-C ends the first" wit
     press(first, "n", "first name")
     expect run_command("run travel data")
       == CommandResult { exit_code: 1, stderr: "interviewer: \"data\" is in use by another run\n" }
-    first.type_text("\x03")
+    first.type_text(interrupt)
     expect first.wait_for_exit(5s) == 130
   })
 }
@@ -114,7 +118,7 @@ test "it says why it can't start" with scenarios {
 test "export prints the finished interviews, even while another is under way" with scenarios {
   with_machine(() => {
     app = start()
-    press(app, "nAnn\r\x06\rynBo\r", "How old are you, Bo?")
+    press(app, "nAnn{enter}{finish_anyway}nBo{enter}", "How old are you, Bo?")
     exported = run_command("export data")
     expect exported.exit_code == 0 and exported.stdout.lines().size == 1
     expect exported.stdout.contains(`"value":"Ann"`)
@@ -130,12 +134,12 @@ test "exports beside a run have each interview once, and never one that's half c
     with scenarios {
   with_machine(() => {
     app = start()
-    press(app, "nAnn\r\x06\rynBo\r\x06\ry", "Interview 2 is finished.")
+    press(app, "nAnn{enter}{finish_anyway}nBo{enter}{finish_anyway}", "Interview 2 is finished.")
     finished = run_command("export data").stdout.lines().map(line => copy line)
     simulate(only: [], () => {
       // The second interview is reopened as Cy's, and finished as Di's. No export is waited for.
       var exporters = List<HostProcess>()
-      for keys in ["\r\x1b[5~Cy\r", "\x1b[5~Di\r", "\x06\ry"] {
+      for keys in ["{enter}{page_up}Cy{enter}", "{page_up}Di{enter}", finish_anyway] {
         app.type_text(keys)
         exporters.push(start_command("export data"))
         _ = tasks.sleep(100ms)
@@ -165,7 +169,7 @@ test "exports beside a run have each interview once, and never one that's half c
 // Runs the program for one whole interview, which has to get this number.
 fn interview_as(number: Int, name: Str) {
   app = start("cars")
-  press(app, "n{name}\r\x12n\r", "Interview {number} is finished.")
+  press(app, "n{name}{enter}{refuse}n{enter}", "Interview {number} is finished.")
   app.type_text("q")
   expect app.wait_for_exit(5s) == 0
 }
@@ -215,8 +219,8 @@ test "a folder that has only interviews goes by them, and then remembers, even a
       == "\{\"interview\":1,{record}\n\{\"interview\":2,{record}\n"
 
     app = start("cars")
-    press(app, "\r", "interview 1, finished")
-    press(app, "\x1b", "Interview 1 is finished.")
+    press(app, enter, "interview 1, finished")
+    press(app, escape, "Interview 1 is finished.")
     press(app, "n", "interview 3")
     app.signal(:kill)
     _ = app.wait_for_exit(5s)
@@ -233,7 +237,7 @@ test "the folder, and every file in it, is private to the user" with scenarios {
   with_machine(() => {
     expect mode_of("answers") is none
     app = start_command("run cars answers", has_terminal: true)
-    press(app, "nAnn\r\x12n\re", "Exported 1 record")
+    press(app, "nAnn{enter}{refuse}n{enter}e", "Exported 1 record")
     expect mode_of("answers") == 0o700
 
     names = main_host().run_function(() => io.list_names("answers"))
@@ -270,23 +274,23 @@ test "a run whose folder is renamed goes on in it, and leaves the new one alone"
   has_quit = each(false, true)
   with_machine(() => {
     first = start_cities()
-    press(first, "nAnn\r", "│ City?")
+    press(first, "nAnn{enter}", "│ City?")
     rename("data", "monday")
 
     second = start_cities()
-    press(second, "nBo\rOslo\r\r", "Interview 1 is finished.")
+    press(second, "nBo{enter}Oslo{enter}{enter}", "Interview 1 is finished.")
     if has_quit {
       second.type_text("q")
       expect second.wait_for_exit(5s) == 0
     }
 
     left = files_in("data")
-    press(first, "Rome\r\r", "Interview 1 is finished.")
+    press(first, "Rome{enter}{enter}", "Interview 1 is finished.")
     expect exported_cities("data") == ["Bo Oslo"] and exported_cities("monday") == ["Ann Rome"]
 
-    press(first, "\r", "interview 1, finished")
+    press(first, enter, "interview 1, finished")
     expect screen(first).contains("Rome") and not screen(first).contains("Oslo")
-    press(first, "\re", "Exported 1 record to records.jsonl in the folder that was data")
+    press(first, "{enter}e", "Exported 1 record to records.jsonl in the folder that was data")
     press(first, "n", "interview 2")
     expect files_in("data") == left
     expect files_in("monday").map(file => file.0)
@@ -298,10 +302,10 @@ test "a run whose folder is renamed goes on in it, and leaves the new one alone"
 test "a run goes on in a folder that was renamed and has its name back" with scenarios {
   with_machine(() => {
     app = start_cities()
-    press(app, "nAnn\r", "│ City?")
+    press(app, "nAnn{enter}", "│ City?")
     rename("data", "monday")
     rename("monday", "data")
-    press(app, "Rome\r\re", "Exported 1 record to data/records.jsonl")
+    press(app, "Rome{enter}{enter}e", "Exported 1 record to data/records.jsonl")
     expect exported_cities("data") == ["Ann Rome"]
   })
 }
@@ -309,9 +313,9 @@ test "a run goes on in a folder that was renamed and has its name back" with sce
 // Finishes and exports Ann's interview, copies its file under this name, and finishes Bo's.
 fn run_with_copy(name: Str) -> HostProcess {
   app = start_cities()
-  press(app, "nAnn\rRome\r\re", "Exported 1 record")
+  press(app, "nAnn{enter}Rome{enter}{enter}e", "Exported 1 record")
   write_file("data/{name}", read_file("data/interview-1.json") else panic("it was saved"))
-  press(app, "nBo\rOslo\r\r", "is finished.")
+  press(app, "nBo{enter}Oslo{enter}{enter}", "is finished.")
   app
 }
 
@@ -333,7 +337,7 @@ test "a misnamed interview stops the export, and nothing else" with scenarios {
     again = start_cities()
     press(again, "", "Bo")
     expect screen(again).count("Finished") == 2 and not screen(again).contains("Unreadable")
-    press(again, "\r", "interview 1, finished")
+    press(again, enter, "interview 1, finished")
     expect files_in("data") == before
   })
 }
@@ -365,7 +369,7 @@ test "a CR alone is reported with its line and column" with scenarios {
     }
 
     write_file("new", source.replace("\r", "\n").replace("\n", "\r\n"))
-    press(start("new"), "nx\r", "│ B ")
+    press(start("new"), "nx{enter}", "│ B ")
   })
 }
 
@@ -381,7 +385,7 @@ test "an interview that was saved with a CR alone keeps the questions that it be
     )
     only_a = `"answers":[{"question":"a","about":[],"status":"answered","value":`
     expect run_command("export data").stdout.ends_with("{only_a}\"x\"}]}\n")
-    press(start(), "\r\x1b[Ay\r\r", "Interview 1 is finished.")
+    press(start(), "{enter}{up}y{enter}{enter}", "Interview 1 is finished.")
     expect run_command("export data").stdout.ends_with("{only_a}\"y\"}]}\n")
   })
 }

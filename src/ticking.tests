@@ -3,8 +3,10 @@ import io
 import system { FakeDisk }
 import extra/term_ui as ui
 import ./archive { Archive }
-import ./desk {
-  Desk, back_tab, clear, down, escape, exported, refuse, resume, start, to_finish, up,
+import ./desk { Desk, exported, resume, start }
+import ./keys {
+  back_tab, clear, delete_first_item, down, enter, escape, page_down, page_up, refuse, tab,
+  to_finish, to_first_gap, up,
 }
 import ./parser
 
@@ -23,26 +25,27 @@ const modes = `
 
 test "ticks are recorded, read out and exported in the questionnaire's order" {
   var desk = start(modes)
-  screen = desk.press(each("31", "\t\t\t {back_tab}{back_tab} ", "3\t \t"))
+  screen = desk.press(each("31", "{tab}{tab}{tab} {back_tab}{back_tab} ", "3{tab} {tab}"))
   expect ticks_on(screen) == "Car, Bicycle" and screen.contains("2 [ ] Bus")
   expect screen.contains("2 ticked, at most 2. Press a choice's key, or Tab and Space.")
   expect screen.contains("Why not?") and resume().state("modes") == "unanswered"
 
-  expect desk.press("\r").contains("Why Car and Bicycle?")
-  desk.press("No bus\r\r")
+  expect desk.press(enter).contains("Why Car and Bicycle?")
+  desk.press("No bus{enter}{enter}")
   expect exported().contains(`"value":["car","bike"]`) and exported().contains(`"value":"No bus"`)
 }
 
 test "a choice that's only picked isn't recorded, and Space needs one that's picked" {
   var desk = start(modes)
   expect desk.press(" ").contains("Press Tab to pick")
-  expect desk.press("\t\r").contains("Tick at least one") and desk.state("modes") == "unanswered"
+  expect desk.press("{tab}{enter}").contains("Tick at least one")
+    and desk.state("modes") == "unanswered"
 }
 
 test "changed ticks hold the form until Esc brings back the recorded ones" {
   var desk = start(modes)
-  desk.press("2\r{up}{each("1", "2", "4")}")
-  screen = desk.press(each(up, down, "\x1b[5~", "\x1b[6~", "\x07", to_finish))
+  desk.press("2{enter}{up}{each("1", "2", "4")}")
+  screen = desk.press(each(up, down, page_up, page_down, to_first_gap, to_finish))
   expect screen.contains("Press Enter to record the ticks") and desk.place() == "modes"
   expect ticks_on(desk.press(escape)) == "Bus" and not desk.form.is_closed
   desk.press("11{down}")
@@ -51,38 +54,38 @@ test "changed ticks hold the form until Esc brings back the recorded ones" {
 
 test "Enter on the recorded ticks goes to the next question, and on others to the first gap" {
   var desk = start(modes)
-  desk.press("2\rCheap\r")
-  desk.press_at("modes", each("\r", "\t\r", "42\r"))
+  desk.press("2{enter}Cheap{enter}")
+  desk.press_at("modes", each(enter, "{tab}{enter}", "42{enter}"))
   expect desk.place() == "why"
-  expect desk.press_at("modes", "4\r").contains("Why None?") and desk.place() == "end"
+  expect desk.press_at("modes", "4{enter}").contains("Why None?") and desk.place() == "end"
 }
 
 test "refusing or clearing erases the ticks, entered or not" {
   var desk = start(modes)
   (key, state) = each((refuse, "refused"), (clear, "unanswered"))
-  desk.press("2\r{up}1{key}")
+  desk.press("2{enter}{up}1{key}")
   expect ticks_on(desk.press_at("modes", "")) == "" and resume().state("modes") == state
 }
 
 test "Enter keeps a refusal unless something is ticked, and the hint says which" {
   var desk = start(modes)
-  expect desk.press(refuse + up + each("", "\t", "11")).contains("refusal.")
-  desk.press("\r")
+  expect desk.press(refuse + up + each("", tab, "11")).contains("refusal.")
+  desk.press(enter)
   expect desk.state("modes") == "refused" and desk.place() == "why"
   expect not desk.press_at("modes", "1").contains("refusal.")
-  desk.press("\r")
+  desk.press(enter)
   expect desk.state("modes") == "car"
 }
 
 test "ticks that can't be saved stay on the screen, and can be entered again" {
   var desk = start(modes)
   Fs.free_bytes = 0
-  screen = desk.press("12\r")
+  screen = desk.press("12{enter}")
   expect screen.contains("Not recorded") and ticks_on(screen) == "Car, Bus"
   expect desk.state("modes") == "unanswered"
 
   Fs.free_bytes = 1 << 20
-  desk.press("\r")
+  desk.press(enter)
   expect resume().state("modes") == "car bus"
 }
 
@@ -93,13 +96,13 @@ fn forty_choices() -> Desk {
 
 test "a choice that has no key is ticked with Shift-Tab and Space" {
   var desk = forty_choices()
-  desk.press("{back_tab} \r")
+  desk.press("{back_tab} {enter}")
   expect resume().state("pick") == "c40"
 }
 
 test "ticks that are scrolled out of view are named below the choices" {
   var desk = forty_choices()
-  expect desk.press("Z1\r{up}").contains("Ticked: Choice 1. and Choice 35.")
+  expect desk.press("Z1{enter}{up}").contains("Ticked: Choice 1. and Choice 35.")
 }
 
 test "on a small screen, the latest tick or pick is in view, with the limit and how to answer" {
@@ -131,20 +134,20 @@ const people = `
 // Ann and Bo each take the bus to work.
 fn commuters() -> Desk {
   var desk = start(people)
-  expect desk.press("Ann\rBo\r\r2\r").contains("Bus: where to?")
-  desk.press("Work\r\r3\r2\rWork\r\r8\r")
+  expect desk.press("Ann{enter}Bo{enter}{enter}2{enter}").contains("Bus: where to?")
+  desk.press("Work{enter}{enter}3{enter}2{enter}Work{enter}{enter}8{enter}")
   desk
 }
 
 test "a choice's nested list comes back with it, after another person is deleted" {
   var desk = commuters()
-  expect desk.press_at("uses/Bo", "12\r").contains("2 answers shelved.")
-  desk.press_at("people", "\t\x04y")
+  expect desk.press_at("uses/Bo", "12{enter}").contains("2 answers shelved.")
+  desk.press_at("people", delete_first_item)
   if each(false, true) { desk = resume() }
-  desk.press_at("uses/Bo", "12\r")
+  desk.press_at("uses/Bo", "12{enter}")
   expect desk.place() == "end" and desk.shelved() == 0
 
-  desk.press("\r")
+  desk.press(enter)
   expect exported().cut_text(`"question":"km",`).1
     == `"about":[{"item":"Bo","number":1},{"item":"bus","number":2},{"item":"Work","number":1}],`
       + `"status":"answered","value":8}`
@@ -152,9 +155,9 @@ test "a choice's nested list comes back with it, after another person is deleted
 
 test "deleting a person erases what's shelved about their choices too" {
   var desk = commuters()
-  desk.press_at("uses/Ann", each("12\r", refuse, clear))
+  desk.press_at("uses/Ann", each("12{enter}", refuse, clear))
   expect desk.shelved() == 2 and desk.form.confirming is none
-  desk.press_at("people", "\t\x04y")
+  desk.press_at("people", delete_first_item)
   expect desk.shelved() == 0 and desk.state("km/Bo/Bus/Work") == "answered"
 }
 
@@ -205,9 +208,9 @@ const car_and_bus_answers = [
 // Finishes an interview, and opens it again.
 fn car_and_bus() -> Desk {
   var desk = start(trips)
-  expect desk.press("y21\r").contains("│ Car: on how many days?")
-  expect desk.press("5\r2\ryn").contains("│ Of Car and Bus, which is best?")
-  desk.press("Bus\r\r")
+  expect desk.press("y21{enter}").contains("│ Car: on how many days?")
+  expect desk.press("5{enter}2{enter}yn").contains("│ Of Car and Bus, which is best?")
+  desk.press("Bus{enter}{enter}")
   resume()
 }
 
@@ -218,9 +221,9 @@ test "each ticked choice is asked about, and exported with its code and its plac
 
 test "an unticked choice's answers go to no other, and return with it" {
   var desk = car_and_bus()
-  expect desk.press_at("modes", "13\r").contains("2 answers shelved. Reopened")
+  expect desk.press_at("modes", "13{enter}").contains("2 answers shelved. Reopened")
   expect desk.place() == "days/Bicycle"
-  desk.press("4\ry\r")
+  desk.press("4{enter}y{enter}")
   answers = exported()
   expect answers.contains(`"value":["bus","bike"]`) and not answers.contains("car")
   expect answers.contains(`[{"item":"bus","number":2}],"status":"answered","value":2}`)
@@ -228,19 +231,19 @@ test "an unticked choice's answers go to no other, and return with it" {
   expect answers.contains(`"parking","about":[],"status":"skipped"`)
 
   desk = resume()
-  desk.press_at("modes", "13\r")
+  desk.press_at("modes", "13{enter}")
   expect desk.place() == "end" and desk.shelved() == 2
-  desk.press("\r")
+  desk.press(enter)
   expect exported() == car_and_bus_answers
 }
 
 test "an exclusive choice opens no section, and what it shelves is there after resuming" {
   var desk = car_and_bus()
-  expect not desk.press_at("modes", "5\r").contains("days")
+  expect not desk.press_at("modes", "5{enter}").contains("days")
   expect desk.state("modes") == "none" and desk.shelved() == 5 and desk.place() == "drives"
 
   desk = resume()
-  desk.press_at("modes", "2\r")
+  desk.press_at("modes", "2{enter}")
   expect desk.state("modes") == "bus" and desk.shelved() == 3 and desk.place() == "drives"
   steps = desk.form.interview.route.steps
   expect steps[2].status == :answered(:number(2)) and steps[3].status == :answered(:choice("yes"))
@@ -248,7 +251,8 @@ test "an exclusive choice opens no section, and what it shelves is there after r
 
 test "an answer needs a tick and keeps to the limit, and ticks affect nothing until Enter" {
   var desk = start(trips)
-  expect desk.press("y\r").contains("Tick at least one") and desk.state("modes") == "unanswered"
+  expect desk.press("y{enter}").contains("Tick at least one")
+    and desk.state("modes") == "unanswered"
   screen = desk.press("1234")
   expect ticks_on(screen) == "Car, Bus, Bicycle" and screen.contains("At most 3 can be ticked.")
   expect desk.state("parking") == "waiting" and desk.state("drives") == "waiting"
@@ -259,31 +263,31 @@ test "an answer needs a tick and keeps to the limit, and ticks affect nothing un
 
 test "the same ticks, or none, change nothing, and ticks after a refusal bring all back" {
   var desk = car_and_bus()
-  desk.press_at("modes", "11\r")
+  desk.press_at("modes", "11{enter}")
   expect desk.place() == "days/Car" and desk.form.interview.finished_at is not none
-  expect desk.press_at("modes", "12\r").contains("Tick at least one")
+  expect desk.press_at("modes", "12{enter}").contains("Tick at least one")
   expect exported() == car_and_bus_answers
 
   desk.press(escape + refuse)
   expect desk.shelved() == 5 and desk.place() == "drives"
   expect ticks_on(desk.press_at("modes", "")) == ""
-  desk.press("\r")
+  desk.press(enter)
   expect desk.state("modes") == "refused" and desk.place() == "drives"
-  expect desk.press_at("modes", "12\r").contains("5 answers brought back.")
+  expect desk.press_at("modes", "12{enter}").contains("5 answers brought back.")
   expect desk.place() == "end"
 }
 
 test "a multi that's skipped shelves its ticks and its sections" {
   var desk = car_and_bus()
   expect desk.press_at("went", "n").contains("6 answers shelved.")
-  desk.press("y\r")
+  desk.press("y{enter}")
   for name in ["modes", "parking", "best"] {
     expect exported().contains("\"{name}\",\"about\":[],\"status\":\"skipped\"")
   }
 
   expect not exported().contains("days") and not exported().contains("pass")
   desk = resume()
-  desk.press_at("went", "y\r")
+  desk.press_at("went", "y{enter}")
   expect exported() == car_and_bus_answers
 }
 
@@ -338,9 +342,9 @@ fn Boxes.press(edit self, key: Press) {
 fn typed_as(key: Press) -> Text {
   match key {
     :choice(at) => "{at + 1}"
-    :tab => "\t"
+    :tab => tab
     :space => " "
-    :enter => "\r"
+    :enter => enter
     :drop => escape
     :refusal => refuse
     :clearing => clear

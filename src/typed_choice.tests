@@ -1,7 +1,8 @@
 // Types at choices that are too long for keys, or whose labels could be mistaken for keys.
 import system { FakeDisk }
-import ./desk { Desk, down, escape, refuse, resume, start, up }
+import ./desk { Desk, resume, start }
 import ./helpers { find, options_on }
+import ./keys { down, enter, escape, refuse, tab, up }
 
 with Fs, Disk, FileInfo, FileControl = FakeDisk.new()
 
@@ -40,9 +41,9 @@ test "a number on a scale is recorded as itself, and keys that match their label
   var desk = start(scales)
   desk.press("7")
   expect desk.place() == "score" and code(resume(), "score") == "unanswered"
-  desk.press("\r")
+  desk.press(enter)
   expect desk.place() == "kids" and code(resume(), "score") == "7"
-  desk.press("2\r2")
+  desk.press("2{enter}2")
   expect desk.place() == "end" and code(desk, "kids") == "two" and code(desk, "stars") == "b"
 }
 
@@ -60,7 +61,7 @@ test "Enter records the label that's typed, or the only one that begins with tho
   var desk = start(source)
   desk.press_at(step, typed)
   expect desk.place() == step and resume().form.interview.sheet.entries.is_empty()
-  desk.press("\r")
+  desk.press(enter)
   expect code(resume(), step) == expected and desk.form.interview.sheet.entries.size == 1
   expect desk.form.at == find(desk.form.interview, step) + 1
 }
@@ -76,7 +77,7 @@ test "text that names no label, or several, stays in the line with a message" {
     (countries, "country", "4", no_match),
   )
   var desk = start(source)
-  screen = desk.press_at(step, "{typed}\r")
+  screen = desk.press_at(step, "{typed}{enter}")
   expect screen.contains(message) and screen.contains("> {typed} ")
   expect desk.place() == step and resume().form.interview.sheet.entries.is_empty()
 }
@@ -94,14 +95,14 @@ test "ten labels are shown without keys, and nine with them" {
 
 test "typed text holds the form and outranks a pick, and Enter alone keeps the reply" {
   var desk = start(countries)
-  expect desk.press("Ital{each(down, "\t")}").contains("or Esc to drop it")
+  expect desk.press("Ital{each(down, tab)}").contains("or Esc to drop it")
   expect desk.place() == "country"
   desk.press(escape)
-  desk.press("{refuse}{up}\r")
+  desk.press("{refuse}{up}{enter}")
   expect code(desk, "country") == "refused" and desk.place() == "born"
-  desk.press("{up}\t\r")
+  desk.press("{up}{tab}{enter}")
   expect code(desk, "country") == "at"
-  desk.press("{up}\tItaly\r{up}\r")
+  desk.press("{up}{tab}Italy{enter}{up}{enter}")
   expect code(desk, "country") == "it" and desk.place() == "born"
 }
 
@@ -111,9 +112,9 @@ test "a choice from a multi is typed or not by what it offers at that moment" {
       .replace("choice country", "multi country")
       .replace("yesno born", `choice most "Which most?" from country yesno born`)
   )
-  desk.press("123456789a\rNorway\r")
+  desk.press("123456789a{enter}Norway{enter}")
   expect code(desk, "most") == "nw" and desk.place() == "born"
-  desk.press_at("country", "1\r")
+  desk.press_at("country", "1{enter}")
   expect options_on(desk.press_at("most", "")).ends_with("8 Nigeria, 9 Norway ✓")
   desk.press("1")
   expect code(desk, "most") == "au"

@@ -3,11 +3,10 @@ import io
 import system { FakeDisk }
 import ./archive { Archive }
 import ./helpers { sample, two_cars }
+import ./keys { down, enter, escape, finish_anyway, page_up, refuse, up }
 import ./parser
 
 with Fs, Disk, FileInfo, FileControl = FakeDisk.new()
-
-const escape = "\x1b"
 
 // Starts the app on the folder, and returns the screen after these keys, with single spaces.
 fn screen_after(keys: Str, source: Str = sample) -> ignorable Text {
@@ -22,16 +21,16 @@ fn screen_after(keys: Str, source: Str = sample) -> ignorable Text {
 }
 
 test "interviews are listed as suspended or finished" {
-  expect screen_after("\r").contains("There are none yet")
-  screen = screen_after("nAnn\r{escape}nBo\r\x06\ry")
+  expect screen_after(enter).contains("There are none yet")
+  screen = screen_after("nAnn{enter}{escape}nBo{enter}{finish_anyway}")
   expect screen.contains("1 Suspended 3 Ann") and screen.contains("2 Finished 3 Bo")
   expect screen.contains("Interview 2 is finished.")
 }
 
 test "a resumed interview opens at its first gap, with the questionnaire that it began with" {
-  screen_after("nAnn\r40\ryFiat\r")
+  screen_after("nAnn{enter}40{enter}yFiat{enter}")
   edited = `survey "Other" text pet "Any pets?"`
-  expect screen_after("\r", edited).contains("Which cars does it have? │ │ 1. Fiat")
+  expect screen_after(enter, edited).contains("Which cars does it have? │ │ 1. Fiat")
   expect screen_after("n", edited).contains("Any pets?")
 }
 
@@ -39,7 +38,7 @@ test "a damaged interview is left alone, and doesn't hold up the others" {
   io.make_folders("data")
   Archive.new("data").save(1, two_cars())
   io.save("data/interview-2.json", "oops")
-  screen = screen_after("\x1b[B\r")
+  screen = screen_after("{down}{enter}")
   expect screen.contains("2 Unreadable") and screen.contains("interview-2.json is damaged")
   expect screen_after("e").contains("Nothing was exported: interview-2.json is damaged")
   expect screen_after("n").contains("interview 3")
@@ -47,9 +46,9 @@ test "a damaged interview is left alone, and doesn't hold up the others" {
 }
 
 test "e exports the finished interviews, and leaves out one that has been reopened" {
-  expect screen_after("nAnn\r\x06\rynBo\r\x06\rye")
+  expect screen_after("nAnn{enter}{finish_anyway}nBo{enter}{finish_anyway}e")
     .contains("Exported 2 records to data/records.jsonl")
-  expect screen_after("\r\x1b[AAnna\r").contains("Reopened")
+  expect screen_after("{enter}{up}Anna{enter}").contains("Reopened")
   expect screen_after("e").contains("Exported 1 record ")
   records = io.read_text("data/records.jsonl")
   expect records.contains("Bo") and not records.contains("Ann")
@@ -68,7 +67,7 @@ test "when the counter has reached the last number, the screen names it" {
 }
 
 test "a damaged counter stops new interviews, and the others can be changed and exported" {
-  screen_after("nAnn\r\x06\ry")
+  screen_after("nAnn{enter}{finish_anyway}")
   damaged = each(
     "",
     "oops",
@@ -83,14 +82,14 @@ test "a damaged counter stops new interviews, and the others can be changed and 
   expect screen_after("n").contains("Can't start an interview: counter.json is damaged")
   expect Archive.new("data").numbers() == [1] and io.read_text("data/counter.json") == damaged
 
-  expect screen_after("\r\x1b[AAnna\r\x06\rye").contains("Exported 1 record ")
+  expect screen_after("{enter}{up}Anna{enter}{finish_anyway}e").contains("Exported 1 record ")
   expect io.read_text("data/records.jsonl").contains("Anna")
 }
 
 type Obstacle = denied | folder | broken_link
 
 test "a counter that can't be opened isn't taken for a missing one" {
-  screen_after("nAnn\r")
+  screen_after("nAnn{enter}")
   obstacle = each(Obstacle.all)
   if obstacle is not :denied { io.remove("data/counter.json") }
   match obstacle {
@@ -104,17 +103,17 @@ test "a counter that can't be opened isn't taken for a missing one" {
 }
 
 test "a file may be a link to another inside the folder, but not to one outside" {
-  screen_after("nAnn\r\x06\rye")
+  screen_after("nAnn{enter}{finish_anyway}e")
   io.make_folders("data/kept")
   for name in ["interview-1.json", "counter.json", "records.jsonl"] {
     io.rename("data/{name}", "data/kept/{name}")
     file_details.make_symlink_below(io.Folder.open_to_edit("data"), name, "kept/{name}")
   }
 
-  expect screen_after("nBo\r\x06\rye").contains("Exported 2 records")
+  expect screen_after("nBo{enter}{finish_anyway}e").contains("Exported 2 records")
   expect io.read_text("data/kept/counter.json") == `{"last_number":2}`
   expect io.read_text("data/kept/records.jsonl").contains("Bo")
-  expect screen_after("\r\x12").contains("Not recorded")
+  expect screen_after("{enter}{refuse}").contains("Not recorded")
 
   io.rename("data/interview-2.json", "outside.json")
   file_details.make_symlink("../outside.json", "data/interview-2.json")
@@ -122,10 +121,10 @@ test "a file may be a link to another inside the folder, but not to one outside"
 }
 
 test "when a file has taken the last id, no item is added, and the screen says so" {
-  screen_after("nAnn\r40\ry")
+  screen_after("nAnn{enter}40{enter}y")
   saved = io.read_text("data/interview-1.json")
   io.save("data/interview-1.json", saved.replace(`"next_id":0`, "\"next_id\":{Size.largest()}"))
-  expect screen_after("\rFiat\r").contains("This interview can't take any more items.")
+  expect screen_after("{enter}Fiat{enter}").contains("This interview can't take any more items.")
 }
 
 // Where each number stands in a saved file, outside its texts, as the offset of its first digit.
@@ -147,6 +146,6 @@ test "whichever number in the folder is set to an extreme, using it doesn't pani
   io.save("data/interview-{max(extreme, 1)}.json", edited)
 
   // If it opens, this goes to the list of cars, adds two and finishes. Then it starts two more.
-  screen_after("\r\x1b[5~\x1b[AMini\rKia\r\r\x06\ry")
+  screen_after("{enter}{page_up}{up}Mini{enter}Kia{enter}{enter}{finish_anyway}")
   screen_after("en{escape}n")
 }
