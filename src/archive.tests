@@ -1,12 +1,7 @@
 import system { FakeDisk }
-import ./helpers { choice, find, give, give_list, two_cars }
+import ./helpers { choice, data_folder, find, give, give_list, two_cars }
 
 with Fs, Disk, FileInfo, FileControl = FakeDisk.new()
-
-fn empty_archive() -> Archive {
-  io.make_folders("data")
-  Archive.new("data")
-}
 
 fn finished() -> Interview {
   var interview = two_cars()
@@ -15,7 +10,7 @@ fn finished() -> Interview {
 }
 
 test "shelved answers are still there after a suspension" {
-  archive = empty_archive()
+  archive = data_folder()
   var interview = two_cars()
   give(edit interview, "has_car", choice("no"))
   archive.save(1, interview)
@@ -27,7 +22,7 @@ test "shelved answers are still there after a suspension" {
 }
 
 test "a deleted item's id isn't used again after a suspension" {
-  archive = empty_archive()
+  archive = data_folder()
   var interview = two_cars()
   interview.change_list(find(interview, "drivers/Fiat"), :delete(2))
   archive.save(1, interview)
@@ -38,7 +33,7 @@ test "a deleted item's id isn't used again after a suspension" {
 }
 
 test "finished interviews are exported once each, in order, and others aren't" {
-  archive = empty_archive()
+  archive = data_folder()
   archive.save(10, finished())
   archive.save(3, two_cars())
   archive.save(2, finished())
@@ -50,7 +45,7 @@ test "a file that's named like an interview is exported, or else stops the expor
   start = each("interview-", "Interview-", "INTERVIEW-")
   middle = each("2", "02", "0", "-2", "+2", "", "2 (1)", "two", "2.json", "٢", "9".repeat(20))
   name = start + middle + each(".json", ".Json", ".JSON")
-  archive = empty_archive()
+  archive = data_folder()
   archive.save(1, finished())
   io.copy_file("data/interview-1.json", "data/{name}")
   outcome = ("{archive.export()} records") catch _ { "stopped" }
@@ -59,13 +54,13 @@ test "a file that's named like an interview is exported, or else stops the expor
 }
 
 test "the records can be read from a folder that can't be written" {
-  empty_archive().save(1, finished())
+  data_folder().save(1, finished())
   file_details.chmod("data", 0o500)
   expect Archive.new("data").records().size == 1
 }
 
 test "a file that's damaged or doesn't fit its questionnaire stops the export" {
-  archive = empty_archive()
+  archive = data_folder()
   archive.save(1, finished())
   (was, now) = each(
     (`"next_id":3`, `"next_id":2`),
@@ -81,7 +76,7 @@ test "a file that's damaged or doesn't fit its questionnaire stops the export" {
 }
 
 test "a file in which two items have the same id is damaged, since they'd share their answers" {
-  archive = empty_archive()
+  archive = data_folder()
   archive.save(1, finished())
 
   // This gives the Fiat's id to the other car, or to its driver.
@@ -91,7 +86,7 @@ test "a file in which two items have the same id is damaged, since they'd share 
 }
 
 test "an interview that began with a stray backslash or brace keeps its route" {
-  archive = empty_archive()
+  archive = data_folder()
   source = `survey "Old" text unit "Unit?" if unit = "H\R" { text why "Why {unit|{it}}?" }`
   io.save(
     "data/interview-1.json",

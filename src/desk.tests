@@ -1,51 +1,74 @@
-// A form on a fake terminal, for tests that type at it. The test provides the disk.
-import io
+// The program's screens on a fake terminal, for tests that type at them. The test provides the
+// disk.
 import extra/term_ui as ui
+import extra/tui { Frame }
+import ./app { App }
 import ./archive { Archive }
 import ./form { Form }
-import ./form_view
-import ./helpers { find, label }
+import ./helpers { data_folder, find, place_of, sample, status_of }
 import ./interview { Interview }
 import ./keys { to_finish, up }
 import ./parser
+import ./route { Status }
+import ./view
 
-pub data Desk { form: Form, session: ui.Session }
+pub data Desk { app: App, session: ui.Session, now: Moment }
 
-fn desk_for(interview: Interview) -> Desk {
-  Desk { form: Form.new(1, interview), session: ui.Session.new((80, 24)) }
+// Runs the program on data/, as far as the list of interviews.
+pub fn launch(source: Str = sample) -> Desk {
+  Desk {
+    app: App.new(parser.parse(source), data_folder()),
+    session: ui.Session.new((80, 24)),
+    now: Moment.epoch(),
+  }
 }
 
-pub fn start(source: Str) -> Desk {
-  io.make_folders("data")
-  Archive.new("data").save(1, Interview.new(parser.parse(source)))
+// Runs the program again, and opens the first interview from its file.
+pub fn resume() -> Desk {
+  var desk = launch()
+  desk.app.open_selected()
+  desk
+}
+
+// Saves this as the first interview, and opens it.
+pub fn open(interview: Interview) -> Desk {
+  data_folder().save(1, interview)
   resume()
 }
 
-pub fn resume() -> Desk { desk_for(Archive.new("data").load(1)) }
+pub fn start(source: Str) -> Desk { open(Interview.new(parser.parse(source))) }
+
+pub fn Desk.resize(edit self, size: (Size, Size)) { @session = ui.Session.new(size) }
+
+pub fn Desk.frame(edit self) -> Frame {
+  @session.render((edit provider) => with ui.View = edit provider { view.show(edit @app, @now) })
+}
 
 // Returns the screen.
 pub fn Desk.press(edit self, keys: Str) -> ignorable Text {
   @session.send_keys(keys, uses_alt: false)
-  frame = @session.render((edit provider) => with ui.View = edit provider {
-    form_view.show(edit @form, Archive.new("data"), Moment.epoch())
-  })
-
-  frame.text()
+  @frame().text()
 }
 
 // Goes to this step first.
 pub fn Desk.press_at(edit self, step: Str, keys: Str) -> ignorable Text {
-  later = @form.interview.route.steps[find(@form.interview, step)..]
+  later = @form().interview.route.steps[find(@form().interview, step)..]
   @press(to_finish + up.repeat(later.count(other => other.status.applies())))
   expect @place() == step
   @press(keys)
 }
 
-pub fn Desk.place(self) -> Text { label(@form.interview, @form.at) }
+pub fn Desk.has_form(self) -> Bool { @app.form is not none }
+
+pub fn Desk.form(self) -> read Form { @app.form else panic("no interview is open") }
+
+pub fn Desk.place(self) -> Text { place_of(@form()) }
+
+pub fn Desk.status(self, step: Str) -> Status { status_of(@form(), step) }
 
 // A multi's recorded codes, or else the name of the step's status.
 pub fn Desk.state(self, step: Str) -> Text {
-  match @form.interview.route.steps[find(@form.interview, step)].status {
+  match @status(step) {
     :answered(:ticked(codes)) => codes.join(" ")
     :answered(_) => "answered"
     :refused => "refused"
@@ -55,7 +78,7 @@ pub fn Desk.state(self, step: Str) -> Text {
   }
 }
 
-pub fn Desk.shelved(self) -> Size { @form.interview.shelved().size }
+pub fn Desk.shelved(self) -> Size { @form().interview.shelved().size }
 
 // The answers in the only record.
 pub fn exported() -> Text {

@@ -4,14 +4,11 @@ import io
 import json
 import random { Rng }
 import system { FakeDisk }
-import extra/term_ui as ui
-import ./app { App }
 import ./archive { Archive }
+import ./desk { Desk, launch }
 import ./keys {
   backspace, clear, delete_first_item, down, enter, escape, page_up, refuse, tab, to_finish,
 }
-import ./parser
-import ./view
 
 with Fs, Disk, FileInfo, FileControl = FakeDisk.new()
 
@@ -98,27 +95,19 @@ fn expected_export(respondents: [Respondent]) -> Text {
   lines
 }
 
-type Desk { app: App, session: ui.Session }
-
-fn Desk.new() -> Desk {
-  io.make_folders("data")
-  Desk {
-    app: App.new(parser.parse(source), Archive.new("data")),
-    session: ui.Session.new((40, 14)),
-  }
-}
-
-fn Desk.press(edit self, keys: Str, now: Moment) {
-  @session.send_keys(keys, uses_alt: false)
-  _ = @session.render((edit provider) => with ui.View = edit provider { view.show(edit @app, now) })
+fn small_desk() -> Desk {
+  var desk = launch(source)
+  desk.resize((40, 14))
+  desk
 }
 
 fn Desk.visit(edit self, edit respondents: List<Respondent>, visit: Visit, now: Moment) {
+  @now = now
   if visit.earlier is some(which) and not respondents.is_empty() {
     @app.selected = which % respondents.size
-    @press(enter, now)
+    @press(enter)
   } else {
-    @press("n", now)
+    @press("n")
     respondents.push(Respondent {})
   }
 
@@ -128,37 +117,36 @@ fn Desk.visit(edit self, edit respondents: List<Respondent>, visit: Visit, now: 
   edit respondent = respondents[(@app.form?.number else panic("an interview is open")) - 1]
   for change in visit.changes {
     var answers = respondent.answers
-    @press(answers.change(change), now)
+    @press(answers.change(change))
     if can_save and answers != respondent.answers { respondent = Respondent { answers } }
-    if @app.form?.typed != "" { @press(escape, now) }
+    if @app.form?.typed != "" { @press(escape) }
     expect Archive.new("data").load(@app.form?.number else 0).finished_at == respondent.finished
   }
 
   is_asked = respondent.answers.has_gaps() and respondent.finished is none
   match visit.ending {
     :finish => {
-      @press(to_finish + if is_asked { "{enter}y" } else { enter }, now)
+      @press(to_finish + if is_asked { "{enter}y" } else { enter })
       if can_save { respondent.finished = respondent.finished else now }
     }
-    :think_better => @press(to_finish + if is_asked { "{enter}n" } else { "" }, now)
+    :think_better => @press(to_finish + if is_asked { "{enter}n" } else { "" })
     :suspend => {}
-    :kill => self = Desk.new()
+    :kill => self = small_desk()
     :power_cut(seed) => {
       Disk.restart(seed)
-      self = Desk.new()
+      self = small_desk()
     }
   }
 
-  if @app.form is not none { @press(escape, now) }
+  if @app.form is not none { @press(escape) }
   Fs.free_bytes = room
 }
 
 fn check_visits(visits: [Visit]) {
-  var desk = Desk.new(), respondents = List<Respondent>()
+  var desk = small_desk(), respondents = List<Respondent>()
   for day, visit in visits {
-    now = Moment.epoch() + 24h * day
-    desk.visit(edit respondents, visit, now)
-    desk.press("e", now)
+    desk.visit(edit respondents, visit, Moment.epoch() + 24h * day)
+    desk.press("e")
     expect io.read_text("data/records.jsonl") == expected_export(respondents)
     expect desk.app.summaries.map(summary => summary.progress is :finished)
       == respondents.map(respondent => respondent.finished is not none)

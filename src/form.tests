@@ -1,17 +1,13 @@
-import io
 import sim
 import system { FakeDisk }
-import ./helpers { blank_interview, find, label, two_cars }
+import ./helpers { blank_interview, data_folder, find, label, place_of, status_of, two_cars }
 import ./route { Status }
 
 with Fs, Disk, FileInfo, FileControl = FakeDisk.new()
 
 const now = Moment.epoch()
 
-fn folder() -> Archive { Archive.new("data") }
-
 fn form_at(interview: Interview, step: Str) -> Form {
-  io.make_folders("data")
   var form = Form.new(1, interview)
   form.go_to(find(interview, step))
   form
@@ -19,26 +15,22 @@ fn form_at(interview: Interview, step: Str) -> Form {
 
 fn Form.type_in(edit self, text: Str) {
   @typed = text
-  @enter(folder(), now)
+  @enter(data_folder(), now)
 }
-
-fn Form.place(self) -> Text { label(@interview, @at) }
-
-fn Form.status(self, step: Str) -> Status { @interview.route.steps[find(@interview, step)].status }
 
 test "a number that's out of range or isn't one is refused, and stays in the input" {
   var form = form_at(blank_interview(), "age")
   typed = each("15", "121", "4O", "40.5", "99999999999999999999")
   form.type_in(typed)
   expect form.notice == "That isn't a whole number from 16 to 120."
-  expect form.typed == typed and form.status("age") == :unanswered
+  expect form.typed == typed and status_of(form, "age") == :unanswered
 }
 
 test "Enter alone never makes up an answer" {
   step = each("name", "age", "has_car")
   var form = form_at(blank_interview(), step)
   form.type_in(" ")
-  expect form.place() == step and form.status(step) == :unanswered
+  expect place_of(form) == step and status_of(form, step) == :unanswered
 }
 
 test "on any refused question, Enter alone changes nothing, and goes to the next that applies" {
@@ -59,32 +51,32 @@ test "on any refused question, Enter alone changes nothing, and goes to the next
 test "moving passes over what doesn't apply, and stops at each end" {
   var form = form_at(two_cars(), "age")
   form.move(1)
-  expect form.place() == "has_car"
+  expect place_of(form) == "has_car"
   form.move(-10)
-  expect form.place() == "name"
+  expect place_of(form) == "name"
   form.move(100)
-  expect form.place() == "end"
+  expect place_of(form) == "end"
   form.move(-1)
-  expect form.place() == "commute"
+  expect place_of(form) == "commute"
 }
 
 test "what's typed isn't dropped by moving, or taken to another question" {
   var form = form_at(blank_interview(), "name")
   form.typed = "Ann"
   form.move(1)
-  expect form.place() == "name" and form.typed == "Ann"
+  expect place_of(form) == "name" and form.typed == "Ann"
   form.cancel()
   form.move(1)
-  expect form.place() == "age" and form.typed == "" and not form.is_closed
+  expect place_of(form) == "age" and form.typed == "" and not form.is_closed
 }
 
 test "a correction says what it shelved and what it brought back" {
   var form = form_at(two_cars(), "has_car")
-  form.choose(folder(), 1)
-  expect form.place() == "wants_car" and form.notice == "10 answers shelved."
+  form.choose(data_folder(), 1)
+  expect place_of(form) == "wants_car" and form.notice == "10 answers shelved."
   form.move(-1)
-  form.choose(folder(), 0)
-  expect form.place() == "end" and form.notice == "10 answers brought back."
+  form.choose(data_folder(), 0)
+  expect place_of(form) == "end" and form.notice == "10 answers brought back."
 }
 
 test "an item is renamed, and deleted only once that's confirmed" {
@@ -95,50 +87,51 @@ test "an item is renamed, and deleted only once that's confirmed" {
   form.pick_next(true)
   form.ask_to_delete()
   expect form.interview.items(form.at).size == 2
-  form.confirm(folder(), now)
+  form.confirm(data_folder(), now)
   expect form.interview.items(form.at) == [Item { id: 1, name: "Volvo" }]
-  expect form.status("year/Volvo") == :answered(:number(2011))
+  expect status_of(form, "year/Volvo") == :answered(:number(2011))
 }
 
 test "finishing with gaps has to be confirmed" {
   var form = form_at(blank_interview(), "name")
   form.go_to_end()
-  form.enter(folder(), now)
+  form.enter(data_folder(), now)
   expect form.confirming == :finish and not form.is_closed
-  form.confirm(folder(), now)
-  expect form.is_closed and folder().load(1).finished_at == now
+  form.confirm(data_folder(), now)
+  expect form.is_closed and data_folder().load(1).finished_at == now
 }
 
 test "an answer that can't be saved isn't shown as recorded, and can be tried again" {
   var form = form_at(blank_interview(), "name")
+  archive = data_folder()
   Fs.free_bytes = 0
   form.type_in("Ann")
-  expect form.notice.starts_with("Not recorded") and form.status("name") == :unanswered
+  expect form.notice.starts_with("Not recorded") and status_of(form, "name") == :unanswered
 
   Fs.free_bytes = 1 << 20
-  form.enter(folder(), now)
-  expect folder().load(1).route.steps[0].status == :answered(:text("Ann"))
+  form.enter(archive, now)
+  expect archive.load(1).route.steps[0].status == :answered(:text("Ann"))
 }
 
 test "on a failing disk, what's shown as recorded survives a power cut" {
   var form = form_at(two_cars(), "name")
-  archive = folder()
+  archive = data_folder()
   archive.save(1, form.interview)
 
   // A save that reports a failure may still have reached the disk.
-  var possible: List<Status> = [form.status("name")]
+  var possible: List<Status> = [status_of(form, "name")]
   simulate(
     () => for name in ["Bo", "Cy", "Di"] {
       form.go_to(0)
       form.typed = name
       form.enter(archive, now)
-      if form.status("name") == :answered(:text(name)) { possible.clear() }
+      if status_of(form, "name") == :answered(:text(name)) { possible.clear() }
       possible.push(:answered(:text(name)))
     }
   )
 
   Disk.restart(Sim.below(9))
-  resumed = folder().load(1)
+  resumed = data_folder().load(1)
   expect possible.has(resumed.route.steps[0].status)
   expect resumed.sheet.entries.size == two_cars().sheet.entries.size
 }

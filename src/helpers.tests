@@ -1,6 +1,10 @@
-// Interviews on the sample questionnaire, for the tests of several modules.
+// Questionnaires and interviews for the tests of several modules, and ways to name their steps.
+import io
+import ./archive { Archive }
+import ./form { Form }
 import ./interview { Interview }
 import ./parser
+import ./route { Status }
 import ./sheet { Reply }
 
 pub const sample: Str = embed "../examples/travel.survey"
@@ -25,6 +29,12 @@ pub const people_survey = `
   }
   `
 
+// Opens data/, which is made if it's missing. The test provides the disk.
+pub fn data_folder() -> Archive {
+  io.make_folders("data")
+  Archive.new("data")
+}
+
 // The rows of the screen that offer a choice, as in "1 Car, 2 Bus ✓".
 pub fn options_on(screen: Str) -> Text {
   rows = screen.lines().filter_map(line => line.strip_prefix("│ ")?.trim_suffix("│").trim())
@@ -48,6 +58,12 @@ pub fn find(interview: Interview, wanted: Str) -> Size {
   }
 
   panic("there's no {wanted} on the route")
+}
+
+pub fn place_of(form: Form) -> Text { label(form.interview, form.at) }
+
+pub fn status_of(form: Form, step: Str) -> Status {
+  form.interview.route.steps[find(form.interview, step)].status
 }
 
 // Returns the label of the step that comes next.

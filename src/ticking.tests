@@ -1,7 +1,6 @@
 // Types at multi questions, and reads the screen, the saved interview and the export.
 import io
 import system { FakeDisk }
-import extra/term_ui as ui
 import ./archive { Archive }
 import ./desk { Desk, exported, resume, start }
 import ./keys {
@@ -47,7 +46,7 @@ test "changed ticks hold the form until Esc brings back the recorded ones" {
   desk.press("2{enter}{up}{each("1", "2", "4")}")
   screen = desk.press(each(up, down, page_up, page_down, to_first_gap, to_finish))
   expect screen.contains("Press Enter to record the ticks") and desk.place() == "modes"
-  expect ticks_on(desk.press(escape)) == "Bus" and not desk.form.is_closed
+  expect ticks_on(desk.press(escape)) == "Bus" and desk.has_form()
   desk.press("11{down}")
   expect desk.place() == "why"
 }
@@ -107,7 +106,7 @@ test "ticks that are scrolled out of view are named below the choices" {
 
 test "on a small screen, the latest tick or pick is in view, with the limit and how to answer" {
   var desk = forty_choices()
-  desk.session = ui.Session.new(each((40, 14), (40, 16), (80, 14), (80, 24)))
+  desk.resize(each((40, 14), (40, 16), (80, 14), (80, 24)))
   expect desk.press(refuse + up + back_tab).contains("refusal.")
   for at, key in "123456789abcdefghijklmnopqrstuvwxyz".char_list() {
     screen = desk.press("{key}")
@@ -156,7 +155,7 @@ test "a choice's nested list comes back with it, after another person is deleted
 test "deleting a person erases what's shelved about their choices too" {
   var desk = commuters()
   desk.press_at("uses/Ann", each("12{enter}", refuse, clear))
-  expect desk.shelved() == 2 and desk.form.confirming is none
+  expect desk.shelved() == 2 and desk.form().confirming is none
   desk.press_at("people", delete_first_item)
   expect desk.shelved() == 0 and desk.state("km/Bo/Bus/Work") == "answered"
 }
@@ -245,7 +244,7 @@ test "an exclusive choice opens no section, and what it shelves is there after r
   desk = resume()
   desk.press_at("modes", "2{enter}")
   expect desk.state("modes") == "bus" and desk.shelved() == 3 and desk.place() == "drives"
-  steps = desk.form.interview.route.steps
+  steps = desk.form().interview.route.steps
   expect steps[2].status == :answered(:number(2)) and steps[3].status == :answered(:choice("yes"))
 }
 
@@ -258,13 +257,13 @@ test "an answer needs a tick and keeps to the limit, and ticks affect nothing un
   expect desk.state("parking") == "waiting" and desk.state("drives") == "waiting"
   expect desk.press(down).contains("Press Enter to record") and desk.place() == "modes"
   expect ticks_on(desk.press("5")) == "None of these"
-  expect ticks_on(desk.press(escape)) == "" and not desk.form.is_closed
+  expect ticks_on(desk.press(escape)) == "" and desk.has_form()
 }
 
 test "the same ticks, or none, change nothing, and ticks after a refusal bring all back" {
   var desk = car_and_bus()
   desk.press_at("modes", "11{enter}")
-  expect desk.place() == "days/Car" and desk.form.interview.finished_at is not none
+  expect desk.place() == "days/Car" and desk.form().interview.finished_at is not none
   expect desk.press_at("modes", "12{enter}").contains("Tick at least one")
   expect exported() == car_and_bus_answers
 
@@ -367,7 +366,7 @@ test "after any keys, the ticks that are shown and saved are the model's" (keys:
   for key in [Press.choice(1), :choice(3)] + keys {
     boxes.press(key)
     desk.press(typed_as(key))
-    if key is :restart or (key is :drop and desk.form.is_closed) { desk = resume() }
+    if key is :restart or (key is :drop and not desk.has_form()) { desk = resume() }
     screen = if desk.place() == "modes" { desk.press("") } else { desk.press_at("modes", "") }
     expect ticks_on(screen)
       == those_ticked(boxes.shown, ["Car", "Bus", "Bicycle", "Walking", "None of these"]).join(", ")

@@ -32,9 +32,7 @@ const several_match = "Several choices match that."
 
 // The recorded code, or else the name of the step's status.
 fn code(desk: Desk, step: Str) -> Text {
-  interview = desk.form.interview
-  status = interview.route.steps[find(interview, step)].status
-  if status is :answered(:choice(chosen)) { chosen } else { desk.state(step) }
+  if desk.status(step) is :answered(:choice(chosen)) { chosen } else { desk.state(step) }
 }
 
 test "a number on a scale is recorded as itself, and keys that match their labels stay" {
@@ -60,10 +58,10 @@ test "Enter records the label that's typed, or the only one that begins with tho
   )
   var desk = start(source)
   desk.press_at(step, typed)
-  expect desk.place() == step and resume().form.interview.sheet.entries.is_empty()
+  expect desk.place() == step and resume().form().interview.sheet.entries.is_empty()
   desk.press(enter)
-  expect code(resume(), step) == expected and desk.form.interview.sheet.entries.size == 1
-  expect desk.form.at == find(desk.form.interview, step) + 1
+  expect code(resume(), step) == expected and desk.form().interview.sheet.entries.size == 1
+  expect desk.form().at == find(desk.form().interview, step) + 1
 }
 
 test "text that names no label, or several, stays in the line with a message" {
@@ -79,7 +77,7 @@ test "text that names no label, or several, stays in the line with a message" {
   var desk = start(source)
   screen = desk.press_at(step, "{typed}{enter}")
   expect screen.contains(message) and screen.contains("> {typed} ")
-  expect desk.place() == step and resume().form.interview.sheet.entries.is_empty()
+  expect desk.place() == step and resume().form().interview.sheet.entries.is_empty()
 }
 
 test "ten labels are shown without keys, and nine with them" {

@@ -1,73 +1,61 @@
 import file_details
 import io
 import system { FakeDisk }
-import ./archive { Archive }
-import ./helpers { sample, two_cars }
+import ./desk { launch }
+import ./helpers { data_folder, two_cars }
 import ./keys { down, enter, escape, finish_anyway, page_up, refuse, up }
-import ./parser
 
 with Fs, Disk, FileInfo, FileControl = FakeDisk.new()
 
-// Starts the app on the folder, and returns the screen after these keys, with single spaces.
-fn screen_after(keys: Str, source: Str = sample) -> ignorable Text {
-  io.make_folders("data")
-  var app = App.new(parser.parse(source), Archive.new("data")), session = ui.Session.new((80, 24))
-  session.send_keys(keys, uses_alt: false)
-  frame = session.render((edit provider) => with ui.View = edit provider {
-    show(edit app, Moment.epoch())
-  })
-
-  frame.text().words().list().join(" ")
-}
+fn single_spaced(screen: Str) -> Text { screen.words().list().join(" ") }
 
 test "interviews are listed as suspended or finished" {
-  expect screen_after(enter).contains("There are none yet")
-  screen = screen_after("nAnn{enter}{escape}nBo{enter}{finish_anyway}")
+  expect launch().press(enter).contains("There are none yet")
+  screen = single_spaced(launch().press("nAnn{enter}{escape}nBo{enter}{finish_anyway}"))
   expect screen.contains("1 Suspended 3 Ann") and screen.contains("2 Finished 3 Bo")
   expect screen.contains("Interview 2 is finished.")
 }
 
 test "a resumed interview opens at its first gap, with the questionnaire that it began with" {
-  screen_after("nAnn{enter}40{enter}yFiat{enter}")
+  launch().press("nAnn{enter}40{enter}yFiat{enter}")
   edited = `survey "Other" text pet "Any pets?"`
-  expect screen_after(enter, edited).contains("Which cars does it have? │ │ 1. Fiat")
-  expect screen_after("n", edited).contains("Any pets?")
+  expect single_spaced(launch(edited).press(enter)).contains("Which cars does it have? │ │ 1. Fiat")
+  expect launch(edited).press("n").contains("Any pets?")
 }
 
 test "a damaged interview is left alone, and doesn't hold up the others" {
-  io.make_folders("data")
-  Archive.new("data").save(1, two_cars())
+  data_folder().save(1, two_cars())
   io.save("data/interview-2.json", "oops")
-  screen = screen_after("{down}{enter}")
+  screen = single_spaced(launch().press("{down}{enter}"))
   expect screen.contains("2 Unreadable") and screen.contains("interview-2.json is damaged")
-  expect screen_after("e").contains("Nothing was exported: interview-2.json is damaged")
-  expect screen_after("n").contains("interview 3")
+  expect launch().press("e").contains("Nothing was exported: interview-2.json is damaged")
+  expect launch().press("n").contains("interview 3")
   expect io.read_text("data/interview-2.json") == "oops"
 }
 
 test "e exports the finished interviews, and leaves out one that has been reopened" {
-  expect screen_after("nAnn{enter}{finish_anyway}nBo{enter}{finish_anyway}e")
+  expect launch()
+    .press("nAnn{enter}{finish_anyway}nBo{enter}{finish_anyway}e")
     .contains("Exported 2 records to data/records.jsonl")
-  expect screen_after("{enter}{up}Anna{enter}").contains("Reopened")
-  expect screen_after("e").contains("Exported 1 record ")
+  expect launch().press("{enter}{up}Anna{enter}").contains("Reopened")
+  expect launch().press("e").contains("Exported 1 record ")
   records = io.read_text("data/records.jsonl")
   expect records.contains("Bo") and not records.contains("Ann")
 }
 
 test "when a file has taken the last number, no interview is started, and the screen says so" {
-  io.make_folders("data")
-  Archive.new("data").save(Int.max_value(), two_cars())
-  expect screen_after("n").contains("Can't start an interview")
+  data_folder().save(Int.max_value(), two_cars())
+  expect launch().press("n").contains("Can't start an interview")
 }
 
 test "when the counter has reached the last number, the screen names it" {
   io.make_folders("data")
   io.save("data/counter.json", "\{\"last_number\":{Int.max_value()}}")
-  expect screen_after("n").contains(`Can't start an interview: "data/counter.json"`)
+  expect launch().press("n").contains(`Can't start an interview: "data/counter.json"`)
 }
 
 test "a damaged counter stops new interviews, and the others can be changed and exported" {
-  screen_after("nAnn{enter}{finish_anyway}")
+  launch().press("nAnn{enter}{finish_anyway}")
   damaged = each(
     "",
     "oops",
@@ -79,17 +67,17 @@ test "a damaged counter stops new interviews, and the others can be changed and 
     `{"last_number":99999999999999999999}`,
   )
   io.save("data/counter.json", damaged)
-  expect screen_after("n").contains("Can't start an interview: counter.json is damaged")
-  expect Archive.new("data").numbers() == [1] and io.read_text("data/counter.json") == damaged
+  expect launch().press("n").contains("Can't start an interview: counter.json is damaged")
+  expect data_folder().numbers() == [1] and io.read_text("data/counter.json") == damaged
 
-  expect screen_after("{enter}{up}Anna{enter}{finish_anyway}e").contains("Exported 1 record ")
+  expect launch().press("{enter}{up}Anna{enter}{finish_anyway}e").contains("Exported 1 record ")
   expect io.read_text("data/records.jsonl").contains("Anna")
 }
 
 type Obstacle = denied | folder | broken_link
 
 test "a counter that can't be opened isn't taken for a missing one" {
-  screen_after("nAnn{enter}")
+  launch().press("nAnn{enter}")
   obstacle = each(Obstacle.all)
   if obstacle is not :denied { io.remove("data/counter.json") }
   match obstacle {
@@ -98,33 +86,33 @@ test "a counter that can't be opened isn't taken for a missing one" {
     :broken_link => file_details.make_symlink("lost.json", "data/counter.json")
   }
 
-  expect screen_after("n").contains(`Can't start an interview: "data/counter.json"`)
-  expect Archive.new("data").numbers() == [1]
+  expect launch().press("n").contains(`Can't start an interview: "data/counter.json"`)
+  expect data_folder().numbers() == [1]
 }
 
 test "a file may be a link to another inside the folder, but not to one outside" {
-  screen_after("nAnn{enter}{finish_anyway}e")
+  launch().press("nAnn{enter}{finish_anyway}e")
   io.make_folders("data/kept")
   for name in ["interview-1.json", "counter.json", "records.jsonl"] {
     io.rename("data/{name}", "data/kept/{name}")
     file_details.make_symlink_below(io.Folder.open_to_edit("data"), name, "kept/{name}")
   }
 
-  expect screen_after("nBo{enter}{finish_anyway}e").contains("Exported 2 records")
+  expect launch().press("nBo{enter}{finish_anyway}e").contains("Exported 2 records")
   expect io.read_text("data/kept/counter.json") == `{"last_number":2}`
   expect io.read_text("data/kept/records.jsonl").contains("Bo")
-  expect screen_after("{enter}{refuse}").contains("Not recorded")
+  expect launch().press("{enter}{refuse}").contains("Not recorded")
 
   io.rename("data/interview-2.json", "outside.json")
   file_details.make_symlink("../outside.json", "data/interview-2.json")
-  expect screen_after("e").contains(`Nothing was exported: "data/interview-2.json": access is`)
+  expect launch().press("e").contains(`Nothing was exported: "data/interview-2.json": access is`)
 }
 
 test "when a file has taken the last id, no item is added, and the screen says so" {
-  screen_after("nAnn{enter}40{enter}y")
+  launch().press("nAnn{enter}40{enter}y")
   saved = io.read_text("data/interview-1.json")
   io.save("data/interview-1.json", saved.replace(`"next_id":0`, "\"next_id\":{Size.largest()}"))
-  expect screen_after("{enter}Fiat{enter}").contains("This interview can't take any more items.")
+  expect launch().press("{enter}Fiat{enter}").contains("This interview can't take any more items.")
 }
 
 // Where each number stands in a saved file, outside its texts, as the offset of its first digit.
@@ -135,8 +123,7 @@ fn number_offsets(saved: Str) -> List<Int> {
 }
 
 test "whichever number in the folder is set to an extreme, using it doesn't panic" {
-  io.make_folders("data")
-  Archive.new("data").save(1, two_cars())
+  data_folder().save(1, two_cars())
   saved = io.read_text("data/interview-1.json")
   io.remove("data/interview-1.json")
 
@@ -146,6 +133,7 @@ test "whichever number in the folder is set to an extreme, using it doesn't pani
   io.save("data/interview-{max(extreme, 1)}.json", edited)
 
   // If it opens, this goes to the list of cars, adds two and finishes. Then it starts two more.
-  screen_after("{enter}{page_up}{up}Mini{enter}Kia{enter}{enter}{finish_anyway}")
-  screen_after("en{escape}n")
+  launch().press("{enter}{page_up}{up}Mini{enter}Kia{enter}{enter}{finish_anyway}")
+  launch().press("en{escape}n")
+  expect launch().press("").contains("Suspended")
 }
