@@ -3,27 +3,13 @@ import io
 import system { FakeDisk }
 import ./archive { Archive }
 import ./desk { Desk, exported, resume, start }
-import ./helpers { options_on, people_survey }
+import ./helpers { main_mode_survey, options_on, people_survey }
 import ./keys { back_tab, clear, delete_first_item, down, enter, finish_anyway, refuse, tab, up }
-import ./parser
 
 with Fs, Disk, FileInfo, FileControl = FakeDisk.new()
 
-const trips = `
-  survey "Trips"
-  yesno went "Did you travel last week?"
-  if went = yes {
-    multi modes "How?" {
-      car "Car"  bus "Bus"  bike "Bicycle"  foot "Walking"
-      none "None of these" (exclusive)
-    }
-  }
-  choice main "Which did you use most?" from modes
-  if main = bike { yesno helmet "Do you wear a helmet?" }
-  text why "Why {main|not}?"
-  `
-
-// The answers in a record of `trips`. Each is given as its status, or else as its value in JSON.
+// The answers in a record of `main_mode_survey`. Each is given as its status, or else as its value
+// in JSON.
 fn record(went: Str, modes: Str, main: Str, helmet: Str) -> Text {
   answers = [
     ("went", went),
@@ -44,7 +30,7 @@ const yes = `"yes"`
 
 // Finishes an interview, and opens it again.
 fn cyclist() -> Desk {
-  var desk = start(trips)
+  var desk = start(main_mode_survey)
   expect options_on(desk.press("y32{enter}")) == "1 Bus, 2 Bicycle" and desk.place() == "main"
   desk.press("3")
   expect desk.place() == "main" and resume().state("main") == "unanswered"
@@ -69,7 +55,7 @@ test "another tick moves the keys, but not the answer" {
 }
 
 test "it's asked even if only one is offered, and can be refused" {
-  var desk = start(trips)
+  var desk = start(main_mode_survey)
   expect options_on(desk.press("y4{enter}")) == "1 Walking"
   expect desk.press(enter).contains("Give an answer") and desk.state("main") == "unanswered"
   expect desk.press(refuse).contains("│ Why not?")
@@ -81,14 +67,14 @@ test "it's asked even if only one is offered, and can be refused" {
 test "it's skipped if the multi is skipped or refused, or has only an exclusive tick" {
   (keys, went, modes) =
     each(("n", `"no"`, "skipped"), ("y5{enter}", yes, `["none"]`), ("y" + refuse, yes, "refused"))
-  var desk = start(trips)
+  var desk = start(main_mode_survey)
   expect desk.press(keys).contains("│ Why not?")
   desk.press("Cheap{enter}{enter}")
   expect exported() == record(went, modes, "skipped", "skipped")
 }
 
 test "it waits while the multi is unanswered" {
-  var desk = start(trips)
+  var desk = start(main_mode_survey)
   expect desk.state("main") == "waiting"
   desk.press("y{down}")
   expect desk.place() == "why" and desk.state("main") == "waiting"
@@ -98,7 +84,7 @@ test "it waits while the multi is unanswered" {
 }
 
 test "Tab goes round just the choices that are offered, and Ctrl-X clears the answer" {
-  var desk = start(trips)
+  var desk = start(main_mode_survey)
   pick_bicycle = each(tab.repeat(2), back_tab, tab.repeat(5))
   expect desk.press("y23{enter}{pick_bicycle}{enter}").contains("Why Bicycle?")
   expect options_on(desk.press(up + clear)) == "1 Bus, 2 Bicycle"
@@ -186,51 +172,7 @@ test "a file with an answer that could never have been offered is damaged" {
   expect Archive.new("data").load(1) fails archive.Damaged { number: 1 }
 }
 
-fn mistake(source: Str) -> Text {
-  _ = parser.parse(source) catch e { return "{e.line}:{e.column} {e.message}" }
-  "none"
-}
-
-test "a mistake with from is reported with its line and column" {
-  main = `choice main "Which did you use most?" from modes`
-  (was, now, expected) = each(
-    ("from modes", "from went", "9:44 expected a multi question"),
-    ("from modes", "from trams", "9:44 no earlier question is called trams"),
-    ("from modes", "from main", "9:44 no earlier question is called main"),
-    ("from modes", `from modes choice b "?" from main`, "9:68 expected a multi question"),
-    (
-      "from modes",
-      `from modes { car "Car" }`,
-      "9:50 a choice can have from or braces, but not both",
-    ),
-    (
-      "from modes",
-      `{ car "Car" } from modes`,
-      "9:53 a choice can have from or braces, but not both",
-    ),
-    ("choice main", "multi main", "9:38 a multi can't take its choices from another"),
-    (
-      main,
-      `multi main "?" at most 1 from modes`,
-      "9:26 a multi can't take its choices from another",
-    ),
-    ("main = bike", "main = tram", "10:11 expected one of: car, bus, bike, foot, none"),
-    ("main = bike", "main has bike", "10:9 only a multi question can be tested with has"),
-  )
-  expect mistake(trips.replace(was, now)) == expected
-  expect mistake(trips.replace(main, "").replace("yesno went", "{main} yesno went"))
-    == "2:44 no earlier question is called modes"
-}
-
-test "from can't name a list, or a repeated multi outside its section" {
-  expect mistake(people_survey.replace("from uses", "from people"))
-    == "7:52 expected a multi question"
-  expect mistake(people_survey + "\n" + `choice best "?" from uses`)
-    == "9:22 uses can only be used in a section that repeats for people"
-}
-
-test "it can be compared with an exclusive choice, and from can still be a name" {
-  expect mistake(trips.replace("main = bike", "main = none")) == "none"
-  var desk = start(trips.replace(each("modes", "main", "bike"), "from"))
+test "from can still be a name" {
+  var desk = start(main_mode_survey.replace(each("modes", "main", "bike"), "from"))
   expect desk.press("y23{enter}2y").contains("│ Why Bicycle?")
 }

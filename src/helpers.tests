@@ -29,6 +29,49 @@ pub const people_survey = `
   }
   `
 
+pub const commuters_survey = `
+  survey "People"
+  list people "Who lives here?"
+  for person in people {
+    multi uses "What does {person} use?" { car "Car"  bus "Bus" }
+    for use in uses {
+      list trips "{use}: where to?"
+      for trip in trips { number km "How far is {trip}?" }
+    }
+  }
+  `
+
+pub const trips_survey = `
+  survey "Trips"
+  yesno went "Did you travel last week?"
+  if went = yes {
+    multi modes "How?" at most 3 {
+      car "Car"  bus "Bus"  bike "Bicycle"  foot "Walking"
+      none "None of these" (exclusive)
+    }
+    for mode in modes {
+      number days "{mode}: on how many days?" from 1 to 7
+      if mode = bus { yesno pass "Do you have a pass?" }
+    }
+  }
+  if modes has car { yesno parking "Do you pay to park?" } else { yesno drives "Can you drive?" }
+  if count(modes) > 1 { text best "Of {modes}, which is best?" }
+  `
+
+pub const main_mode_survey = `
+  survey "Trips"
+  yesno went "Did you travel last week?"
+  if went = yes {
+    multi modes "How?" {
+      car "Car"  bus "Bus"  bike "Bicycle"  foot "Walking"
+      none "None of these" (exclusive)
+    }
+  }
+  choice main "Which did you use most?" from modes
+  if main = bike { yesno helmet "Do you wear a helmet?" }
+  text why "Why {main|not}?"
+  `
+
 // Opens data/, which is made if it's missing. The test provides the disk.
 pub fn data_folder() -> Archive {
   io.make_folders("data")

@@ -1,3 +1,5 @@
+import ./helpers { commuters_survey, main_mode_survey, people_survey, sample, trips_survey }
+
 // Returns the mistake in a questionnaire whose second line is `line`.
 fn mistake(line: Str) -> Text { mistake_in("survey \"Test\"\n{line}") }
 
@@ -154,6 +156,61 @@ test "a mistake in a condition on a multi or its choice is reported where it is"
   expect mistake("{asked}{inside}if {condition} \{ } } }") == expected
 }
 
+test "a slip in a whole questionnaire with a multi is reported where it is" {
+  (source, was, now, expected) = each(
+    (trips_survey, "modes has car", "modes has tram", "13:14"),
+    (trips_survey, "mode = bus", "mode = tram", "10:15"),
+    (trips_survey, "modes has car", "modes = car", "13:12"),
+    (trips_survey, "went = yes", "went has yes", "3:9"),
+    (trips_survey, "at most 3", "at most 0", "4:30"),
+    (trips_survey, "multi", "choice", "4:23"),
+    (commuters_survey, "for use in uses", "if person = bus", "5:6"),
+  )
+  expect mistake_in(source.replace(was, now)).starts_with("{expected} ")
+}
+
+test "a mistake with from is reported with its line and column" {
+  main = `choice main "Which did you use most?" from modes`
+  (was, now, expected) = each(
+    ("from modes", "from went", "9:44 expected a multi question"),
+    ("from modes", "from trams", "9:44 no earlier question is called trams"),
+    ("from modes", "from main", "9:44 no earlier question is called main"),
+    ("from modes", `from modes choice b "?" from main`, "9:68 expected a multi question"),
+    (
+      "from modes",
+      `from modes { car "Car" }`,
+      "9:50 a choice can have from or braces, but not both",
+    ),
+    (
+      "from modes",
+      `{ car "Car" } from modes`,
+      "9:53 a choice can have from or braces, but not both",
+    ),
+    ("choice main", "multi main", "9:38 a multi can't take its choices from another"),
+    (
+      main,
+      `multi main "?" at most 1 from modes`,
+      "9:26 a multi can't take its choices from another",
+    ),
+    ("main = bike", "main = tram", "10:11 expected one of: car, bus, bike, foot, none"),
+    ("main = bike", "main has bike", "10:9 only a multi question can be tested with has"),
+  )
+  expect mistake_in(main_mode_survey.replace(was, now)) == expected
+  expect mistake_in(main_mode_survey.replace(main, "").replace("yesno went", "{main} yesno went"))
+    == "2:44 no earlier question is called modes"
+}
+
+test "from can't name a list, or a repeated multi outside its section" {
+  expect mistake_in(people_survey.replace("from uses", "from people"))
+    == "7:52 expected a multi question"
+  expect mistake_in(people_survey + "\n" + `choice best "?" from uses`)
+    == "9:22 uses can only be used in a section that repeats for people"
+}
+
+test "a choice with from can be compared with an exclusive choice" {
+  expect mistake_in(main_mode_survey.replace("main = bike", "main = none")) == "none"
+}
+
 test "the words of a multi can still be names and codes" {
   expect mistake(`
     yesno multi "?" multi has "?" at most 1 { has "?" and "?" } number at "?" text most "?"
@@ -230,8 +287,6 @@ test "any words are read back from quoted text in which they're escaped" (drawn:
   expect parsed.questions["a"].wording
     == [Piece.words(words), :quote(Reference { question: "n" }, words), :words("")]
 }
-
-const sample: Str = embed "../examples/travel.survey"
 
 test "a damaged file is read or refused, and never causes a panic" (position: u16, byte: u8?) {
   var damaged = copy sample.bytes

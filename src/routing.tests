@@ -1,11 +1,9 @@
-import ./helpers { ticked }
+import ./helpers { number, ticked }
 import ./parser
 import ./sheet { Reply }
 
 const yes = Reply.answered(:choice("yes"))
 const no = Reply.answered(:choice("no"))
-
-fn number(n: Int) -> Reply { :answered(:number(n)) }
 
 fn statuses(source: Str, replies: [(Str, Reply)]) -> List<Status> {
   var sheet = Sheet.new()

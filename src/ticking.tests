@@ -3,11 +3,11 @@ import io
 import system { FakeDisk }
 import ./archive { Archive }
 import ./desk { Desk, exported, resume, start }
+import ./helpers { commuters_survey, trips_survey }
 import ./keys {
   back_tab, clear, delete_first_item, down, enter, escape, page_down, page_up, refuse, tab,
   to_finish, to_first_gap, up,
 }
-import ./parser
 
 with Fs, Disk, FileInfo, FileControl = FakeDisk.new()
 
@@ -118,21 +118,9 @@ test "on a small screen, the latest tick or pick is in view, with the limit and 
   expect screen.contains("[ ] Choice 39.") and screen.contains("At most 35 can be ticked.")
 }
 
-const people = `
-  survey "People"
-  list people "Who lives here?"
-  for person in people {
-    multi uses "What does {person} use?" { car "Car"  bus "Bus" }
-    for use in uses {
-      list trips "{use}: where to?"
-      for trip in trips { number km "How far is {trip}?" }
-    }
-  }
-  `
-
 // Ann and Bo each take the bus to work.
 fn commuters() -> Desk {
-  var desk = start(people)
+  var desk = start(commuters_survey)
   expect desk.press("Ann{enter}Bo{enter}{enter}2{enter}").contains("Bus: where to?")
   desk.press("Work{enter}{enter}3{enter}2{enter}Work{enter}{enter}8{enter}")
   desk
@@ -175,23 +163,6 @@ test "a file whose ticks or choices don't fit its questionnaire is damaged" {
   expect Archive.new("data").load(1) fails archive.Damaged { number: 1 }
 }
 
-const trips = `
-  survey "Trips"
-  yesno went "Did you travel last week?"
-  if went = yes {
-    multi modes "How?" at most 3 {
-      car "Car"  bus "Bus"  bike "Bicycle"  foot "Walking"
-      none "None of these" (exclusive)
-    }
-    for mode in modes {
-      number days "{mode}: on how many days?" from 1 to 7
-      if mode = bus { yesno pass "Do you have a pass?" }
-    }
-  }
-  if modes has car { yesno parking "Do you pay to park?" } else { yesno drives "Can you drive?" }
-  if count(modes) > 1 { text best "Of {modes}, which is best?" }
-  `
-
 const car_and_bus_answers = [
   `{"question":"went","about":[],"status":"answered","value":"yes"}`,
   `{"question":"modes","about":[],"status":"answered","value":["car","bus"]}`,
@@ -206,7 +177,7 @@ const car_and_bus_answers = [
 
 // Finishes an interview, and opens it again.
 fn car_and_bus() -> Desk {
-  var desk = start(trips)
+  var desk = start(trips_survey)
   expect desk.press("y21{enter}").contains("│ Car: on how many days?")
   expect desk.press("5{enter}2{enter}yn").contains("│ Of Car and Bus, which is best?")
   desk.press("Bus{enter}{enter}")
@@ -249,7 +220,7 @@ test "an exclusive choice opens no section, and what it shelves is there after r
 }
 
 test "an answer needs a tick and keeps to the limit, and ticks affect nothing until Enter" {
-  var desk = start(trips)
+  var desk = start(trips_survey)
   expect desk.press("y{enter}").contains("Tick at least one")
     and desk.state("modes") == "unanswered"
   screen = desk.press("1234")
@@ -290,28 +261,10 @@ test "a multi that's skipped shelves its ticks and its sections" {
   expect exported() == car_and_bus_answers
 }
 
-test "a slip in either questionnaire is reported with its line and column" {
-  (source, was, now, expected) = each(
-    (trips, "modes has car", "modes has tram", "13:14"),
-    (trips, "mode = bus", "mode = tram", "10:15"),
-    (trips, "modes has car", "modes = car", "13:12"),
-    (trips, "went = yes", "went has yes", "3:9"),
-    (trips, "at most 3", "at most 0", "4:30"),
-    (trips, "multi", "choice", "4:23"),
-    (people, "for use in uses", "if person = bus", "5:6"),
-  )
-  _ = parser.parse(source.replace(was, now)) catch e {
-    expect "{e.line}:{e.column}" == expected
-    return
-  }
-
-  panic("the slip was accepted")
-}
-
 type Press = choice(Index) | tab | space | enter | drop | refusal | clearing | restart
 type Index = Int where 0 <= it < 5
 
-// A plain reading of the rules for the modes in `trips`. `picked` is 5 for none.
+// A plain reading of the rules for the modes in `trips_survey`. `picked` is 5 for none.
 data Boxes {
   shown: [Bool; 5] = [false; 5],
   recorded: [Bool; 5] = [false; 5],
@@ -361,7 +314,7 @@ fn those_ticked(boxes: [Bool], names: [Str]) -> List<Text> {
 }
 
 test "after any keys, the ticks that are shown and saved are the model's" (keys: List<Press>) {
-  var desk = start(trips), boxes = Boxes {}
+  var desk = start(trips_survey), boxes = Boxes {}
   desk.press("y")
   for key in [Press.choice(1), :choice(3)] + keys {
     boxes.press(key)
