@@ -1,10 +1,10 @@
 import random
 import system { FakeDisk }
-import ./desk { Desk, open, resume, start }
-import ./helpers { blank_interview, cars_survey, data_folder, find, two_cars }
+import ./desk { Desk, exported, open, resume, start }
+import ./helpers { blank_interview, cars_survey, cities_survey, data_folder, find, two_cars }
 import ./keys {
-  back_tab, clear, delete_first_item, delete_item, down, enter, escape, page_up, read_back, read_on,
-  refuse, tab, to_finish, to_first_gap, up,
+  back_tab, backspace, clear, delete_first_item, delete_item, down, enter, escape, page_up,
+  read_back, read_on, refuse, tab, to_finish, to_first_gap, up,
 }
 import ./parser
 
@@ -43,12 +43,68 @@ test "going back to change an answer shelves what hung on it" {
   expect has_row(screen, "Which cars", "(skipped) shelved") and not screen.contains("Fiat")
 }
 
+test "editing, refusing and replacing a number each lead down their own branch of an else if" {
+  var desk = start(`
+    survey "S"
+    number age "Age?"
+    if age < 18 { text a "A?" } else if age < 65 { text b "B?" } else { text c "C?" }
+    `)
+  desk.press("18{enter}x{enter}")
+  expect desk.press_at("age", "{tab}0{enter}").contains("1 answer shelved.")
+  expect desk.status("age") == :answered(:number(180)) and desk.place() == "c"
+  desk.press_at("age", refuse)
+  expect desk.place() == "c"
+  desk.press_at("age", "64{enter}")
+  expect desk.place() == "end"
+
+  desk.press(enter)
+  expect exported()
+    == [
+      `{"question":"age","about":[],"status":"answered","value":64}`,
+      `{"question":"a","about":[],"status":"skipped"}`,
+      `{"question":"b","about":[],"status":"answered","value":"x"}`,
+      `{"question":"c","about":[],"status":"skipped"}`,
+    ].join(",")
+}
+
+test "spaces and what Tab filled in don't hold the form, but Esc drops them before it suspends" {
+  var desk = start(cities_survey)
+  desk.press("  {down}")
+  expect desk.place() == "city"
+  desk.press(to_first_gap)
+  expect desk.place() == "name"
+  desk.press("  {escape}")
+  expect desk.has_form()
+
+  desk.press("Ann{enter}{up}{tab}{down}")
+  expect desk.place() == "city"
+  expect desk.press("{up}{tab}a{down}").contains("Press Enter to record what you typed")
+  expect desk.place() == "name"
+  desk.press(escape + each("", tab + escape))
+  expect desk.status("name") == :answered(:text("Ann"))
+  expect desk.press(escape).contains("Interview 1 is suspended.")
+}
+
 test "an item is deleted after y, and kept after n" {
   var desk = open(two_cars())
   screen = desk.press("{page_up}{up}{tab}{delete_item}")
   expect screen.contains("Delete Fiat?")
   expect desk.press("n").contains("Fiat and Saab")
   expect not desk.press("{delete_item}y").contains("Fiat")
+}
+
+test "deleting an item needs a pick, and erasing its name asks first" {
+  var desk = start(`survey "S" list cars "Cars?" for car in cars { number year "Year?" }`)
+  desk.press("Kia{enter}{enter}1999{enter}")
+  expect desk.press_at("cars", delete_item).contains("Press Tab to pick the item to delete.")
+  expect desk.press("{tab}{backspace.repeat(3)}{enter}").contains("Delete Kia?")
+
+  desk.press("n{escape}{to_finish}{enter}")
+  expect exported()
+    == [
+      `{"question":"cars","about":[],"status":"answered","value":["Kia"]}`,
+      `{"question":"year","about":[{"item":"Kia","number":1}],"status":"answered","value":1999}`,
+    ].join(",")
 }
 
 fn cars_of(desk: Desk) -> List<Text> {

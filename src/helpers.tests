@@ -9,6 +9,8 @@ import ./sheet { Reply }
 
 pub const sample: Str = embed "../examples/travel.survey"
 
+pub const cities_survey = `survey "S" text name "Name?" text city "City?"`
+
 pub const cars_survey = """
   survey "Cars"
   text name "Your name?"
@@ -77,6 +79,8 @@ pub fn data_folder() -> Archive {
   io.make_folders("data")
   Archive.new("data")
 }
+
+pub fn single_spaced(screen: Str) -> Text { screen.words().list().join(" ") }
 
 // The rows of the screen that offer a choice, as in "1 Car, 2 Bus ✓".
 pub fn options_on(screen: Str) -> Text {

@@ -8,7 +8,7 @@ import server/scenarios {
   CommandResult, HostProcess, becomes_true, main_host, read_file, remove_file, run_command,
   start_command, write_file,
 }
-import ./helpers { cars_survey, options_on, people_survey, sample }
+import ./helpers { cars_survey, cities_survey, options_on, people_survey, sample, single_spaced }
 import ./keys {
   alt, enter, escape, finish_anyway, interrupt, left_arrow, line_end, line_start, page_up, refuse,
   up,
@@ -246,8 +246,6 @@ test "the folder, and every file in it, is private to the user" with scenarios {
   })
 }
 
-const cities_survey = `survey "S" text name "Name?" text city "City?"`
-
 fn start_cities() -> HostProcess {
   write_file("cities", cities_survey)
   start("cities")
@@ -353,6 +351,47 @@ test "a copy is exported if it has an interview's name, and ignored if it's unli
   with_machine(() => {
     press(run_with_copy(name), "e", "Exported {count} records")
     expect exported_cities("data").size == count
+  })
+}
+
+test "a suspended interview is listed by its first answer, and isn't exported even with no gaps"
+    with scenarios {
+  with_machine(() => {
+    app = start_cities()
+    press(app, "n{refuse}Rome{enter}", "That was the last question.")
+    press(app, escape, "Interview 1 is suspended.")
+    expect single_spaced(screen(app)).contains("1 Suspended 0 Rome")
+    press(app, "e", "Exported 0 records")
+    expect read_file("data/records.jsonl") == ""
+    expect run_command("export data") == CommandResult { exit_code: 0 }
+  })
+}
+
+fn link(path: Path, target: Path) {
+  main_host().run_function(() => {
+    io.remove(path)
+    file_details.make_symlink(target, path)
+  })
+}
+
+test "an interview that's a link is exported only if it leads straight to its file" with scenarios {
+  with_machine(() => {
+    app = start_cities()
+    press(app, "nAnn{enter}Rome{enter}{enter}", "Interview 1 is finished.")
+    app.type_text("q")
+    expect app.wait_for_exit(5s) == 0
+    write_file("data/kept/x", move_out(1))
+    link("data/kept/y", "x")
+
+    link("data/interview-1.json", "kept/x")
+    expect exported_cities("data") == ["Ann Rome"]
+
+    roundabout: List<Path> = ["kept/y", "kept/../kept/x"]
+    for target in roundabout {
+      link("data/interview-1.json", target)
+      exported = run_command("export data")
+      expect exported.stdout == "" and exported.exit_code == 1
+    }
   })
 }
 

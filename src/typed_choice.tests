@@ -2,7 +2,7 @@
 import system { FakeDisk }
 import ./desk { Desk, resume, start }
 import ./helpers { find, options_on }
-import ./keys { down, enter, escape, refuse, tab, up }
+import ./keys { backspace, down, enter, escape, refuse, tab, up }
 
 with Fs, Disk, FileInfo, FileControl = FakeDisk.new()
 
@@ -78,6 +78,41 @@ test "text that names no label, or several, stays in the line with a message" {
   screen = desk.press_at(step, "{typed}{enter}")
   expect screen.contains(message) and screen.contains("> {typed} ")
   expect desk.place() == step and resume().form().interview.sheet.entries.is_empty()
+}
+
+test "two equal labels both match, even beside a longer one, and Tab picks between them" {
+  var desk = start(`survey "S" choice c "Which?" { z "0" a "Other" b "Other" c "Other car" }`)
+  expect desk.press("Other{enter}").contains(several_match)
+  desk.press(" car{enter}")
+  expect code(desk, "c") == "c"
+  desk.press_at("c", tab.repeat(3) + enter)
+  expect code(desk, "c") == "b"
+}
+
+test "accents and inner spaces count, and a pick counts again once the text is erased" {
+  var desk = start(`survey "S" choice c "Which?" { z "0" ci "Côte d'Ivoire" nz "New Zealand" }`)
+  expect desk.press(each("cote", "New  Zealand") + enter).contains(no_match)
+  desk.press("{escape}CÔTE{enter}")
+  expect code(desk, "c") == "ci"
+  expect desk.press_at("c", "{tab}x{enter}").contains(no_match) and code(desk, "c") == "ci"
+  desk.press(backspace + enter)
+  expect code(desk, "c") == "z"
+}
+
+test "y and n are the keys of just Yes and then No, in a multi or a choice" {
+  var desk = start(`
+    survey "S"
+    multi m "Which?" { yes "Yes" no "No" }
+    choice c "And?" { yes "Yes" no "No" }
+    choice d "Or?" { no "No" yes "Yes" }
+    `)
+  expect desk.press("1").contains("0 ticked.")
+  desk.press("ny{enter}2")
+  expect desk.state("m") == "yes no" and desk.place() == "c" and code(desk, "c") == "unanswered"
+  desk.press("ny")
+  expect code(desk, "c") == "no" and desk.place() == "d" and code(desk, "d") == "unanswered"
+  desk.press("2")
+  expect code(desk, "d") == "yes"
 }
 
 test "ten labels are shown without keys, and nine with them" {

@@ -2,12 +2,10 @@ import file_details
 import io
 import system { FakeDisk }
 import ./desk { launch }
-import ./helpers { data_folder, two_cars }
+import ./helpers { data_folder, single_spaced, two_cars }
 import ./keys { down, enter, escape, finish_anyway, page_up, refuse, up }
 
 with Fs, Disk, FileInfo, FileControl = FakeDisk.new()
-
-fn single_spaced(screen: Str) -> Text { screen.words().list().join(" ") }
 
 test "interviews are listed as suspended or finished" {
   expect launch().press(enter).contains("There are none yet")

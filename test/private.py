@@ -4,6 +4,7 @@ import os
 import stat
 from pathlib import Path
 
+from keys import ENTER, UP
 from terminal import Terminal
 
 Path("name.survey").write_text('survey "Names" text name "Your name?"')
@@ -23,7 +24,7 @@ for umask in [0o022, 0o000]:
     os.umask(umask)
     top = Path(f"umask-{umask:o}")
     folder = top / "data"
-    run(folder, "nAnn\r\re", "Exported 1 record")
+    run(folder, f"nAnn{ENTER}{ENTER}e", "Exported 1 record")
     created = modes(top)
     assert folder / "interview-1.json" in created and folder / "records.jsonl" in created
     for path, mode in created.items():
@@ -33,6 +34,6 @@ for umask in [0o022, 0o000]:
     for path in created:
         path.chmod(0o750 if path.is_dir() else 0o640)
     shared = modes(top)
-    run(folder, "\r\x1b[AAnna\r\rnBo\r\re", "Exported 2 records")
+    run(folder, f"{ENTER}{UP}Anna{ENTER}{ENTER}nBo{ENTER}{ENTER}e", "Exported 2 records")
     assert "Anna" in (folder / "records.jsonl").read_text()
     assert modes(top) == {**shared, folder / "interview-2.json": 0o600}, modes(top)

@@ -5,6 +5,7 @@ import shutil
 import subprocess
 from pathlib import Path
 
+from keys import ENTER, REFUSE
 from terminal import Terminal
 
 Path("city.survey").write_text('survey "S" text name "Name?" text city "City?"')
@@ -15,13 +16,13 @@ def files_in(folder):
 
 
 first = Terminal("run", "city.survey", "data")
-first.press("nAnn\r", "Ann")
+first.press(f"nAnn{ENTER}", "Ann")
 Path("data").rename("monday")
 second = Terminal("run", "city.survey", "data")
-second.press("nBo\rOslo\r\r", "Finished")
+second.press(f"nBo{ENTER}Oslo{ENTER}{ENTER}", "Finished")
 left = files_in("data")
 
-first.press("Rome\r\re", "in the folder that was data")
+first.press(f"Rome{ENTER}{ENTER}e", "in the folder that was data")
 assert "Rome" in files_in("monday")["records.jsonl"]
 first.press("n", "interview 2")
 assert "interview-2.json" in files_in("monday")
@@ -29,7 +30,7 @@ third = subprocess.run([os.environ["PROGRAM"], "run", "city.survey", "monday"], 
 assert b"in use by another run" in third.stderr
 
 shutil.rmtree("monday")
-first.press("\x12", "Not recorded")
+first.press(REFUSE, "Not recorded")
 first.suspend()
 first.quit()
 second.quit()

@@ -2,6 +2,7 @@
 """Types a short interview into the built program, $PROGRAM, on a pseudo-terminal."""
 import json
 
+from keys import DELETE_ITEM, ENTER, PAGE_UP, TAB, UP
 from terminal import Terminal
 
 with open("cars.survey", "w") as file:
@@ -14,12 +15,12 @@ with open("cars.survey", "w") as file:
 
 terminal = Terminal("run", "cars.survey", "data")
 terminal.press("", "There are none yet")
-terminal.press("nyFiat\rSaab\r\r", "Fiat built?")
-terminal.press("1999\r2011\r", "last question")
-terminal.press("\x1b[5~n", "3 answers shelved.")
-terminal.press("\x1b[Ay", "brought back.")
-terminal.press("\x1b[A\x1b[A\x1b[A\t\x04", "Delete Fiat?")
-terminal.press("y\r\r", "Finished")
+terminal.press(f"nyFiat{ENTER}Saab{ENTER}{ENTER}", "Fiat built?")
+terminal.press(f"1999{ENTER}2011{ENTER}", "last question")
+terminal.press(f"{PAGE_UP}n", "3 answers shelved.")
+terminal.press(f"{UP}y", "brought back.")
+terminal.press(f"{UP}{UP}{UP}{TAB}{DELETE_ITEM}", "Delete Fiat?")
+terminal.press(f"y{ENTER}{ENTER}", "Finished")
 terminal.press("e", "Exported 1 record")
 terminal.quit()
 

@@ -7,6 +7,8 @@ import struct
 import subprocess
 import termios
 
+from keys import ESCAPE, REDRAW
+
 
 class Terminal:
     def __init__(self, *arguments):
@@ -30,13 +32,13 @@ class Terminal:
 
     def press(self, keys, expected):
         """Types the keys, and waits for the text to be drawn."""
-        # Only changed cells are sent, so Ctrl-L asks for the whole screen.
-        os.write(self.keyboard, keys.encode() + b"\x0c")
+        # Only changed cells are sent, so this asks for the whole screen.
+        os.write(self.keyboard, (keys + REDRAW).encode())
         self.wait_for(expected)
 
     def suspend(self):
         """Presses Esc by itself, since with a key right behind it, it would be read as Alt."""
-        os.write(self.keyboard, b"\x1b")
+        os.write(self.keyboard, ESCAPE.encode())
         self.wait_for("suspended")
 
     def quit(self):
