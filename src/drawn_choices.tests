@@ -73,7 +73,7 @@ fn visit(edit desk: Desk, edit rng: Rng, labels: [Words], status: Status) -> Sta
 
   text = spelled(edit rng, typed)
   desk.press(text + down)
-  expect desk.place() == "which" and desk.form().typed == text
+  expect desk.place() == "which" and desk.form().draft.typed == text
   expect_saved(status)
   if rng.below(6) == 0 {
     desk.press(refuse)
@@ -82,7 +82,7 @@ fn visit(edit desk: Desk, edit rng: Rng, labels: [Words], status: Status) -> Sta
 
   screen = desk.press(enter)
   if meant(labels, typed) is some(at) { return answer(at) }
-  expect screen.contains(" match") and desk.form().typed == text
+  expect screen.contains(" match") and desk.form().draft.typed == text
   desk.press(escape)
   status
 }

@@ -119,7 +119,7 @@ fn Desk.visit(edit self, edit respondents: List<Respondent>, visit: Visit, now: 
     var answers = respondent.answers
     @press(answers.change(change))
     if can_save and answers != respondent.answers { respondent = Respondent { answers } }
-    if @app.form?.typed != "" { @press(escape) }
+    if @app.form?.draft.typed != "" { @press(escape) }
     expect Archive.new("data").load(@app.form?.number else 0).finished_at == respondent.finished
   }
 

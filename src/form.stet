@@ -6,6 +6,7 @@ import ./interview { Interview, ListChange }
 import ./questionnaire { Bounds, Choice, Kind }
 import ./sheet { Item, Reply, Slot }
 import ./typed_choice
+import ./draft { Draft }
 
 pub type Confirmation = delete(Item) | finish
 
@@ -14,15 +15,7 @@ pub type Form {
   pub readonly interview: Interview,
   // A question that applies, or the finishing row, which is just past the last step.
   pub readonly at: Size,
-  // The choice or the item that Tab has moved to.
-  pub readonly picked: Size? = none,
-  pub typed: Text = "",
-  // What Tab put in the input, to be edited.
-  offered: Text = "",
-  // A multi's ticks, while they differ from the recorded ones.
-  changed_ticks: List<Text>? = none,
-  // The choice that was last ticked or unticked, unless Tab has moved since.
-  last_toggled: Size? = none,
+  pub draft: Draft = Draft.new(),
   pub notice: Text = "",
   pub confirming: Confirmation? = none,
   pub readonly is_closed: Bool = false,
@@ -46,9 +39,6 @@ pub fn Form.kind(self) -> read Kind? {
   if @at < @interview.route.steps.size { @interview.kind(@at) } else { none }
 }
 
-// The choice or the item that the screen has to keep in view.
-pub fn Form.focus(self) -> Size? { @last_toggled else @picked }
-
 // Moves by this many questions, passing over those that don't apply.
 pub fn Form.move(edit self, count: Int) {
   steps = @interview.route.steps
@@ -70,73 +60,56 @@ pub fn Form.go_to_first_gap(edit self) { @leave_for(@interview.route.next_gap(0)
 pub fn Form.go_to_end(edit self) { @leave_for(@interview.route.steps.size) }
 
 fn Form.leave_for(edit self, at: Size) {
-  if @changed_ticks is not none {
-    @notice = "Press Enter to record the ticks, or Esc to drop the changes."
-  } else if not @warn_of_draft() {
-    @go_to(at)
-  }
+  if @draft.pending().stops_moving { @warn_of_draft() } else { @go_to(at) }
 }
 
-// Returns true if something has been typed that moving on would lose.
-fn Form.warn_of_draft(edit self) -> Bool {
-  has_draft = @typed != @offered and not unicode.trim(@typed).is_empty()
-  if has_draft {
-    @notice = "Press Enter to record what you typed, or Esc to drop it."
+fn Form.warn_of_draft(edit self) {
+  @notice = if @draft.pending() is :ticks {
+    "Press Enter to record the ticks, or Esc to drop the changes."
+  } else {
+    "Press Enter to record what you typed, or Esc to drop it."
   }
-
-  has_draft
 }
 
 fn Form.go_to(edit self, at: Size) {
   @at = at
-  @reset_input()
+  @drop_draft()
 }
 
-fn Form.reset_input(edit self) {
-  (@picked, @typed, @offered) = (none, "", "")
-  (@changed_ticks, @last_toggled) = (none, none)
-}
+fn Form.drop_draft(edit self) { @draft = Draft.new() }
 
 // Drops what has been typed, picked or ticked. If there's nothing, it suspends the interview.
 pub fn Form.cancel(edit self) {
-  is_untouched = @typed.is_empty() and @picked is none and @changed_ticks is none
-  if is_untouched { @is_closed = true } else { @reset_input() }
+  if @draft.pending().stops_suspending { @drop_draft() } else { @is_closed = true }
 }
 
-// Moves through the choices or the items, or offers the recorded answer for editing.
+// Moves through the choices or the items, or fills in the recorded answer for editing.
 pub fn Form.pick_next(edit self, is_forward: Bool) {
-  if @warn_of_draft() { return }
+  if @draft.pending().stops_tab { return @warn_of_draft() }
   match @kind() else return {
-    :choice(_) | :choice_from(_) => @picked = cycle(@picked, @choices().size, is_forward)
-    :multi(multi) => {
-      @picked = cycle(@picked, multi.choices.size, is_forward)
-      @last_toggled = none
-    }
-    :list => {
-      items = @interview.items(@at)
-      @picked = cycle(@picked, items.size, is_forward)
-      @offered = if @picked is some(at) { items[at].name } else { "" }
-    }
-    :text | :number(_) => match @interview.route.steps[@at].status {
-      :answered(:text(text)) => @offered = text
-      :answered(:number(number)) => @offered = "{number}"
-      else => {}
-    }
+    :choice(_) | :choice_from(_) => @draft.pick_next(@choices().size, is_forward)
+    :multi(multi) => @draft.pick_next(multi.choices.size, is_forward)
+    :list => @draft.pick_next(@interview.items(@at).size, is_forward)
+    :text | :number(_) => {}
   }
 
-  @typed = @offered
+  @draft.prefill(@text_to_edit())
 }
 
-// Nothing is picked between the last and the first.
-fn cycle(picked: Size?, count: Size, is_forward: Bool) -> Size? {
-  next = ((picked else count) + if is_forward { 1 } else { count }) % (count + 1)
-  if next == count { none } else { next }
+fn Form.text_to_edit(self) -> Text {
+  if @picked_item() is some(item) { return item.name }
+  match @interview.route.steps[@at].status {
+    :answered(:text(text)) => text
+    :answered(:number(number)) => "{number}"
+    else => ""
+  }
 }
 
 pub fn Form.enter(edit self, archive: Archive, now: Moment) {
   spec before = (old self).interview
-  spec is_alone =
-    unicode.trim(old @typed).is_empty() and old @picked is none and old @changed_ticks is none
+  spec is_alone = unicode.trim(old @draft.typed).is_empty()
+    and old @draft.picked is none
+    and old @draft.changed_ticks is none
 
   // Enter alone never changes a refusal, on this question or any other.
   claim every slot: Slot {
@@ -150,12 +123,12 @@ pub fn Form.enter(edit self, archive: Archive, now: Moment) {
     identical(@interview, before) and Archive.save never called
   }
 
-  typed = copy unicode.trim(@typed)
+  typed = copy unicode.trim(@draft.typed)
   match copy @kind() else return @ask_to_finish(archive, now) {
     :list => @enter_item(archive, typed)
     :choice(_) | :choice_from(_) => @enter_choice(archive, typed)
     :multi(_) => @enter_ticks(archive)
-    :text | :number(_) if typed.is_empty() => @keep_reply()
+    :text | :number(_) if typed.is_empty() => @move_on_if_replied()
     :text => @reply(archive, :answered(:text(typed)))
     :number(bounds) => if typed.to_int() is some(number) and bounds.has(number) {
       @reply(archive, :answered(:number(number)))
@@ -174,7 +147,7 @@ pub fn describe(bounds: Bounds) -> Text {
   }
 }
 
-fn Form.keep_reply(edit self) {
+fn Form.move_on_if_replied(edit self) {
   if @interview.route.steps[@at].status is :unanswered {
     @notice = "Give an answer, or press Down to leave this unanswered."
   } else {
@@ -198,7 +171,7 @@ fn Form.enter_choice(edit self, archive: Archive, typed: Str) {
   }
 
   if typed.is_empty() {
-    return if @picked is some(at) { @choose(archive, at) } else { @keep_reply() }
+    return if @draft.picked is some(at) { @choose(archive, at) } else { @move_on_if_replied() }
   }
 
   match typed_choice.matches(@choices(), typed) {
@@ -209,7 +182,7 @@ fn Form.enter_choice(edit self, archive: Archive, typed: Str) {
 }
 
 // The ticks that are on the screen, whether or not they've been entered.
-pub fn Form.ticks(self) -> List<Text> { @changed_ticks else @recorded_ticks() }
+pub fn Form.ticks(self) -> List<Text> { @draft.changed_ticks else @recorded_ticks() }
 
 fn Form.recorded_ticks(self) -> List<Text> {
   if @interview.route.steps[@at].status is :answered(:ticked(codes)) { codes } else { [] }
@@ -226,20 +199,23 @@ pub fn Form.toggle(edit self, index: Size) {
     return
   }
 
-  @changed_ticks = if ticks == @recorded_ticks() { none } else { ticks }
-  @last_toggled = index
+  @draft.set_ticks(ticks, @recorded_ticks(), index)
 }
 
 pub fn Form.toggle_picked(edit self) {
-  if @picked is some(at) { @toggle(at) } else { @notice = "Press Tab to pick the choice to tick." }
+  if @draft.picked is some(at) {
+    @toggle(at)
+  } else {
+    @notice = "Press Tab to pick the choice to tick."
+  }
 }
 
 fn Form.enter_ticks(edit self, archive: Archive) {
   ticks = @ticks()
   if ticks.is_empty() and @interview.route.steps[@at].status is not :refused {
     @notice = "Tick at least one choice."
-  } else if @changed_ticks is none {
-    @keep_reply()
+  } else if @draft.changed_ticks is none {
+    @move_on_if_replied()
   } else {
     @reply(archive, :answered(:ticked(ticks)))
   }
@@ -254,7 +230,7 @@ pub fn Form.clear(edit self, archive: Archive) {
   if @kind() is none { return }
   var changed = @interview
   _ = changed.reply(@at, :unanswered)
-  if @keep(archive, changed) { @reset_input() }
+  if @save_change(archive, changed) { @drop_draft() }
 }
 
 fn Form.reply(edit self, archive: Archive, reply: Reply) {
@@ -266,7 +242,7 @@ fn Form.reply(edit self, archive: Archive, reply: Reply) {
 
   var changed = @interview
   next = changed.reply(@at, reply)
-  if @keep(archive, changed) { @go_to(next) }
+  if @save_change(archive, changed) { @go_to(next) }
 }
 
 fn Form.enter_item(edit self, archive: Archive, name: Str) {
@@ -275,7 +251,7 @@ fn Form.enter_item(edit self, archive: Archive, name: Str) {
     @change_list(archive, :rename(item.id, name))
   } else if name.is_empty() {
     is_refused = @interview.route.steps[@at].status is :refused
-    if is_refused { @keep_reply() } else { @reply(archive, :answered(:listed)) }
+    if is_refused { @move_on_if_replied() } else { @reply(archive, :answered(:listed)) }
   } else if @interview.sheet.next_id == Size.largest() {
     // Only a file that was edited by hand can have used up the ids.
     @notice = "This interview can't take any more items."
@@ -285,7 +261,7 @@ fn Form.enter_item(edit self, archive: Archive, name: Str) {
 }
 
 fn Form.picked_item(self) -> Item? {
-  if @kind() is some(:list) { @interview.items(@at)[try @picked] } else { none }
+  if @kind() is some(:list) { @interview.items(@at)[try @draft.picked] } else { none }
 }
 
 pub fn Form.ask_to_delete(edit self) {
@@ -299,7 +275,7 @@ pub fn Form.ask_to_delete(edit self) {
 fn Form.change_list(edit self, archive: Archive, change: ListChange) {
   var changed = @interview
   changed.change_list(@at, change)
-  if @keep(archive, changed) { @reset_input() }
+  if @save_change(archive, changed) { @drop_draft() }
 }
 
 fn Form.ask_to_finish(edit self, archive: Archive, now: Moment) {
@@ -314,7 +290,7 @@ fn Form.ask_to_finish(edit self, archive: Archive, now: Moment) {
 fn Form.finish(edit self, archive: Archive, now: Moment) {
   var changed = @interview
   changed.finish(now)
-  if @keep(archive, changed) { @is_closed = true }
+  if @save_change(archive, changed) { @is_closed = true }
 }
 
 pub fn Form.confirm(edit self, archive: Archive, now: Moment) {
@@ -325,7 +301,7 @@ pub fn Form.confirm(edit self, archive: Archive, now: Moment) {
 }
 
 // Every change goes through here. Returns false, and changes nothing, if it can't be saved.
-fn Form.keep(edit self, archive: Archive, take changed: Interview) -> Bool {
+fn Form.save_change(edit self, archive: Archive, take changed: Interview) -> Bool {
   claim if result {
     identical(@interview, old changed)
       and any Archive.save(_, number, saved) returned _ {

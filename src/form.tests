@@ -14,7 +14,7 @@ fn form_at(interview: Interview, step: Str) -> Form {
 }
 
 fn Form.type_in(edit self, text: Str) {
-  @typed = text
+  @draft.typed = text
   @enter(data_folder(), now)
 }
 
@@ -23,7 +23,7 @@ test "a number that's out of range or isn't one is refused, and stays in the inp
   typed = each("15", "121", "4O", "40.5", "99999999999999999999")
   form.type_in(typed)
   expect form.notice == "That isn't a whole number from 16 to 120."
-  expect form.typed == typed and status_of(form, "age") == :unanswered
+  expect form.draft.typed == typed and status_of(form, "age") == :unanswered
 }
 
 test "Enter alone never makes up an answer" {
@@ -62,12 +62,12 @@ test "moving passes over what doesn't apply, and stops at each end" {
 
 test "what's typed isn't dropped by moving, or taken to another question" {
   var form = form_at(blank_interview(), "name")
-  form.typed = "Ann"
+  form.draft.typed = "Ann"
   form.move(1)
-  expect place_of(form) == "name" and form.typed == "Ann"
+  expect place_of(form) == "name" and form.draft.typed == "Ann"
   form.cancel()
   form.move(1)
-  expect place_of(form) == "age" and form.typed == "" and not form.is_closed
+  expect place_of(form) == "age" and form.draft.typed == "" and not form.is_closed
 }
 
 test "a correction says what it shelved and what it brought back" {
@@ -82,7 +82,7 @@ test "a correction says what it shelved and what it brought back" {
 test "an item is renamed, and deleted only once that's confirmed" {
   var form = form_at(two_cars(), "cars")
   form.pick_next(false)
-  expect form.typed == "Saab"
+  expect form.draft.typed == "Saab"
   form.type_in("Volvo")
   form.pick_next(true)
   form.ask_to_delete()
@@ -123,7 +123,7 @@ test "on a failing disk, what's shown as recorded survives a power cut" {
   simulate(
     () => for name in ["Bo", "Cy", "Di"] {
       form.go_to(0)
-      form.typed = name
+      form.draft.typed = name
       form.enter(archive, now)
       if status_of(form, "name") == :answered(:text(name)) { possible.clear() }
       possible.push(:answered(:text(name)))

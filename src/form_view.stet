@@ -149,21 +149,21 @@ fn question_panel(edit form: Form, columns: Size, rows: Size) {
   room = max(rows / 3, 1)
   keys = choice_keys(form)
   options = match kind {
-    :choice(choices) => choice_options(choices, keys, step.status, form.picked, room)
-    :choice_from(_) => choice_options(form.choices(), keys, step.status, form.picked, room)
+    :choice(choices) => choice_options(choices, keys, step.status, form.draft.picked, room)
+    :choice_from(_) => choice_options(form.choices(), keys, step.status, form.draft.picked, room)
     :multi(multi) => tick_options(multi, form, room)
-    :list => item_options(form.interview.items(form.at), form.picked, room)
+    :list => item_options(form.interview.items(form.at), form.draft.picked, room)
     :text | :number(_) => Options {}
   }
 
   width = max(columns - columns_around_question, 1)
   has_input = keys.is_empty() and kind is not :multi(_)
-  advice = hint(kind, step.status, has_input, form.picked is not none, form.ticks().size)
+  advice = hint(kind, step.status, has_input, form.draft.picked is not none, form.ticks().size)
   rows_below = tui.wrap([Run { text: advice }], width).size + if has_input { 1 } else { 0 }
   ui.panel(title.join(" › "), height: :fit, padding: (1, 0), () => {
     heading: Paragraph = [Run { text: wording, style: bold }]
     pager.show(
-      "{form.at} {form.focus() else -1}",
+      "{form.at} {form.draft.focus else -1}",
       [heading] + options.paragraphs,
       options.focus.map(at => at + 1) else 0,
       width,
@@ -182,7 +182,7 @@ fn question_panel(edit form: Form, columns: Size, rows: Size) {
 fn input(edit form: Form, placeholder: Str) {
   ui.row(() => {
     ui.label("> ")
-    _ = ui.text_input("answer {form.at}", edit form.typed, placeholder: placeholder)
+    _ = ui.text_input("answer {form.at}", edit form.draft.typed, placeholder: placeholder)
   })
 }
 
@@ -206,10 +206,10 @@ fn choice_options(
 
 fn tick_options(multi: Multi, form: Form, room: Size) -> Options {
   (keys, ticks) = (hot_keys(multi.choices), form.ticks())
-  var options = some_options(multi.choices.size, form.focus(), 0, room, at => [
+  var options = some_options(multi.choices.size, form.draft.focus, 0, room, at => [
     key_run(keys.get(at)),
     tick_box(ticks.has(multi.choices[at].code)),
-    Run { text: multi.choices[at].label, style: Style { reverse: form.picked == at } },
+    Run { text: multi.choices[at].label, style: Style { reverse: form.draft.picked == at } },
   ])
 
   // Some of the ticked choices may not be on show.

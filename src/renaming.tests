@@ -24,7 +24,7 @@ fn work(edit app: App, job: Job, name: Str) {
     :open => app.open_selected()
     :answer => if edit app.form is some(form) {
       form.move(-1)
-      form.typed = name
+      form.draft.typed = name
       form.enter(app.archive, Moment.epoch())
       expect form.notice == ""
     }
