@@ -1,6 +1,7 @@
 // An interview that's open on the screen, and what the interviewer can do to it. Every change is
 // saved before it's shown, so there's nothing left to save when the form closes.
 import unicode
+import ./answering { Answering, answering_at }
 import ./archive { Archive }
 import ./interview { Interview, ListChange }
 import ./questionnaire { Bounds, Choice, Kind }
@@ -15,6 +16,9 @@ pub type Form {
   pub readonly interview: Interview,
   // A question that applies, or the finishing row, which is just past the last step.
   pub readonly at: Size,
+  // This is worked out on arriving at a question, since only earlier ones can change it, and it may
+  // have thousands of choices. It's none on the finishing row.
+  pub readonly answering: Answering?,
   pub draft: Draft = Draft.new(),
   pub notice: Text = "",
   pub confirming: Confirmation? = none,
@@ -31,7 +35,8 @@ pub type Form {
 
 pub fn Form.new(number: Int, take interview: Interview) -> Form {
   at = interview.route.next_gap(0)
-  Form { number, interview, at }
+  answering = answering_at(interview, at)
+  Form { number, interview, at, answering }
 }
 
 // This is none on the finishing row.
@@ -73,6 +78,7 @@ fn Form.warn_of_draft(edit self) {
 
 fn Form.go_to(edit self, at: Size) {
   @at = at
+  @answering = answering_at(@interview, at)
   @drop_draft()
 }
 
