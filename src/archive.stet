@@ -1,9 +1,10 @@
 // The folder of interviews. Each is a file of its own, which is replaced whole at every change.
-import file_details
 import io
 import json { Json }
 import system
+import ./file_names { is_misnamed, looks_like_an_interview, name_of, number_of, numbers_among }
 import ./interview { Interview }
+import ./links
 import ./parser
 import ./record
 import ./sheet { Sheet }
@@ -16,7 +17,7 @@ Saved is Json { is_saved = true }
 pub data Damaged { number: Int }
 
 Damaged is Shown {
-  fn text(self) -> LogLine { "interview-{@number}.json is damaged" }
+  fn text(self) -> LogLine { "{system.unquoted_line(name_of(@number))} is damaged" }
 }
 
 pub data Misnamed { name: Text }
@@ -43,8 +44,6 @@ DamagedCounter is Shown {
 const counter_name = "counter.json"
 const records_name = "records.jsonl"
 
-fn name_of(number: Int) -> Text { "interview-{number}.json" }
-
 // The folder is kept open, since it may be renamed and another may take its name. So `opened_as` is
 // only for messages.
 pub type Archive { folder: io.Folder, opened_as: Path }
@@ -56,24 +55,6 @@ pub fn Archive.new(take path: Path) -> Archive {
 // Fails with :busy if another run has the lock.
 pub fn Archive.lock(self) -> io.Lock { @folder.lock(0s) }
 
-// An open folder follows no links. If the name is a link to a file below the folder, this returns
-// that file's path in its place.
-fn Archive.locate(self, name: Str) -> Text {
-  claim if succeeds and result != name {
-    any io.Folder.stat(_, path) returned found { path == name and found?.kind is some(:link) }
-  }
-
-  if @folder.stat(name)?.kind is not some(:link) { return name }
-  link = system.decode_file_name(file_details.link_target_in(@folder, name))
-  target = link.trim_prefix("./")
-  is_there = @folder.exists(target) catch io.Error { reason: :invalid, .. } {
-    fail @folder.error(name, :denied)
-  }
-
-  if not is_there { fail @folder.error(name, :missing) }
-  target
-}
-
 // The numbers of the interviews in the folder, in order.
 pub fn Archive.numbers(self) -> List<Int> {
   claim if succeeds {
@@ -81,37 +62,6 @@ pub fn Archive.numbers(self) -> List<Int> {
   }
 
   numbers_among(@folder.list_names())
-}
-
-fn numbers_among(names: [Text]) -> List<Int> {
-  claim every at in 1..result.size { result[at - 1] < result[at] }
-  claim every number: Int {
-    result.has(number) == names.any(name => number_of(name) == number)
-  }
-
-  var numbers = names.filter_map(name => number_of(name)).sorted()
-
-  // A file that a run replaces while an export is listing the folder may be listed twice.
-  numbers.dedup()
-  numbers
-}
-
-fn number_of(file_name: Str) -> Int? {
-  claim every number: Int {
-    (result == number) == (number > 0 and file_name == "interview-{number}.json")
-  }
-
-  number = try file_name.trim_prefix("interview-").trim_suffix(".json").to_int()
-  if number > 0 and file_name == "interview-{number}.json" { number } else { none }
-}
-
-fn looks_like_an_interview(file_name: Str) -> Bool {
-  lower = file_name.lower_ascii()
-  lower.starts_with("interview-") and lower.ends_with(".json")
-}
-
-fn is_misnamed(file_name: Str) -> Bool {
-  looks_like_an_interview(file_name) and number_of(file_name) is none
 }
 
 // Saves an interview under a new number, which it returns. The caller has to hold the folder's
@@ -150,7 +100,7 @@ pub fn Archive.add(self, interview: Interview) -> Int {
 // This is 0 if the folder has no counter. A link to one that's missing is a failure.
 fn Archive.last_number(self) -> Int {
   if not @folder.exists(counter_name) { return 0 }
-  contents = @folder.read(@locate(counter_name))
+  contents = @folder.read(links.follow(@folder, counter_name))
   counter = json.decode_saved<Counter>(contents) catch _ { fail DamagedCounter {} }
   counter.last_number
 }
@@ -158,7 +108,7 @@ fn Archive.last_number(self) -> Int {
 fn Archive.remember(self, number: InterviewNumber) {
   claim if succeeds {
     any io.Folder.save(_, path, contents, _, durable) returned _ {
-      last Archive.locate(_, name) returned located
+      last links.follow(_, name) returned located
         and name == counter_name
         and path == located
         and contents == json.encode(Counter { last_number: number })
@@ -166,7 +116,7 @@ fn Archive.remember(self, number: InterviewNumber) {
     }
   }
 
-  @folder.save(@locate(counter_name), json.encode(Counter { last_number: number }))
+  @folder.save(links.follow(@folder, counter_name), json.encode(Counter { last_number: number }))
 }
 
 pub fn Archive.save(self, number: Int, interview: Interview) {
@@ -191,7 +141,7 @@ fn encode(interview: Interview) -> Text {
 pub fn Archive.load(self, number: Int) -> Interview {
   claim if succeeds {
     any io.Folder.read(_, path, _) returned contents {
-      last Archive.locate(_, name) returned located
+      last links.follow(_, name) returned located
         and name == name_of(number)
         and path == located
         and decode(contents) is some(saved)
@@ -199,7 +149,7 @@ pub fn Archive.load(self, number: Int) -> Interview {
     }
   }
 
-  contents = @folder.read(@locate(name_of(number)))
+  contents = @folder.read(links.follow(@folder, name_of(number)))
   decode(contents) else fail Damaged { number }
 }
 
@@ -225,7 +175,7 @@ pub fn Archive.export(self) -> Size {
   claim if succeeds { io.Folder.save returned _ }
 
   lines = @records()
-  @folder.save(@locate(records_name), lines.join(""))
+  @folder.save(links.follow(@folder, records_name), lines.join(""))
   lines.size
 }
 
@@ -270,12 +220,12 @@ pub fn Archive.records(self) -> List<Text> {
       and result == records_of(listed, Archive.load.calls.map(call => call.result))
   }
 
-  file_names = @folder.list_names()
-  if file_names.first_where(name => is_misnamed(name)) is some(name) { fail Misnamed { name } }
+  listing = @folder.list_names()
+  if listing.first_where(name => is_misnamed(name)) is some(name) { fail Misnamed { name } }
 
   var lines = List<Text>()
-  numbers = numbers_among(file_names)
-  prove every name in file_names {
+  numbers = numbers_among(listing)
+  prove every name in listing {
     if looks_like_an_interview(name) {
       number_of(name) is some(number) and numbers.has(number) and name == name_of(number)
     }

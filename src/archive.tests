@@ -1,3 +1,4 @@
+import file_details
 import system { FakeDisk }
 import ./helpers { choice, data_folder, find, give, give_list, two_cars }
 
