@@ -1,18 +1,12 @@
 // The folder of interviews. Each is a file of its own, which is replaced whole at every change.
 import io
-import json { Json }
 import system
+import ./counter
 import ./file_names { is_misnamed, looks_like_an_interview, name_of, number_of, numbers_among }
 import ./interview { Interview }
 import ./links
-import ./parser
 import ./record
-import ./sheet { Sheet }
-
-// The questionnaire's text is saved too, so that editing its file can't change what an answer
-// meant.
-data Saved { questionnaire: Text, sheet: Sheet, finished_at: Moment? }
-Saved is Json { is_saved = true }
+import ./saved_interview { decode, encode }
 
 pub data Damaged { number: Int }
 
@@ -28,20 +22,6 @@ Misnamed is Shown {
   }
 }
 
-// The folder's memory of the highest number that it has given out, which outlasts that interview's
-// file.
-data Counter { last_number: InterviewNumber }
-Counter is Json { is_saved = true }
-
-type InterviewNumber = Int where it > 0
-
-pub data DamagedCounter {}
-
-DamagedCounter is Shown {
-  fn text(self) -> LogLine { "counter.json is damaged" }
-}
-
-const counter_name = "counter.json"
 const records_name = "records.jsonl"
 
 // The folder is kept open, since it may be renamed and another may take its name. So `opened_as` is
@@ -68,7 +48,7 @@ pub fn Archive.numbers(self) -> List<Int> {
 // lock.
 pub fn Archive.add(self, interview: Interview) -> Int {
   claim if succeeds {
-    last Archive.last_number returned remembered
+    last counter.last_number returned remembered
       and last Archive.numbers returned listed
       and result == max(remembered, listed.last() else 0) + 1
       and every number in listed { number < result }
@@ -76,47 +56,25 @@ pub fn Archive.add(self, interview: Interview) -> Int {
 
   // A number is remembered before it's used, so a crash can pass over one, but can't repeat it.
   claim before io.Folder.save_new(_, path, _, _, _) {
-    last Archive.remember(_, number) returned _ and path == name_of(number)
+    last counter.remember(_, number) returned _ and path == name_of(number)
   }
 
   claim if succeeds {
-    last Archive.remember(_, number) returned _
+    last counter.remember(_, number) returned _
       and number == result
       and io.Folder.save_new returned _
   }
 
-  remembered = @last_number()
+  remembered = counter.last_number(@folder)
   highest = max(remembered, @numbers().last() else 0)
   number = highest.checked_add(1) else fail @folder.error(
-    if highest == remembered { counter_name } else { name_of(highest) },
+    if highest == remembered { counter.file_name } else { name_of(highest) },
     :too_large,
   )
 
-  @remember(number)
+  counter.remember(@folder, number)
   @folder.save_new(name_of(number), encode(interview))
   number
-}
-
-// This is 0 if the folder has no counter. A link to one that's missing is a failure.
-fn Archive.last_number(self) -> Int {
-  if not @folder.exists(counter_name) { return 0 }
-  contents = @folder.read(links.follow(@folder, counter_name))
-  counter = json.decode_saved<Counter>(contents) catch _ { fail DamagedCounter {} }
-  counter.last_number
-}
-
-fn Archive.remember(self, number: InterviewNumber) {
-  claim if succeeds {
-    any io.Folder.save(_, path, contents, _, durable) returned _ {
-      last links.follow(_, name) returned located
-        and name == counter_name
-        and path == located
-        and contents == json.encode(Counter { last_number: number })
-        and durable
-    }
-  }
-
-  @folder.save(links.follow(@folder, counter_name), json.encode(Counter { last_number: number }))
 }
 
 pub fn Archive.save(self, number: Int, interview: Interview) {
@@ -128,14 +86,6 @@ pub fn Archive.save(self, number: Int, interview: Interview) {
 
   // This follows no link, since one could lead to another interview.
   @folder.save(name_of(number), encode(interview))
-}
-
-fn encode(interview: Interview) -> Text {
-  json.encode(Saved {
-    questionnaire: interview.questionnaire.source,
-    sheet: interview.sheet,
-    finished_at: interview.finished_at,
-  })
 }
 
 pub fn Archive.load(self, number: Int) -> Interview {
@@ -151,19 +101,6 @@ pub fn Archive.load(self, number: Int) -> Interview {
 
   contents = @folder.read(links.follow(@folder, name_of(number)))
   decode(contents) else fail Damaged { number }
-}
-
-fn decode(contents: [u8]) -> Interview? {
-  saved = json.decode_saved<Saved>(contents) catch _ { return none }
-  questionnaire = parser.parse(saved.questionnaire, is_strict: false) catch _ { return none }
-  Interview.resume(questionnaire, saved.sheet, saved.finished_at)
-}
-
-// An interview that's read back has the same answers, shelved or not, and is finished if it was.
-pub proof fn reads_back(interview: Interview) {
-  claim if decode(encode(interview).bytes) is some(resumed) {
-    resumed.sheet == interview.sheet and resumed.finished_at == interview.finished_at
-  }
 }
 
 // Writes the records to a file in the folder, and returns how many there are.

@@ -1,4 +1,5 @@
 import file_details
+import json
 import system { FakeDisk }
 import ./helpers { choice, data_folder, find, give, give_list, two_cars }
 
