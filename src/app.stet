@@ -1,5 +1,6 @@
 // The list of interviews, and the one that's open.
 import ./archive { Archive }
+import ./export
 import ./form { Form }
 import ./interview { Interview }
 import ./questionnaire { Questionnaire }
@@ -73,10 +74,10 @@ pub fn App.close_form(edit self) {
 }
 
 pub fn App.export(edit self) {
-  count = @archive.export() catch e {
+  count = export.save(@archive) catch e {
     @notice = "Nothing was exported: {e}"
     return
   }
 
-  @notice = "Exported {count.with_noun("record", "records")} to {@archive.export_place()}"
+  @notice = "Exported {count.with_noun("record", "records")} to {export.destination(@archive)}"
 }

@@ -3,7 +3,7 @@
 import extra/term_ui as ui
 import extra/tui { Frame }
 import ./app { App }
-import ./archive { Archive }
+import ./export
 import ./form { Form }
 import ./helpers { data_folder, find, place_of, sample, status_of }
 import ./interview { Interview }
@@ -82,6 +82,6 @@ pub fn Desk.shelved(self) -> Size { @form().interview.shelved().size }
 
 // The answers in the only record.
 pub fn exported() -> Text {
-  [record] = Archive.new("data").records() else panic("the interview is finished")
+  [record] = export.records(data_folder()) else panic("the interview is finished")
   (record.cut_text(`"answers":[`).1 else panic("a record has answers")).trim_suffix("]}\n")
 }

@@ -1,6 +1,7 @@
 import random
 import system { FakeDisk }
 import ./desk { Desk, exported, open, resume, start }
+import ./export
 import ./helpers { blank_interview, cars_survey, cities_survey, data_folder, find, two_cars }
 import ./keys {
   back_tab, backspace, clear, delete_first_item, delete_item, down, enter, escape, page_up,
@@ -116,14 +117,14 @@ test "stepping through a finished interview with Enter keeps a list's refusal" {
   var desk = start(cars_survey)
   archive = data_folder()
   desk.press("Ann{enter}{refuse}n{enter}")
-  exported = archive.records()
+  exported = export.records(archive)
   expect exported[0].contains(`"cars","about":[],"status":"refused"`)
   expect exported[0].contains(`"why","about":[],"status":"skipped"`)
 
   desk = resume()
   desk.press("{page_up}{enter}{enter}")
   expect desk.place() == "more" and desk.form().interview.finished_at is not none
-  expect archive.records() == exported
+  expect export.records(archive) == exported
 }
 
 // Bo has listed a Fiat from 1999, and then refused to name any cars.

@@ -145,3 +145,9 @@ pub fn two_cars() -> Interview {
   give(edit interview, "commute", choice("home"))
   interview
 }
+
+pub fn finished_interview() -> Interview {
+  var interview = two_cars()
+  interview.finish(Moment.epoch())
+  interview
+}

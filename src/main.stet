@@ -6,6 +6,7 @@ import terminal
 import extra/term_ui as ui
 import ./app { App }
 import ./archive { Archive }
+import ./export
 import ./parser
 import ./questionnaire { Questionnaire }
 import ./view
@@ -64,14 +65,14 @@ fn run(questionnaire_path: Path, folder: Path) -> u8 {
 }
 
 // This takes no lock, since each interview's file is replaced whole.
-fn export(folder: Path) -> u8 {
+fn print_records(folder: Path) -> u8 {
   claim before io.write_stdout(printed) {
-    last Archive.records returned lines and printed == lines.join("")
+    last export.records returned lines and printed == lines.join("")
   }
 
   claim if succeeds { io.write_stdout.calls.size == 1 }
 
-  io.write_stdout(Archive.new(folder).records().join(""))
+  io.write_stdout(export.records(Archive.new(folder)).join(""))
   0
 }
 
@@ -83,13 +84,13 @@ fn main() -> u8 {
   {
     match command {
       :run(questionnaire, folder) => run(questionnaire.path(), folder.path())
-      :export(folder) => export(folder.path())
+      :export(folder) => print_records(folder.path())
     }
   } catch e {
     match e {
       Failure(failure) => io.report(1, "interviewer: {failure.message}")
       archive.Damaged(damaged) => io.report(1, "interviewer: {damaged}")
-      archive.Misnamed(misnamed) => io.report(1, "interviewer: {misnamed}")
+      export.Misnamed(misnamed) => io.report(1, "interviewer: {misnamed}")
       io.Error(error) => io.report(1, "interviewer: {error}")
     }
   }
