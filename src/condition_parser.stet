@@ -46,16 +46,16 @@ fn Parser.simple_condition(edit self) -> Condition {
 // Reads `mode = bus` or `mode != bus`. Returns none unless the next word is one that a `for` named.
 fn Parser.subject_test(edit self) -> Condition? {
   start = @next_offset()
-  depth = try @sections.find_where(section => @is_keyword_next(section.item))
+  depth = try @sections.find_where(section => @is_keyword_next(section.subject))
   section = copy @sections[depth]
-  if @questions[section.list].kind is :list {
+  if @questions[section.roster].kind is :list {
     fail @input.error_at(start, "a list's item can't be compared")
   }
 
-  @expect_keyword(section.item)
+  @expect_keyword(section.subject)
   is_negated = @input.eat_token("!=")
   if not is_negated and not @input.eat_token("=") { fail @input.error("expected = or !=") }
-  is_choice = Condition.is_choice(depth, @code_of(section.list))
+  is_choice = Condition.is_choice(depth, @code_of(section.roster))
   if is_negated { :negated(is_choice) } else { is_choice }
 }
 
@@ -80,9 +80,9 @@ fn Parser.term(edit self) -> Term {
   if @input.skip_to_token() is some('-' | '0'..='9') { return :constant(:number(@number())) }
   if @eat_keyword("count") {
     @input.expect_token("(")
-    list = @list_reference()
+    roster = @roster_reference()
     @input.expect_token(")")
-    return :count(list)
+    return :count(roster)
   }
 
   :answer(@reference())

@@ -80,8 +80,12 @@ fn term_status(term: Term, route: Route, rounds: [Round]) -> Status {
     :constant(value) => :answered(value)
     :answer(reference) => route.look_up(reference, rounds).status
     :count(reference) => {
-      list = route.look_up(reference, rounds)
-      if list.status is :answered(_) { :answered(:number(list.members.size)) } else { list.status }
+      roster = route.look_up(reference, rounds)
+      if roster.status is :answered(_) {
+        :answered(:number(roster.members.size))
+      } else {
+        roster.status
+      }
     }
   }
 }
@@ -183,8 +187,12 @@ spec fn term_meaning(term: Term, steps: [Step], rounds: [Round]) -> Status? {
     :constant(value) => :answered(value)
     :answer(reference) => named_step(steps, reference, rounds)?.status
     :count(reference) => {
-      list = try named_step(steps, reference, rounds)
-      if list.status is :answered(_) { :answered(:number(list.members.size)) } else { list.status }
+      roster = try named_step(steps, reference, rounds)
+      if roster.status is :answered(_) {
+        :answered(:number(roster.members.size))
+      } else {
+        roster.status
+      }
     }
   }
 }

@@ -1,5 +1,5 @@
 // Compares interviews on drawn questionnaires with a model that reads them by plain recursion.
-// It has no slots or depths: it knows the current item of each list by the list's name.
+// It has no slots or depths: it knows the current subject of each roster by the roster's name.
 import json
 import random { Rng }
 import ./drawn_surveys { Ask, Part, Rule, Survey, codes, draw_survey }
@@ -13,7 +13,7 @@ import ./wording { question_text }
 // Names are often the same, so an item is known by its `tag`, which never is. A choice has a
 // `code`.
 data Thing { tag: Text, name: Text, code: Text? = none }
-data Current { list: Text, thing: Thing, number: Int }
+data Current { roster: Text, thing: Thing, number: Int }
 
 // `state` is a number, "listed", "ticked a b", "chose:a", "refused", "skipped", "unanswered" or
 // "waiting". `offered` has the codes that a choice question offers.
@@ -35,8 +35,8 @@ type Model {
 type Rows = Map<Text, Row>
 
 fn Model.key(self, question: Str, currents: [Current]) -> Text {
-  lists = @survey.asks[question].lists
-  own = currents.filter(current => lists.has(current.list))
+  rosters = @survey.asks[question].rosters
+  own = currents.filter(current => rosters.has(current.roster))
   "{question} {own.map(current => current.thing.tag).sorted()}"
 }
 
@@ -83,9 +83,9 @@ fn Model.read(self, parts: [Part], currents: [Current], applies: Int, edit rows:
         @read(if_true, currents, min(applies, truth), edit rows)
         @read(if_false, currents, min(applies, -truth), edit rows)
       }
-      :repeat(list, body) => for at, thing in copy rows[@key(list, currents)].things {
+      :repeat(roster, body) => for at, thing in copy rows[@key(roster, currents)].things {
         place = codes.find_where(code => thing.code == code) else at
-        @read(body, currents + [Current { list, thing, number: place + 1 }], applies, edit rows)
+        @read(body, currents + [Current { roster, thing, number: place + 1 }], applies, edit rows)
       }
     }
   }
@@ -100,8 +100,8 @@ fn Model.truth(self, rule: Rule, currents: [Current], rows: Rows) -> Int {
     :is_small(question) => is_below(rows[@key(question, currents)].state, "50")
     :is_below(question, other) =>
       is_below(rows[@key(question, currents)].state, rows[@key(other, currents)].state)
-    :has_several(list) => {
-      row = rows[@key(list, currents)]
+    :has_several(roster) => {
+      row = rows[@key(roster, currents)]
       is_below("1", if status(row) == "answered" { "{row.things.size}" } else { row.state })
     }
     :has_ticked(multi, code) => {
@@ -115,7 +115,7 @@ fn Model.truth(self, rule: Rule, currents: [Current], rows: Rows) -> Int {
       if chosen_in(row.state) is some(chosen) and (chosen == code) == is_equal { yes } else { no }
     }
     :is_about(multi, code, is_equal) => if currents.any(
-      at => at.list == multi and at.thing.code == code
+      at => at.roster == multi and at.thing.code == code
     ) == is_equal {
       yes
     } else {
@@ -146,7 +146,7 @@ fn status(row: Row) -> Text {
 }
 
 fn Model.quote(self, name: Str, currents: [Current], rows: Rows) -> Text {
-  if currents.first_where(current => name == "of_{current.list}") is some(current) {
+  if currents.first_where(current => name == "of_{current.roster}") is some(current) {
     return current.thing.name
   }
 
@@ -252,13 +252,13 @@ fn Model.row_at(self, at: Size) -> (Text, Row) {
   (entry.key, entry.value)
 }
 
-// Changes one question that applies. Lists and multis are fewer, so they're picked more often.
+// Changes one question that applies. Rosters are fewer, so they're picked more often.
 fn Pair.correct(edit self) {
-  only_lists = @rng.below(2) == 0
+  only_rosters = @rng.below(2) == 0
   var open = List<Size>()
   for at, row in @model.rows().values() {
     if row.state is not "skipped" | "waiting"
-        and (row.ask.sort is :list | :multi or not only_lists) {
+        and (row.ask.sort is :list | :multi or not only_rosters) {
       open.push(at)
     }
   }
@@ -331,23 +331,23 @@ test "the drawn corrections untick a chosen one, and tick it again" {
 // that it quotes.
 fn shapes(ask: Ask, survey: Survey) -> List<Text> {
   var found = List<Text>()
-  for quoted in ask.quotes.filter_map(name => survey.asks.get(name)?.lists) {
-    depths = quoted.filter_map(list => ask.lists.find(list))
+  for quoted in ask.quotes.filter_map(name => survey.asks.get(name)?.rosters) {
+    depths = quoted.filter_map(roster => ask.rosters.find(roster))
     if depths == [1] {
-      found.push("a list that was outermost is nested in an unrelated one")
+      found.push("a roster that was outermost is nested in an unrelated one")
     }
 
-    if not depths.is_sorted() { found.push("two lists are nested the other way round") }
-    if depths == [0, 2] { found.push("an unrelated list comes between two others") }
+    if not depths.is_sorted() { found.push("two rosters are nested the other way round") }
+    if depths == [0, 2] { found.push("an unrelated roster comes between two others") }
   }
 
   if ask.from is some(multi) {
-    if not survey.asks[multi].lists.is_empty() { found.push("a choice is from a repeated multi") }
-    if ask.lists.has(multi) { found.push("a choice is inside its own multi's section") }
+    if not survey.asks[multi].rosters.is_empty() { found.push("a choice is from a repeated multi") }
+    if ask.rosters.has(multi) { found.push("a choice is inside its own multi's section") }
   }
 
-  for at in 1..ask.lists.size {
-    (outer, inner) = (survey.asks[ask.lists[at - 1]], survey.asks[ask.lists[at]])
+  for at in 1..ask.rosters.size {
+    (outer, inner) = (survey.asks[ask.rosters[at - 1]], survey.asks[ask.rosters[at]])
     found.push("a {inner.sort.name}'s section is inside a {outer.sort.name}'s")
   }
 

@@ -8,20 +8,20 @@ pub type Sort = number | list | multi | choice
 pub const codes: List<Text> = ["a", "x", "b", "c"]
 const choices_source = ` { a "The a" x "The x" (exclusive) b "The b" c "The c" }`
 
-// `lists` has the lists and multis of the sections around the question, and its wording is just
-// what it `quotes`, which is every item, choice and question that it may mention. A choice is
-// always `from` a multi.
-pub data Ask { name: Text, sort: Sort, lists: List<Text>, quotes: List<Text>, from: Text? }
+// `rosters` has the lists and multis of the sections around the question, and its wording is just
+// what it `quotes`, which is every subject and question that it may mention. A choice is always
+// `from` a multi.
+pub data Ask { name: Text, sort: Sort, rosters: List<Text>, quotes: List<Text>, from: Text? }
 
 pub type Part =
   | ask(Ask)
   | branch(Rule, if_true: List<Part>, if_false: List<Part>)
-  | repeat(list: Text, body: List<Part>)
+  | repeat(roster: Text, body: List<Part>)
 
 pub type Rule =
   | is_small(question: Text)
   | is_below(question: Text, other: Text)
-  | has_several(list: Text)
+  | has_several(roster: Text)
   | has_ticked(multi: Text, code: Text)
   | has_chosen(choice: Text, code: Text, is_equal: Bool)
   | is_about(multi: Text, code: Text, is_equal: Bool)
@@ -52,47 +52,57 @@ pub fn draw_survey(edit rng: Rng) -> Survey {
   survey
 }
 
-fn in_scope(asks: Map<Text, Ask>, lists: [Text]) -> List<Ask> {
-  asks.values().filter(ask => ask.lists.all(list => lists.has(list)))
+fn in_scope(asks: Map<Text, Ask>, rosters: [Text]) -> List<Ask> {
+  asks.values().filter(ask => ask.rosters.all(roster => rosters.has(roster)))
 }
 
-fn draw_ask(edit rng: Rng, edit asks: Map<Text, Ask>, lists: [Text], sort: Sort) -> Part {
-  quotes = lists.map(list => "of_{list}") + in_scope(asks, lists).map(ask => ask.name)
-  multis = in_scope(asks, lists).filter(known => known.sort is :multi)
+fn draw_ask(edit rng: Rng, edit asks: Map<Text, Ask>, rosters: [Text], sort: Sort) -> Part {
+  quotes = rosters.map(roster => "of_{roster}") + in_scope(asks, rosters).map(ask => ask.name)
+  multis = in_scope(asks, rosters).filter(known => known.sort is :multi)
   from = if sort is :choice { rng.choice(multis)?.name } else { none }
-  ask = Ask { name: "q{asks.size}", sort, lists, quotes, from }
+  ask = Ask { name: "q{asks.size}", sort, rosters, quotes, from }
   asks[ask.name] = ask
   :ask(ask)
 }
 
-fn draw_part(edit rng: Rng, edit asks: Map<Text, Ask>, lists: [Text], nesting: Int) -> Part {
-  known = in_scope(asks, lists)
-  unused = known.filter(ask => ask.sort is :list | :multi and not lists.has(ask.name))
+fn draw_part(edit rng: Rng, edit asks: Map<Text, Ask>, rosters: [Text], nesting: Int) -> Part {
+  known = in_scope(asks, rosters)
+  unused = known.filter(ask => ask.sort is :list | :multi and not rosters.has(ask.name))
   roll = if nesting < max_nesting and asks.size < max_questions { rng.below(10) } else { 9 }
-  if roll < 5 - lists.size and lists.size < max_sections and rng.choice(unused) is some(list) {
-    return :repeat(list.name, draw_block(edit rng, edit asks, lists + [list.name], nesting + 1))
+  if roll < 5 - rosters.size
+      and rosters.size < max_sections
+      and rng.choice(unused) is some(roster) {
+    return :repeat(
+      roster.name,
+      draw_block(edit rng, edit asks, rosters + [roster.name], nesting + 1),
+    )
   }
 
   if roll is 5 | 6 {
-    rule = draw_rule(edit rng, known, lists, 2)
-    if_true = draw_block(edit rng, edit asks, lists, nesting + 1)
-    return :branch(rule, if_true, draw_block(edit rng, edit asks, lists, nesting + 1))
+    rule = draw_rule(edit rng, known, rosters, 2)
+    if_true = draw_block(edit rng, edit asks, rosters, nesting + 1)
+    return :branch(rule, if_true, draw_block(edit rng, edit asks, rosters, nesting + 1))
   }
 
   sort = [Sort.list, :multi, :choice, :number, :number][rng.below(5)]
-  draw_ask(edit rng, edit asks, lists, sort)
+  draw_ask(edit rng, edit asks, rosters, sort)
 }
 
-fn draw_block(edit rng: Rng, edit asks: Map<Text, Ask>, lists: [Text], nesting: Int) -> List<Part> {
+fn draw_block(
+  edit rng: Rng,
+  edit asks: Map<Text, Ask>,
+  rosters: [Text],
+  nesting: Int,
+) -> List<Part> {
   var parts = List<Part>()
-  for _ in 0..1 + rng.below(2) { parts.push(draw_part(edit rng, edit asks, lists, nesting)) }
+  for _ in 0..1 + rng.below(2) { parts.push(draw_part(edit rng, edit asks, rosters, nesting)) }
   parts
 }
 
-fn draw_rule(edit rng: Rng, known: [Ask], lists: [Text], nesting: Int) -> Rule {
+fn draw_rule(edit rng: Rng, known: [Ask], rosters: [Text], nesting: Int) -> Rule {
   if nesting > 0 and rng.below(3) == 0 {
-    first = Box.of(draw_rule(edit rng, known, lists, nesting - 1))
-    second = Box.of(draw_rule(edit rng, known, lists, nesting - 1))
+    first = Box.of(draw_rule(edit rng, known, rosters, nesting - 1))
+    second = Box.of(draw_rule(edit rng, known, rosters, nesting - 1))
     return match rng.below(3) {
       0 => :negated(first)
       1 => :both(first, second)
@@ -101,7 +111,7 @@ fn draw_rule(edit rng: Rng, known: [Ask], lists: [Text], nesting: Int) -> Rule {
   }
 
   code = codes[rng.below(codes.size)]
-  around = known.filter(ask => ask.sort is :multi and lists.has(ask.name))
+  around = known.filter(ask => ask.sort is :multi and rosters.has(ask.name))
   if rng.below(3) == 0 and rng.choice(around) is some(multi) {
     return :is_about(multi.name, code, rng.below(2) == 0)
   }
@@ -137,7 +147,7 @@ fn part_source(part: Part) -> Text {
     }
     :branch(rule, if_true, if_false) =>
       "if {rule_source(rule)} \{\n{block_source(if_true)}} else \{\n{block_source(if_false)}}"
-    :repeat(list, body) => "for of_{list} in {list} \{\n{block_source(body)}}"
+    :repeat(roster, body) => "for of_{roster} in {roster} \{\n{block_source(body)}}"
   }
 }
 
@@ -145,7 +155,7 @@ fn rule_source(rule: Rule) -> Text {
   match rule {
     :is_small(question) => "{question} < 50"
     :is_below(question, other) => "{question} < {other}"
-    :has_several(list) => "count({list}) > 1"
+    :has_several(roster) => "count({roster}) > 1"
     :has_ticked(multi, code) => "{multi} has {code}"
     :has_chosen(choice, code, is_equal) => "{choice} {if is_equal { "=" } else { "!=" }} {code}"
     :is_about(multi, code, is_equal) => "of_{multi} {if is_equal { "=" } else { "!=" }} {code}"

@@ -73,9 +73,9 @@ fn fits(questionnaire: Questionnaire, slot: Slot, entry: Entry) -> Bool {
     return false
   }
 
-  if slot.about.size != question.lists.size { return false }
+  if slot.about.size != question.rosters.size { return false }
   for depth, subject in slot.about {
-    if not questionnaire.questions[question.lists[depth]].kind.can_repeat_for(subject) {
+    if not questionnaire.questions[question.rosters[depth]].kind.can_repeat_for(subject) {
       return false
     }
   }

@@ -24,8 +24,8 @@ type Parser {
   sections: List<Section> = [],
 }
 
-// A repeating section that the parser is inside: `for item in list`, where the list may be a multi.
-data Section { item: Text, list: Text }
+// A repeating section that the parser is inside: `for subject in roster`.
+data Section { subject: Text, roster: Text }
 
 // A saved interview may have a questionnaire with a stray backslash or CR, or a brace in a
 // fallback. That has to be read as it was when the interview began, so it's parsed with `is_strict`
@@ -106,25 +106,28 @@ fn Parser.branch(edit self) -> Node {
 }
 
 fn Parser.repeat(edit self) -> Node {
-  item = @new_name()
+  subject = @new_name()
   @expect_keyword("in")
   start = @next_offset()
-  list = @list_reference()
-  if @depth_of(list.question) is not none {
-    fail @input.error_at(start, "this is already inside a section that repeats for {list.question}")
+  roster = @roster_reference()
+  if @depth_of(roster.question) is not none {
+    fail @input.error_at(
+      start,
+      "this is already inside a section that repeats for {roster.question}",
+    )
   }
 
-  @sections.push(Section { item, list: list.question })
+  @sections.push(Section { subject, roster: roster.question })
   body = @block()
   _ = @sections.pop()
-  :repeat(list, body)
+  :repeat(roster, body)
 }
 
-fn Parser.depth_of(self, list: Str) -> Size? {
-  @sections.find_where(section => section.list == list)
+fn Parser.depth_of(self, roster: Str) -> Size? {
+  @sections.find_where(section => section.roster == roster)
 }
 
-fn Parser.list_reference(edit self) -> Reference {
+fn Parser.roster_reference(edit self) -> Reference {
   start = @next_offset()
   reference = @reference()
   if @kind(reference) is not :list | :multi(_) {
@@ -140,11 +143,11 @@ fn Parser.kind(self, reference: Reference) -> read Kind { @questions[reference.q
 fn Parser.reference(edit self) -> Reference {
   claim if succeeds { last Parser.word returned word and word == result.question }
 
-  // Each of the question's lists takes its item from the section that repeats for that list.
+  // Each of the question's rosters takes its subject from the section that repeats for it.
   claim if succeeds {
     @questions.get(result.question) is some(named)
-      and result.depths.size == named.lists.size
-      and every at, depth in result.depths { @sections.get(depth)?.list == named.lists[at] }
+      and result.depths.size == named.rosters.size
+      and every at, depth in result.depths { @sections.get(depth)?.roster == named.rosters[at] }
   }
 
   start = @next_offset()
@@ -152,14 +155,14 @@ fn Parser.reference(edit self) -> Reference {
   question =
     @questions.get(name) else fail @input.error_at(start, "no earlier question is called {name}")
   var depths = List<Size>()
-  for at, list in question.lists {
+  for at, roster in question.rosters {
     invariant depths.size == at and every i, depth in depths {
-      depth < @sections.size and @sections[depth].list == question.lists[i]
+      depth < @sections.size and @sections[depth].roster == question.rosters[i]
     }
 
-    depth = @depth_of(list) else fail @input.error_at(
+    depth = @depth_of(roster) else fail @input.error_at(
       start,
-      "{name} can only be used in a section that repeats for {list}",
+      "{name} can only be used in a section that repeats for {roster}",
     )
     depths.push(depth)
   }
@@ -171,7 +174,7 @@ fn Parser.reference(edit self) -> Reference {
 fn Parser.question(edit self, keyword: Str) -> Text {
   claim if succeeds {
     not (old @questions).has(result)
-      and @questions.get(result)?.lists == (old @sections).map(section => section.list)
+      and @questions.get(result)?.rosters == (old @sections).map(section => section.roster)
   }
 
   name = @new_name()
@@ -196,7 +199,7 @@ fn Parser.question(edit self, keyword: Str) -> Text {
     @codes[name] = Set.of(multi.choices.map(choice => choice.code))
   }
 
-  @questions[name] = Question { kind, wording, lists: @sections.map(section => section.list) }
+  @questions[name] = Question { kind, wording, rosters: @sections.map(section => section.roster) }
   name
 }
 
@@ -284,7 +287,7 @@ fn Parser.new_name(edit self) -> Text {
     fail @input.error_at(start, "{name} can't be used as a name")
   }
 
-  if @questions.has(name) or @sections.any(section => section.item == name) {
+  if @questions.has(name) or @sections.any(section => section.subject == name) {
     fail @input.error_at(start, "the name {name} is already in use")
   }
 
@@ -338,18 +341,18 @@ fn Parser.wording(edit self) -> List<Piece> {
   pieces + [Piece.words(words)]
 }
 
-// Reads the rest of `{item}`, `{question}` or `{question|fallback}`.
+// Reads the rest of `{subject}`, `{question}` or `{question|fallback}`.
 fn Parser.placeholder(edit self) -> Piece {
-  claim if succeeds and result is :item(depth) {
+  claim if succeeds and result is :subject(depth) {
     depth < @sections.size
       and last Parser.eat_keyword(_, word) returned true
-      and word == @sections[depth].item
+      and word == @sections[depth].subject
   }
 
   for depth, section in copy @sections {
-    if @eat_keyword(section.item) {
+    if @eat_keyword(section.subject) {
       @input.expect_token("}")
-      return :item(depth)
+      return :subject(depth)
     }
   }
 

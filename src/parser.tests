@@ -251,7 +251,7 @@ fn written(piece: Piece) -> Text {
     :words(words) => escaped(words)
     :quote(reference, none) => "\{{reference.question}}"
     :quote(reference, some(fallback)) => "\{{reference.question}|{escaped(fallback, `\"{}`)}}"
-    :item(_) => panic("there are no sections")
+    :subject(_) => panic("there are no sections")
   }
 }
 

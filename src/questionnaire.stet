@@ -1,4 +1,7 @@
 // A questionnaire, once its file has been read and checked.
+//
+// A *roster* is a question that a section can repeat for: a list or a multi. Its *subjects* are the
+// list's items, or the multi's ticked choices that aren't exclusive.
 import ./multi { Multi }
 import ./sheet { SubjectId, Value }
 
@@ -14,16 +17,16 @@ pub fn Questionnaire.multi(self, name: Str) -> read Multi {
   multi
 }
 
-pub type Node = ask(name: Text) | branch(Branch) | repeat(list: Reference, body: List<Node>)
+pub type Node = ask(name: Text) | branch(Branch) | repeat(roster: Reference, body: List<Node>)
 
 pub data Branch { condition: Condition, if_true: List<Node>, if_false: List<Node> }
 
-// `lists` has the list or multi of each repeating section around the question, outermost first.
-pub data Question { kind: Kind, wording: List<Piece>, lists: List<Text> }
+// `rosters` names the roster of each repeating section around the question, outermost first.
+pub data Question { kind: Kind, wording: List<Piece>, rosters: List<Text> }
 
 pub type Piece =
   | words(Text)
-  | item(depth: Size)  // the item or choice that a section around the question is repeating for
+  | subject(depth: Size)  // what the section at this depth is repeating for
   | quote(Reference, fallback: Text?)
 
 pub type Kind =
@@ -67,8 +70,8 @@ pub fn Kind.can_repeat_for(self, subject: SubjectId) -> Bool {
 
 pub fn Bounds.has(self, number: Int) -> Bool { (@low else number) <= number <= (@high else number) }
 
-// A mention of an earlier question. If that's a repeated one, `depths` says for each of its lists
-// which of the sections around the mention supplies the item, where 0 is the outermost.
+// A mention of an earlier question. If that's a repeated one, `depths` says for each of its rosters
+// which of the sections around the mention supplies the subject, where 0 is the outermost.
 pub data Reference { question: Text, depths: List<Size> = [] }
 
 pub type Condition =

@@ -190,8 +190,8 @@ fn next_place(edit tasks: List<Task>, route: Route) -> Place? {
 
         tasks.push(Task { ..task, nodes: branch.if_true, applies: both(task.applies, truth) })
       }
-      :repeat(list, body) => {
-        members = route.look_up(list, task.rounds).members
+      :repeat(roster, body) => {
+        members = route.look_up(roster, task.rounds).members
         spec below = tasks
         for at, member in reverse members {
           invariant every steps: List<Step> {

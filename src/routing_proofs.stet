@@ -172,8 +172,8 @@ spec fn block_askings(nodes: [Node], rounds: [Round], applies: Truth, steps: [St
       block_askings(branch.if_true, rounds, both(applies, truth), steps)
         + block_askings(branch.if_false, rounds, both(applies, opposite(truth)), steps)
     }
-    :repeat(list, body) => match named_step(steps, list, rounds) {
-      some(listed) => round_askings(body, listed.members, 0, rounds, applies, steps)
+    :repeat(roster, body) => match named_step(steps, roster, rounds) {
+      some(step) => round_askings(body, step.members, 0, rounds, applies, steps)
       none => []
     }
   }

@@ -16,7 +16,7 @@ pub fn question_text(questionnaire: Questionnaire, route: Route, step: Step) -> 
   texts.join("")
 }
 
-// An item's name is the current one's, and a quotation is of the step that it names.
+// A subject's name is the current one's, and a quotation is of the step that it names.
 spec fn is_read_as(
   piece: Piece,
   text: Str,
@@ -26,7 +26,7 @@ spec fn is_read_as(
 ) -> Bool {
   match piece {
     :words(words) => text == words
-    :item(depth) => depth < rounds.size and text == rounds[depth].name
+    :subject(depth) => depth < rounds.size and text == rounds[depth].name
     :quote(reference, fallback) => named_step(steps, reference, rounds) is some(quoted)
       and if quoted.status is :answered(_) {
         answer_text(questionnaire, quoted) == text
@@ -41,7 +41,7 @@ fn piece_text(piece: Piece, questionnaire: Questionnaire, route: Route, rounds: 
 
   match piece {
     :words(words) => words
-    :item(depth) => rounds[depth].name
+    :subject(depth) => rounds[depth].name
     :quote(reference, fallback) => {
       quoted = route.look_up(reference, rounds)
       answer_text(questionnaire, quoted) else fallback else "[{reference.question}]"
