@@ -1,7 +1,7 @@
 // Works out whether a condition holds on the route so far.
 import unicode
 import ./questionnaire { Comparison, Condition, Outcome, Term }
-import ./route { Round, Route, Status, Step, named_step }
+import ./route { Route, Status, Step, Subject, named_step }
 import ./sheet { Value }
 
 // A condition is `unknown` while it hangs on a question that hasn't been answered yet.
@@ -26,30 +26,29 @@ fn truth_of(holds: Bool) -> Truth {
   if holds { :yes } else { :no }
 }
 
-pub fn evaluate(condition: Condition, route: Route, rounds: [Round]) -> Truth {
+pub fn evaluate(condition: Condition, route: Route, about: [Subject]) -> Truth {
   // This holds for the route so far, and for whatever it grows into.
   claim every steps: List<Step> {
-    if route.steps.is_prefix_of(steps) { result == meaning(condition, steps, rounds) }
+    if route.steps.is_prefix_of(steps) { result == meaning(condition, steps, about) }
   }
 
   match condition {
     :compare(left, comparison, right) =>
-      compare(term_status(left, route, rounds), comparison, term_status(right, route, rounds))
-    :has_outcome(reference, outcome) =>
-      has_outcome(route.look_up(reference, rounds).status, outcome)
-    :has_choice(reference, code) => has_choice(route.look_up(reference, rounds).status, code)
-    :is_choice(depth, code) => truth_of(rounds[depth].id == :choice(code))
-    :negated(inner) => opposite(evaluate(inner, route, rounds))
+      compare(term_status(left, route, about), comparison, term_status(right, route, about))
+    :has_outcome(reference, outcome) => has_outcome(route.look_up(reference, about).status, outcome)
+    :has_choice(reference, code) => has_choice(route.look_up(reference, about).status, code)
+    :is_choice(depth, code) => truth_of(about[depth].id == :choice(code))
+    :negated(inner) => opposite(evaluate(inner, route, about))
     :all_of(parts) => {
       var truth = Truth.yes
       for at, part in parts {
         invariant every steps: List<Step> {
           if route.steps.is_prefix_of(steps) {
-            truth == all_hold(parts[..at].map(done => meaning(done, steps, rounds)))
+            truth == all_hold(parts[..at].map(done => meaning(done, steps, about)))
           }
         }
 
-        truth = both(truth, evaluate(part, route, rounds))
+        truth = both(truth, evaluate(part, route, about))
       }
 
       truth
@@ -59,11 +58,11 @@ pub fn evaluate(condition: Condition, route: Route, rounds: [Round]) -> Truth {
       for at, part in parts {
         invariant every steps: List<Step> {
           if route.steps.is_prefix_of(steps) {
-            truth == one_holds(parts[..at].map(done => meaning(done, steps, rounds)))
+            truth == one_holds(parts[..at].map(done => meaning(done, steps, about)))
           }
         }
 
-        truth = either(truth, evaluate(part, route, rounds))
+        truth = either(truth, evaluate(part, route, about))
       }
 
       truth
@@ -71,18 +70,18 @@ pub fn evaluate(condition: Condition, route: Route, rounds: [Round]) -> Truth {
   }
 }
 
-fn term_status(term: Term, route: Route, rounds: [Round]) -> Status {
+fn term_status(term: Term, route: Route, about: [Subject]) -> Status {
   claim every steps: List<Step> {
-    if route.steps.is_prefix_of(steps) { term_meaning(term, steps, rounds) == result }
+    if route.steps.is_prefix_of(steps) { term_meaning(term, steps, about) == result }
   }
 
   match term {
     :constant(value) => :answered(value)
-    :answer(reference) => route.look_up(reference, rounds).status
+    :answer(reference) => route.look_up(reference, about).status
     :count(reference) => {
-      roster = route.look_up(reference, rounds)
+      roster = route.look_up(reference, about)
       if roster.status is :answered(_) {
-        :answered(:number(roster.members.size))
+        :answered(:number(roster.subjects.size))
       } else {
         roster.status
       }
@@ -164,32 +163,32 @@ fn number(value: Value) -> Int {
 
 // What a condition says about the steps that it names. The arms for a step that's missing are never
 // used, since the code panics there.
-pub spec fn meaning(condition: Condition, steps: [Step], rounds: [Round]) -> Truth {
+pub spec fn meaning(condition: Condition, steps: [Step], about: [Subject]) -> Truth {
   match condition {
     :compare(left, comparison, right) => compare(
-      term_meaning(left, steps, rounds) else :waiting,
+      term_meaning(left, steps, about) else :waiting,
       comparison,
-      term_meaning(right, steps, rounds) else :waiting,
+      term_meaning(right, steps, about) else :waiting,
     )
     :has_outcome(reference, outcome) =>
-      has_outcome(named_step(steps, reference, rounds)?.status else :waiting, outcome)
+      has_outcome(named_step(steps, reference, about)?.status else :waiting, outcome)
     :has_choice(reference, code) =>
-      has_choice(named_step(steps, reference, rounds)?.status else :waiting, code)
-    :is_choice(depth, code) => if rounds.get(depth)?.id == :choice(code) { :yes } else { :no }
-    :negated(inner) => opposite(meaning(inner, steps, rounds))
-    :all_of(parts) => all_hold(parts.map(part => meaning(part, steps, rounds)))
-    :any_of(parts) => one_holds(parts.map(part => meaning(part, steps, rounds)))
+      has_choice(named_step(steps, reference, about)?.status else :waiting, code)
+    :is_choice(depth, code) => if about.get(depth)?.id == :choice(code) { :yes } else { :no }
+    :negated(inner) => opposite(meaning(inner, steps, about))
+    :all_of(parts) => all_hold(parts.map(part => meaning(part, steps, about)))
+    :any_of(parts) => one_holds(parts.map(part => meaning(part, steps, about)))
   }
 }
 
-spec fn term_meaning(term: Term, steps: [Step], rounds: [Round]) -> Status? {
+spec fn term_meaning(term: Term, steps: [Step], about: [Subject]) -> Status? {
   match term {
     :constant(value) => :answered(value)
-    :answer(reference) => named_step(steps, reference, rounds)?.status
+    :answer(reference) => named_step(steps, reference, about)?.status
     :count(reference) => {
-      roster = try named_step(steps, reference, rounds)
+      roster = try named_step(steps, reference, about)
       if roster.status is :answered(_) {
-        :answered(:number(roster.members.size))
+        :answered(:number(roster.subjects.size))
       } else {
         roster.status
       }

@@ -103,7 +103,7 @@ fn route_row(interview: Interview, step: Step) {
   outcome = answer_text(interview.questionnaire, step) else word
   question = question_text(interview.questionnaire, interview.route, step)
   ui.row(gap: 1, () => {
-    ui.label("  ".repeat(step.rounds.size) + mark, style: style)
+    ui.label("  ".repeat(step.about.size) + mark, style: style)
     ui.label(question, style: Style { dim: not step.status.applies() }, width: :fill)
     ui.label(
       if is_shelved { "{outcome} shelved" } else { outcome },

@@ -110,7 +110,7 @@ test "deleting an item needs a pick, and erasing its name asks first" {
 
 fn cars_of(desk: Desk) -> List<Text> {
   interview = desk.form().interview
-  interview.route.steps[find(interview, "cars")].members.map(item => item.name)
+  interview.route.steps[find(interview, "cars")].subjects.map(item => item.name)
 }
 
 test "stepping through a finished interview with Enter keeps a list's refusal" {

@@ -96,7 +96,7 @@ pub fn text(words: Str) -> Reply { :answered(:text(words)) }
 // Names a step by its question and items, as in "days/Fiat/Ann". Past the last step is "end".
 pub fn label(interview: Interview, at: Size) -> Text {
   step = interview.route.steps.get(at) else return "end"
-  ([step.slot.question] + step.rounds.map(round => round.name)).join("/")
+  ([step.slot.question] + step.about.map(round => round.name)).join("/")
 }
 
 pub fn find(interview: Interview, wanted: Str) -> Size {

@@ -96,9 +96,9 @@ pub fn Interview.choices(self, at: Size) -> List<Choice> {
 
   match @kind(at) {
     :choice(choices) => choices
-    :choice_from(source) => @route.look_up(source, @route.steps[at].rounds).members.map(member => {
-      :choice(code) = member.id else panic("a multi's members are choices")
-      Choice { code, label: member.name }
+    :choice_from(source) => @route.look_up(source, @route.steps[at].about).subjects.map(subject => {
+      :choice(code) = subject.id else panic("a multi's subjects are choices")
+      Choice { code, label: subject.name }
     })
     else => panic("only a choice question offers choices")
   }

@@ -23,7 +23,7 @@ test "deleting the first car leaves the second with its own answers" {
   var interview = two_cars()
   interview.change_list(find(interview, "cars"), :delete(0))
   year = interview.route.steps[find(interview, "year/Saab")]
-  expect year.status == :answered(:number(2011)) and year.rounds[0].number == 1
+  expect year.status == :answered(:number(2011)) and year.about[0].number == 1
 
   // The question about a favorite needs two cars. The Fiat's answers aren't shelved, but gone.
   expect interview.shelved().size == 1

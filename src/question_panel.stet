@@ -53,9 +53,9 @@ fn contents_of(form: Form, room: Size) -> Contents {
     :text | :number(_) => Options {}
   }
 
-  about = step.rounds.map(round => "{round.number}. {round.name}")
+  sections = step.about.map(subject => "{subject.number}. {subject.name}")
   Contents {
-    title: (about + [step.slot.question]).join(" › "),
+    title: (sections + [step.slot.question]).join(" › "),
     paragraphs: [heading] + options.paragraphs,
     focus: options.focus.map(at => at + 1) else 0,
     placeholder: match answering {

@@ -1,16 +1,16 @@
 // The exported form of a finished interview: one line of JSON, which README.md describes.
 import json { Json, Tree }
-import ./route { Round, Route, Status, Step }
+import ./route { Route, Status, Step, Subject }
 import ./sheet { Value }
 
 data Record is Json { interview: Int, survey: Text, finished: Moment, answers: List<Answer> }
 
 // The outcome is kept apart from the value, so that no answer can pass for a refusal or a skip.
-data Answer is Json { question: Text, about: List<Subject>, status: Outcome, value: Tree? }
+data Answer is Json { question: Text, about: List<WrittenSubject>, status: Outcome, value: Tree? }
 
 // `number` is the item's place in its list, which tells two items of the same name apart. A
-// choice has its code, and its place among all of its question's choices.
-data Subject is Json { item: Text, number: Int }
+// choice has its code as its `item`, and its place among all of its question's choices.
+data WrittenSubject is Json { item: Text, number: Int }
 
 type Outcome = answered | refused | skipped | unanswered
 
@@ -29,25 +29,25 @@ pub fn line(interview: Int, survey: Str, finished: Moment, route: Route) -> Text
   json.encode(record) + "\n"
 }
 
-// The answer has the step's own question, items, status and value.
+// The answer has the step's own question, subjects, status and value.
 spec fn reports(answer: Answer, step: Step) -> Bool {
   answer.question == step.slot.question
-    and answer.about.size == step.rounds.size
-    and (every depth, round in step.rounds {
-      answer.about[depth].item == (if round.id is :choice(code) { code } else { round.name })
-        and answer.about[depth].number == round.number
+    and answer.about.size == step.about.size
+    and (every depth, subject in step.about {
+      answer.about[depth].item == (if subject.id is :choice(code) { code } else { subject.name })
+        and answer.about[depth].number == subject.number
     })
     and match step.status {
       :answered(given) => answer.status is :answered
         and answer.value is some(written)
-        and is_written_as(given, step.members, written)
+        and is_written_as(given, step.subjects, written)
       :refused => answer.status is :refused and answer.value is none
       :skipped => answer.status is :skipped and answer.value is none
       :unanswered | :waiting => answer.status is :unanswered and answer.value is none
     }
 }
 
-spec fn is_written_as(given: Value, items: [Round], written: Tree) -> Bool {
+spec fn is_written_as(given: Value, items: [Subject], written: Tree) -> Bool {
   match given {
     :text(text) => written is :text(same) and same == text
     :choice(code) => written is :text(same) and same == code
@@ -70,16 +70,16 @@ fn answer(step: Step) -> Answer {
 
   Answer {
     question: step.slot.question,
-    about: step.rounds.map(subject),
+    about: step.about.map(written_subject),
     status: outcome(step.status),
     value: value(step),
   }
 }
 
-fn subject(round: Round) -> Subject {
-  match round.id {
-    :item(_) => Subject { item: round.name, number: round.number }
-    :choice(code) => Subject { item: code, number: round.number }
+fn written_subject(subject: Subject) -> WrittenSubject {
+  match subject.id {
+    :item(_) => WrittenSubject { item: subject.name, number: subject.number }
+    :choice(code) => WrittenSubject { item: code, number: subject.number }
   }
 }
 
@@ -96,6 +96,6 @@ fn value(step: Step) -> Tree? {
     :text(text) | :choice(text) => :text(text)
     :number(number) => :number(json.Number.from_int(number))
     :ticked(codes) => :list(codes.map(code => Tree.text(code)))
-    :listed => :list(step.members.map(item => Tree.text(item.name)))
+    :listed => :list(step.subjects.map(item => Tree.text(item.name)))
   }
 }

@@ -10,13 +10,13 @@ pub fn Status.applies(self) -> Bool { self is not :skipped | :waiting }
 
 pub fn Status.is_reply(self) -> Bool { self is :answered(_) | :refused }
 
-// One time through a repeating section. It has an item's name and its place in its list, from 1, or
-// a choice's label and its place among all of its question's choices.
-pub data Round { id: SubjectId, name: Text, number: Int }
+// What a section repeats for. It has an item's name and its place in its list, from 1, or a
+// choice's label and its place among all of its question's choices.
+pub data Subject { id: SubjectId, name: Text, number: Int }
 
-// `rounds` has one for each section around the question, outermost first. `members` has the rounds
-// of a section that repeats for this question, and is empty unless it's answered.
-pub data Step { slot: Slot, rounds: List<Round>, status: Status, members: List<Round> }
+// `about` has the subject of each section around the question, outermost first. `subjects` has the
+// question's own, and is empty unless it's a roster that's answered.
+pub data Step { slot: Slot, about: List<Subject>, status: Status, subjects: List<Subject> }
 
 // The steps are in the order of asking, and include those that don't apply.
 pub type Route { pub readonly steps: List<Step> = [], positions: Map<Slot, Size> = Map() }
@@ -24,18 +24,18 @@ pub type Route { pub readonly steps: List<Step> = [], positions: Map<Slot, Size>
   claim every at, step in @steps { @positions.get(step.slot) == at }
   claim every slot, at in @positions { at < @steps.size and @steps[at].slot == slot }
 
-  // A step's answer is stored under the same items that it's shown and exported with.
-  claim every step in @steps { step.slot.about == step.rounds.map(round => round.id) }
+  // A step's answer is stored under the same subjects that it's shown and exported with.
+  claim every step in @steps { step.slot.about == step.about.map(subject => subject.id) }
 
 pub fn Route.new() -> Route { Route {} }
 
 pub fn Route.push(edit self, take step: Step) {
-  proved require step.slot.about == step.rounds.map(round => round.id)
+  proved require step.slot.about == step.about.map(subject => subject.id)
 
   claim @steps == old @steps + [step]
 
   if @positions.put(step.slot, @steps.size) is not none {
-    panic("a question is asked only once about the same items")
+    panic("a question is asked only once about the same subjects")
   }
 
   @steps.push(step)
@@ -43,39 +43,39 @@ pub fn Route.push(edit self, take step: Step) {
 
 pub fn Route.position(self, slot: Slot) -> Size? { @positions.get(slot) }
 
-// Returns the step that a reference means, when it's made inside these rounds.
-pub fn Route.look_up(self, reference: Reference, rounds: [Round]) -> read Step {
-  claim @steps.has(result) and is_named(result, reference, rounds)
+// Returns the step that a reference means, when it's made in the sections for these subjects.
+pub fn Route.look_up(self, reference: Reference, about: [Subject]) -> read Step {
+  claim @steps.has(result) and is_named(result, reference, about)
   claim every step in @steps {
-    if is_named(step, reference, rounds) { step == result }
+    if is_named(step, reference, about) { step == result }
   }
 
-  // It's about none but the current items.
-  claim every own in result.rounds { rounds.any(current => current.id == own.id) }
+  // It's about none but the current subjects.
+  claim every own in result.about { about.any(current => current.id == own.id) }
 
   // It's still the same step when the route has grown.
   claim every later: List<Step> {
-    if @steps.is_prefix_of(later) { named_step(later, reference, rounds) == result }
+    if @steps.is_prefix_of(later) { named_step(later, reference, about) == result }
   }
 
   slot = Slot {
     question: reference.question,
-    about: reference.depths.map(depth => rounds[depth].id),
+    about: reference.depths.map(depth => about[depth].id),
   }
 
   @steps[@position(slot) else panic("the parser only lets an earlier question be mentioned")]
 }
 
-pub spec fn named_step(steps: [Step], reference: Reference, rounds: [Round]) -> Step? {
-  steps[try steps.find_where(step => is_named(step, reference, rounds))]
+pub spec fn named_step(steps: [Step], reference: Reference, about: [Subject]) -> Step? {
+  steps[try steps.find_where(step => is_named(step, reference, about))]
 }
 
-// The step is an asking of the reference's question, about the items at the reference's depths.
-pub spec fn is_named(step: Step, reference: Reference, rounds: [Round]) -> Bool {
+// The step is an asking of the reference's question, about the subjects at the reference's depths.
+pub spec fn is_named(step: Step, reference: Reference, about: [Subject]) -> Bool {
   step.slot.question == reference.question
-    and step.rounds.size == reference.depths.size
+    and step.about.size == reference.depths.size
     and every at, depth in reference.depths {
-      depth < rounds.size and step.rounds[at].id == rounds[depth].id
+      depth < about.size and step.about[at].id == about[depth].id
     }
 }
 

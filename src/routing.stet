@@ -5,15 +5,15 @@ part routing_proofs
 import ./conditions { Truth, both, evaluate, meaning, opposite }
 import ./multi { Multi }
 import ./questionnaire { Node, Questionnaire }
-import ./route { Round, Route, Status, Step, named_step }
+import ./route { Route, Status, Step, Subject, named_step }
 import ./sheet { Entry, Item, Sheet, Slot, Value }
 
 // A question that the walk has come to.
-type Place { slot: Slot, rounds: List<Round>, applies: Truth }
-  claim @slot.about == @rounds.map(round => round.id)
+type Place { slot: Slot, about: List<Subject>, applies: Truth }
+  claim @slot.about == @about.map(subject => subject.id)
 
 // The rest of a block.
-data Task { nodes: [Node], rounds: List<Round> = [], applies: Truth }
+data Task { nodes: [Node], about: List<Subject> = [], applies: Truth }
 
 // A Walk never sees the sheet. It stops at each question, and `follow` tells it the reply.
 type Walk { route: Route, tasks: List<Task>, place: Place? = none }
@@ -77,15 +77,16 @@ fn visible_entry(questionnaire: Questionnaire, route: Route, place: Place, sheet
   entry = sheet.entry(place.slot)
   if entry.reply is :answered(value)
       and questionnaire.questions[place.slot.question].kind is :choice_from(source)
-      and not is_among(value, route.look_up(source, place.rounds).members) {
+      and not is_among(value, route.look_up(source, place.about).subjects) {
     return Entry {}
   }
 
   entry
 }
 
-fn is_among(value: Value, members: [Round]) -> Bool {
-  value is :choice(code) and members.any(member => member.id is :choice(ticked) and ticked == code)
+fn is_among(value: Value, subjects: [Subject]) -> Bool {
+  value is :choice(code)
+    and subjects.any(subject => subject.id is :choice(ticked) and ticked == code)
 }
 
 fn Walk.new(questionnaire: Questionnaire) -> Walk {
@@ -127,37 +128,37 @@ fn step_at(questionnaire: Questionnaire, take place: Place, entry: Entry) -> Ste
     (:yes, :unanswered) => :unanswered
   }
 
-  members: List<Round> = match status {
-    :answered(:ticked(codes)) => choice_rounds(questionnaire.multi(place.slot.question), codes)
-    :answered(_) => item_rounds(entry.items)
+  subjects: List<Subject> = match status {
+    :answered(:ticked(codes)) => choice_subjects(questionnaire.multi(place.slot.question), codes)
+    :answered(_) => item_subjects(entry.items)
     else => []
   }
 
-  Step { slot: place.slot, rounds: place.rounds, status, members }
+  Step { slot: place.slot, about: place.about, status, subjects }
 }
 
-fn item_rounds(items: [Item]) -> List<Round> {
+fn item_subjects(items: [Item]) -> List<Subject> {
   claim are_listed(result, items)
 
-  List.filled_by(items.size, at => Round {
+  List.filled_by(items.size, at => Subject {
     id: :item(items[at].id),
     name: items[at].name,
     number: at + 1,
   })
 }
 
-fn choice_rounds(multi: Multi, ticks: [Text]) -> List<Round> {
+fn choice_subjects(multi: Multi, ticks: [Text]) -> List<Subject> {
   claim are_ticked(result, multi, ticks, multi.choices.size)
 
   ticked = Set.of(ticks)
-  var rounds = List<Round>()
+  var subjects = List<Subject>()
   for at, choice in multi.choices {
     if ticked.has(choice.code) and not multi.exclusive.has(choice.code) {
-      rounds.push(Round { id: :choice(choice.code), name: choice.label, number: at + 1 })
+      subjects.push(Subject { id: :choice(choice.code), name: choice.label, number: at + 1 })
     }
   }
 
-  rounds
+  subjects
 }
 
 fn next_place(edit tasks: List<Task>, route: Route) -> Place? {
@@ -177,11 +178,11 @@ fn next_place(edit tasks: List<Task>, route: Route) -> Place? {
     tasks.push(Task { ..task, nodes: task.nodes[1..] })
     match task.nodes[0] {
       :ask(question) => {
-        slot = Slot { question, about: task.rounds.map(round => round.id) }
-        return Place { slot, rounds: task.rounds, applies: task.applies }
+        slot = Slot { question, about: task.about.map(subject => subject.id) }
+        return Place { slot, about: task.about, applies: task.applies }
       }
       :branch(branch) => {
-        truth = evaluate(branch.condition, route, task.rounds)
+        truth = evaluate(branch.condition, route, task.about)
         tasks.push(Task {
           ..task,
           nodes: branch.if_false,
@@ -191,16 +192,16 @@ fn next_place(edit tasks: List<Task>, route: Route) -> Place? {
         tasks.push(Task { ..task, nodes: branch.if_true, applies: both(task.applies, truth) })
       }
       :repeat(roster, body) => {
-        members = route.look_up(roster, task.rounds).members
+        subjects = route.look_up(roster, task.about).subjects
         spec below = tasks
-        for at, member in reverse members {
+        for at, subject in reverse subjects {
           invariant every steps: List<Step> {
             pending(tasks, steps)
-              == round_askings(body, members, at, task.rounds, task.applies, steps)
+              == section_askings(body, subjects, at, task.about, task.applies, steps)
                 + pending(below, steps)
           }
 
-          tasks.push(Task { ..task, nodes: body, rounds: task.rounds + [member] })
+          tasks.push(Task { ..task, nodes: body, about: task.about + [subject] })
         }
       }
     }

@@ -141,7 +141,7 @@ fn family() -> Sheet {
 fn asked(sheet: Sheet) -> Text {
   follow(parser.parse(garage), sheet).steps
     .filter(step => step.status.applies())
-    .map(step => ([step.slot.question] + step.rounds.map(round => round.name)).join("/"))
+    .map(step => ([step.slot.question] + step.about.map(round => round.name)).join("/"))
     .join(" ")
 }
 

@@ -9,22 +9,22 @@ spec fn shows_its_own_entry(
   sheet: Sheet,
   steps: [Step],
 ) -> Bool {
-  entry = offered_entry(step.slot, step.rounds, questionnaire, sheet, steps)
+  entry = offered_entry(step.slot, step.about, questionnaire, sheet, steps)
   match step.status {
     :answered(:ticked(codes)) => entry.reply == :answered(:ticked(codes))
       and questionnaire.questions.get(step.slot.question)?.kind is some(:multi(multi))
-      and are_ticked(step.members, multi, codes, multi.choices.size)
-    :answered(value) => entry.reply == :answered(value) and are_listed(step.members, entry.items)
-    :refused => entry.reply is :refused and step.members.is_empty()
-    :unanswered => entry.reply is :unanswered and step.members.is_empty()
-    :skipped | :waiting => step.members.is_empty()
+      and are_ticked(step.subjects, multi, codes, multi.choices.size)
+    :answered(value) => entry.reply == :answered(value) and are_listed(step.subjects, entry.items)
+    :refused => entry.reply is :refused and step.subjects.is_empty()
+    :unanswered => entry.reply is :unanswered and step.subjects.is_empty()
+    :skipped | :waiting => step.subjects.is_empty()
   }
 }
 
 // The sheet's entry, unless it's an answer to a choice from a multi that isn't among those offered.
 spec fn offered_entry(
   slot: Slot,
-  rounds: [Round],
+  about: [Subject],
   questionnaire: Questionnaire,
   sheet: Sheet,
   steps: [Step],
@@ -33,8 +33,8 @@ spec fn offered_entry(
   :answered(value) = entry.reply else return entry
   some(:choice_from(source)) = questionnaire.questions.get(slot.question)?.kind else return entry
   is_offered = value is :choice(code)
-    and named_step(steps, source, rounds) is some(ticks)
-    and any member in ticks.members { member.id == :choice(code) }
+    and named_step(steps, source, about) is some(ticks)
+    and any subject in ticks.subjects { subject.id == :choice(code) }
   if is_offered { entry } else { Entry {} }
 }
 
@@ -44,38 +44,38 @@ pub spec fn is_a_ticked_choice(step: Step, questionnaire: Questionnaire, steps: 
   some(:choice_from(source)) =
     questionnaire.questions.get(step.slot.question)?.kind else return true
   value is :choice(code)
-    and named_step(steps, source, step.rounds) is some(ticks)
-    and (any member in ticks.members { member.id == :choice(code) })
+    and named_step(steps, source, step.about) is some(ticks)
+    and (any subject in ticks.subjects { subject.id == :choice(code) })
     and ticks.status is :answered(:ticked(codes))
     and codes.has(code)
     and questionnaire.questions.get(source.question)?.kind is some(:multi(multi))
     and not multi.exclusive.has(code)
 }
 
-// There's a round for each item, in order, with its own id, name and place.
-spec fn are_listed(members: [Round], items: [Item]) -> Bool {
-  members.size == items.size and every at, item in items {
-    members[at].id == :item(item.id)
-      and members[at].name == item.name
-      and members[at].number == at + 1
+// There's a subject for each item, in order, with its own id, name and place.
+spec fn are_listed(subjects: [Subject], items: [Item]) -> Bool {
+  subjects.size == items.size and every at, item in items {
+    subjects[at].id == :item(item.id)
+      and subjects[at].name == item.name
+      and subjects[at].number == at + 1
   }
 }
 
-// Of the first `count` choices, there's a round for just those that are ticked and aren't
+// Of the first `count` choices, there's a subject for just those that are ticked and aren't
 // exclusive, in the questionnaire's order, with the choice's own code, label and place.
-spec fn are_ticked(members: [Round], multi: Multi, ticks: [Text], count: Int) -> Bool {
-  (every member in members {
-    member.number <= count
-      and multi.choices.get(member.number - 1) is some(choice)
-      and member.id == :choice(choice.code)
-      and member.name == choice.label
+spec fn are_ticked(subjects: [Subject], multi: Multi, ticks: [Text], count: Int) -> Bool {
+  (every subject in subjects {
+    subject.number <= count
+      and multi.choices.get(subject.number - 1) is some(choice)
+      and subject.id == :choice(choice.code)
+      and subject.name == choice.label
       and ticks.has(choice.code)
       and not multi.exclusive.has(choice.code)
   })
-    and (every at in 1..members.size { members[at - 1].number < members[at].number })
+    and (every at in 1..subjects.size { subjects[at - 1].number < subjects[at].number })
     and every at, choice in multi.choices {
       if at < count and ticks.has(choice.code) and not multi.exclusive.has(choice.code) {
-        any member in members { member.number == at + 1 }
+        any subject in subjects { subject.number == at + 1 }
       }
     }
 }
@@ -102,8 +102,8 @@ pub fn shelved_answers_have_no_effect(
 spec fn agree_on(questionnaire: Questionnaire, steps: [Step], a: Sheet, b: Sheet) -> Bool {
   every step in steps {
     step.status is :skipped | :waiting
-      or offered_entry(step.slot, step.rounds, questionnaire, a, steps)
-        == offered_entry(step.slot, step.rounds, questionnaire, b, steps)
+      or offered_entry(step.slot, step.about, questionnaire, a, steps)
+        == offered_entry(step.slot, step.about, questionnaire, b, steps)
   }
 }
 
@@ -130,7 +130,7 @@ spec fn walked(questionnaire: Questionnaire, sheet: Sheet, count: Int) -> Walk? 
 
 spec fn entry_at(place: Place, questionnaire: Questionnaire, sheet: Sheet, steps: [Step]) -> Entry {
   if place.applies is not :yes { return Entry {} }
-  offered_entry(place.slot, place.rounds, questionnaire, sheet, steps)
+  offered_entry(place.slot, place.about, questionnaire, sheet, steps)
 }
 
 // To a proof, these are none if the call doesn't return.
@@ -145,12 +145,12 @@ spec fn is_step_at(walk: Walk?, step: Step, steps: [Step]) -> Bool {
     and before.route.steps.is_prefix_of(steps)
     and before.place is some(here)
     and here.slot == step.slot
-    and here.rounds == step.rounds
+    and here.about == step.about
     and (here.applies is :yes) == (step.status is not :skipped | :waiting)
 }
 
-// A question, the items that it's about, and whether it applies.
-spec data Asking { question: Text, rounds: [Round], applies: Truth }
+// A question, the subjects that it's about, and whether it applies.
+spec data Asking { question: Text, about: [Subject], applies: Truth }
 
 spec fn asking_of(step: Step) -> Asking {
   applies: Truth = match step.status {
@@ -159,49 +159,50 @@ spec fn asking_of(step: Step) -> Asking {
     :answered(_) | :refused | :unanswered => :yes
   }
 
-  Asking { question: step.slot.question, rounds: step.rounds, applies }
+  Asking { question: step.slot.question, about: step.about, applies }
 }
 
-// What a block of the questionnaire asks, in order, if its conditions and lists read these steps.
-spec fn block_askings(nodes: [Node], rounds: [Round], applies: Truth, steps: [Step]) -> [Asking] {
+// What a block of the questionnaire asks, in order, if its conditions and sections read these
+// steps.
+spec fn block_askings(nodes: [Node], about: [Subject], applies: Truth, steps: [Step]) -> [Asking] {
   if nodes.is_empty() { return [] }
   first: [Asking] = match nodes[0] {
-    :ask(question) => [Asking { question, rounds, applies }]
+    :ask(question) => [Asking { question, about, applies }]
     :branch(branch) => {
-      truth = meaning(branch.condition, steps, rounds)
-      block_askings(branch.if_true, rounds, both(applies, truth), steps)
-        + block_askings(branch.if_false, rounds, both(applies, opposite(truth)), steps)
+      truth = meaning(branch.condition, steps, about)
+      block_askings(branch.if_true, about, both(applies, truth), steps)
+        + block_askings(branch.if_false, about, both(applies, opposite(truth)), steps)
     }
-    :repeat(roster, body) => match named_step(steps, roster, rounds) {
-      some(step) => round_askings(body, step.members, 0, rounds, applies, steps)
+    :repeat(roster, body) => match named_step(steps, roster, about) {
+      some(step) => section_askings(body, step.subjects, 0, about, applies, steps)
       none => []
     }
   }
 
-  first + block_askings(nodes[1..], rounds, applies, steps)
+  first + block_askings(nodes[1..], about, applies, steps)
 }
 
-// A section is gone through once for each member, from the one at `from`.
-spec fn round_askings(
+// A section is gone through once for each subject, from the one at `from`.
+spec fn section_askings(
   body: [Node],
-  members: List<Round>,
+  subjects: List<Subject>,
   from: Int,
-  rounds: [Round],
+  about: [Subject],
   applies: Truth,
   steps: [Step],
 ) -> [Asking] {
-  if not (0 <= from < members.size) { return [] }
-  block_askings(body, rounds + [members[from]], applies, steps)
-    + round_askings(body, members, from + 1, rounds, applies, steps)
+  if not (0 <= from < subjects.size) { return [] }
+  block_askings(body, about + [subjects[from]], applies, steps)
+    + section_askings(body, subjects, from + 1, about, applies, steps)
 }
 
 spec fn pending(tasks: [Task], steps: [Step]) -> [Asking] {
   top = tasks.last() else return []
-  block_askings(top.nodes, top.rounds, top.applies, steps) + pending(tasks[..tasks.size - 1], steps)
+  block_askings(top.nodes, top.about, top.applies, steps) + pending(tasks[..tasks.size - 1], steps)
 }
 
 spec fn still_to_ask(place: Place?, tasks: [Task], steps: [Step]) -> [Asking] {
   here = place else return pending(tasks, steps)
-  [Asking { question: here.slot.question, rounds: here.rounds, applies: here.applies }]
+  [Asking { question: here.slot.question, about: here.about, applies: here.applies }]
     + pending(tasks, steps)
 }

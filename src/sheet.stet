@@ -7,7 +7,7 @@ pub type ItemId = Size
 
 pub data Item { id: ItemId, name: Text }
 
-// What a section repeats for: a list's item, or a multi's choice. It's saved as a number or a text.
+// A section's subject is a list's item or a multi's choice. Its id is saved as a number or a text.
 pub type SubjectId = item(ItemId) | choice(code: Text)
 pub SubjectId is Json { tag = :untagged }
 

@@ -1,18 +1,18 @@
 // Puts a question into words, with the earlier answers that it quotes.
 import ./multi { Multi }
 import ./questionnaire { Choice, Piece, Questionnaire }
-import ./route { Round, Route, Step, named_step }
+import ./route { Route, Step, Subject, named_step }
 
 pub fn question_text(questionnaire: Questionnaire, route: Route, step: Step) -> Text {
   spec wording = questionnaire.questions[step.slot.question].wording
   claim any texts: List<Text> {
     result == texts.join("") and texts.size == wording.size and every at, piece in wording {
-      is_read_as(piece, texts[at], questionnaire, route.steps, step.rounds)
+      is_read_as(piece, texts[at], questionnaire, route.steps, step.about)
     }
   }
 
   pieces = questionnaire.questions[step.slot.question].wording
-  texts = pieces.map(piece => piece_text(piece, questionnaire, route, step.rounds))
+  texts = pieces.map(piece => piece_text(piece, questionnaire, route, step.about))
   texts.join("")
 }
 
@@ -22,12 +22,12 @@ spec fn is_read_as(
   text: Str,
   questionnaire: Questionnaire,
   steps: [Step],
-  rounds: [Round],
+  about: [Subject],
 ) -> Bool {
   match piece {
     :words(words) => text == words
-    :subject(depth) => depth < rounds.size and text == rounds[depth].name
-    :quote(reference, fallback) => named_step(steps, reference, rounds) is some(quoted)
+    :subject(depth) => depth < about.size and text == about[depth].name
+    :quote(reference, fallback) => named_step(steps, reference, about) is some(quoted)
       and if quoted.status is :answered(_) {
         answer_text(questionnaire, quoted) == text
       } else {
@@ -36,14 +36,14 @@ spec fn is_read_as(
   }
 }
 
-fn piece_text(piece: Piece, questionnaire: Questionnaire, route: Route, rounds: [Round]) -> Text {
-  claim is_read_as(piece, result, questionnaire, route.steps, rounds)
+fn piece_text(piece: Piece, questionnaire: Questionnaire, route: Route, about: [Subject]) -> Text {
+  claim is_read_as(piece, result, questionnaire, route.steps, about)
 
   match piece {
     :words(words) => words
-    :subject(depth) => rounds[depth].name
+    :subject(depth) => about[depth].name
     :quote(reference, fallback) => {
-      quoted = route.look_up(reference, rounds)
+      quoted = route.look_up(reference, about)
       answer_text(questionnaire, quoted) else fallback else "[{reference.question}]"
     }
   }
@@ -69,7 +69,7 @@ pub fn answer_text(questionnaire: Questionnaire, step: Step) -> Text? {
       choices.first_where(choice => choice.code == code)?.label else panic("the code is a choice's")
     }
     :ticked(codes) => ticks_text(questionnaire.multi(step.slot.question), codes)
-    :listed => spoken_list(step.members.map(item => item.name))
+    :listed => spoken_list(step.subjects.map(item => item.name))
   }
 }
 
