@@ -106,7 +106,7 @@ fn Parser.term_like(edit self, left: Term) -> Term {
     :text => :constant(:text(@string()))
     :number(_) => @number_term()
     :choice(_) => :constant(:choice(@code_of(reference.question)))
-    :choice_from(source) => :constant(:choice(@code_of(source.question)))
+    :choice_from(origin) => :constant(:choice(@code_of(origin.question)))
   }
 }
 

@@ -96,7 +96,7 @@ pub fn Interview.choices(self, at: Size) -> List<Choice> {
 
   match @kind(at) {
     :choice(choices) => choices
-    :choice_from(source) => @route.look_up(source, @route.steps[at].about).subjects.map(subject => {
+    :choice_from(origin) => @route.look_up(origin, @route.steps[at].about).subjects.map(subject => {
       :choice(code) = subject.id else panic("a multi's subjects are choices")
       Choice { code, label: subject.name }
     })

@@ -77,8 +77,8 @@ fn Parser.node(edit self) -> Node {
 
 // A choice from a multi is asked as if it were inside `if count(multi) > 0`.
 fn Parser.asking(self, name: Str) -> Node {
-  :choice_from(source) = @questions[name].kind else return :ask(name)
-  condition = Condition.compare(:count(source), :above, :constant(:number(0)))
+  :choice_from(origin) = @questions[name].kind else return :ask(name)
+  condition = Condition.compare(:count(origin), :above, :constant(:number(0)))
   :branch(Branch { condition, if_true: [Node.ask(name)], if_false: [] })
 }
 
@@ -187,7 +187,7 @@ fn Parser.question(edit self, keyword: Str) -> Text {
   kind: Kind = match keyword {
     "number" => :number(@bounds())
     "yesno" => :choice(yes_or_no)
-    "choice" if @is_keyword_next("from") => :choice_from(@source())
+    "choice" if @is_keyword_next("from") => :choice_from(@from_clause())
     "choice" => :choice(@choices(is_multi: false).0)
     "multi" => :multi(@multi())
     "list" => :list
@@ -216,13 +216,13 @@ fn Parser.bounds(edit self) -> Bounds {
 }
 
 // Reads `from modes`.
-fn Parser.source(edit self) -> Reference {
+fn Parser.from_clause(edit self) -> Reference {
   @expect_keyword("from")
   start = @next_offset()
-  source = @reference()
-  if @kind(source) is not :multi(_) { fail @input.error_at(start, "expected a multi question") }
+  reference = @reference()
+  if @kind(reference) is not :multi(_) { fail @input.error_at(start, "expected a multi question") }
   if @input.skip_to_token() == '{' { fail @input.error(from_and_braces) }
-  source
+  reference
 }
 
 fn Parser.multi(edit self) -> Multi {
@@ -242,7 +242,7 @@ fn Parser.limit(edit self) -> Limit? {
 fn Parser.choices(edit self, is_multi: Bool) -> (List<Choice>, Set<Text>) {
   claim if succeeds { codes_differ(result.0) }
 
-  @refuse_from(is_multi)
+  @expect_no_from(is_multi)
   @input.expect_token("\{")
   var choices = List<Choice>(), codes = Set<Text>(), exclusive = Set<Text>()
   loop {
@@ -267,13 +267,14 @@ fn Parser.choices(edit self, is_multi: Bool) -> (List<Choice>, Set<Text>) {
     }
 
     if @input.eat_token("}") {
-      @refuse_from(is_multi)
+      @expect_no_from(is_multi)
       return (choices, exclusive)
     }
   }
 }
 
-fn Parser.refuse_from(edit self, is_multi: Bool) {
+// `from` is a mistake on either side of the braces.
+fn Parser.expect_no_from(edit self, is_multi: Bool) {
   start = @next_offset()
   if not @is_keyword_next("from") { return }
   message = if is_multi { "a multi can't take its choices from another" } else { from_and_braces }

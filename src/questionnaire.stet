@@ -33,7 +33,7 @@ pub type Kind =
   | text
   | number(Bounds)
   | choice(List<Choice>)
-  | choice_from(source: Reference)  // it offers a multi's ticked choices that aren't exclusive
+  | choice_from(origin: Reference)  // it offers a multi's ticked choices that aren't exclusive
   | multi(Multi)
   | list
 
@@ -54,8 +54,8 @@ pub fn Kind.accepts(self, value: Value, questionnaire: Questionnaire) -> Bool {
     :text => value is :text(_)
     :number(bounds) => value is :number(number) and bounds.has(number)
     :choice(choices) => value is :choice(code) and choices.any(choice => choice.code == code)
-    :choice_from(source) =>
-      value is :choice(code) and questionnaire.multi(source.question).can_offer(code)
+    :choice_from(origin) =>
+      value is :choice(code) and questionnaire.multi(origin.question).can_offer(code)
     :multi(multi) => value is :ticked(codes) and multi.accepts(codes)
     :list => value is :listed
   }

@@ -62,10 +62,6 @@ spec fn is_written_as(given: Value, items: [Subject], written: Tree) -> Bool {
 }
 
 fn answer(step: Step) -> Answer {
-  claim (result.status is :answered) == (step.status is :answered(_))
-  claim (result.status is :refused) == (step.status is :refused)
-  claim (result.status is :skipped) == (step.status is :skipped)
-  claim (result.value is not none) == (result.status is :answered)
   claim reports(result, step)
 
   Answer {

@@ -76,8 +76,8 @@ fn visible_entry(questionnaire: Questionnaire, route: Route, place: Place, sheet
   if place.applies is not :yes { return Entry {} }
   entry = sheet.entry(place.slot)
   if entry.reply is :answered(value)
-      and questionnaire.questions[place.slot.question].kind is :choice_from(source)
-      and not is_among(value, route.look_up(source, place.about).subjects) {
+      and questionnaire.questions[place.slot.question].kind is :choice_from(origin)
+      and not is_among(value, route.look_up(origin, place.about).subjects) {
     return Entry {}
   }
 

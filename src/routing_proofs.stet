@@ -31,9 +31,9 @@ spec fn offered_entry(
 ) -> Entry {
   entry = sheet.entry(slot)
   :answered(value) = entry.reply else return entry
-  some(:choice_from(source)) = questionnaire.questions.get(slot.question)?.kind else return entry
+  some(:choice_from(origin)) = questionnaire.questions.get(slot.question)?.kind else return entry
   is_offered = value is :choice(code)
-    and named_step(steps, source, about) is some(ticks)
+    and named_step(steps, origin, about) is some(ticks)
     and any subject in ticks.subjects { subject.id == :choice(code) }
   if is_offered { entry } else { Entry {} }
 }
@@ -41,14 +41,14 @@ spec fn offered_entry(
 // Nobody is said to have picked what they didn't tick, or an exclusive choice.
 pub spec fn is_a_ticked_choice(step: Step, questionnaire: Questionnaire, steps: [Step]) -> Bool {
   :answered(value) = step.status else return true
-  some(:choice_from(source)) =
+  some(:choice_from(origin)) =
     questionnaire.questions.get(step.slot.question)?.kind else return true
   value is :choice(code)
-    and named_step(steps, source, step.about) is some(ticks)
+    and named_step(steps, origin, step.about) is some(ticks)
     and (any subject in ticks.subjects { subject.id == :choice(code) })
     and ticks.status is :answered(:ticked(codes))
     and codes.has(code)
-    and questionnaire.questions.get(source.question)?.kind is some(:multi(multi))
+    and questionnaire.questions.get(origin.question)?.kind is some(:multi(multi))
     and not multi.exclusive.has(code)
 }
 

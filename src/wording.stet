@@ -62,7 +62,7 @@ pub fn answer_text(questionnaire: Questionnaire, step: Step) -> Text? {
     :choice(code) => {
       choices: [Choice] = match questionnaire.questions[step.slot.question].kind {
         :choice(own) => own
-        :choice_from(source) => questionnaire.multi(source.question).choices
+        :choice_from(origin) => questionnaire.multi(origin.question).choices
         else => panic("an answer fits its question")
       }
 
