@@ -1,11 +1,114 @@
 # Branching survey interviewer
 
-A full-screen questionnaire runner. It skips, repeats and rewords questions from earlier answers. When an answer is corrected, it finds the new route, shelves the answers that no longer apply, brings back those that apply again, and goes to the first gap.
+This is a full-screen terminal program for interviewers. It asks the questions in a questionnaire file, and skips, repeats and rewords them from the earlier answers.
+
+When a respondent corrects an answer, the program works out again which questions apply. Answers that no longer apply are *shelved*: they affect nothing and aren't exported, but they come back if their question does. It then goes to the first *gap*, which is a question that applies and has been neither answered nor refused. Interviews can be suspended and resumed, and finished ones are exported as JSON records.
+
+## A first interview
+Save this questionnaire as cars.survey, in the project's folder:
+
+    survey "Cars"
+    text name "What is your name?"
+    yesno has_car "Do you have a car, {name}?"
+    if has_car = yes {
+      list cars "Which cars?"
+      for car in cars { number year "When was the {car} built?" }
+    } else {
+      text why "Why not?"
+    }
+
+Build the program and run it. It makes the folder data/, and keeps the interviews there.
 
     stet build
-    tmp/main run examples/travel.survey data    # interview, keeping the interviews in data/
-    tmp/main export data                        # print the finished ones
+    tmp/main run cars.survey data
 
+Then press these keys. Ann says that she has a Fiat, and then remembers that she has sold it.
+
+| Keys | What happens |
+|-|-|
+| `n` | A new interview starts, and asks "What is your name?" |
+| `Ann`, Enter | It asks "Do you have a car, Ann?" |
+| `y` | It asks "Which cars?" |
+| `Fiat`, Enter, Enter | The second Enter ends the list, and it asks "When was the Fiat built?" |
+| `1999`, Enter | It says "That was the last question." |
+| Up, Up, Up, `n` | This goes back to whether she has a car, and corrects the answer. It says "2 answers shelved." |
+
+The list of cars and the Fiat's year are now shelved, and there's a new question to ask:
+
+    Cars: interview 1                                1 unanswered, 2 shelved
+    ╭ Route ───────────────────────────────────────────────────────────────╮
+    │✓ What is your name?                             Ann                  │
+    │✓ Do you have a car, Ann?                        No                   │
+    │– Which cars?                                    (skipped) shelved    │
+    │○ Why not?                                       (unanswered)         │
+    │■ Finish                                                              │
+    ╰──────────────────────────────────────────────────────────────────────╯
+    ╭ why ─────────────────────────────────────────────────────────────────╮
+    │ Why not?                                                             │
+    │ >                                                                    │
+    │ Type the answer, and press Enter.                                    │
+    ╰──────────────────────────────────────────────────────────────────────╯
+    2 answers shelved.
+    ↑↓ move  ^G first gap  ^R refused  ^X clear  ^F finish  Esc suspend
+
+| Keys | What happens |
+|-|-|
+| `Sold it`, Enter | It says "That was the last question." |
+| Enter | It goes back to the list of interviews, and says "Interview 1 is finished." |
+
+Press `q` to quit, and then print the finished interviews:
+
+    tmp/main export data
+
+Ann's record has nothing about the Fiat. It comes out as one line, with the time at which you finished:
+
+    {"interview":1,"survey":"Cars","finished":"2027-01-06T09:30:00.000Z","answers":[
+      {"question":"name","about":[],"status":"answered","value":"Ann"},
+      {"question":"has_car","about":[],"status":"answered","value":"no"},
+      {"question":"cars","about":[],"status":"skipped"},
+      {"question":"why","about":[],"status":"answered","value":"Sold it"}]}
+
+## What's proved, and what's only tested
+A rule that's *proved* has been checked by `stet prove` for every questionnaire and every run of answers. One that's *tested* has been tried on examples, many of them random, by `stet test --scripts`.
+
+Three jobs are only tested, and the proved rules rely on them:
+- **Reading the questionnaire.** Its questions and conditions have to be the ones that the file describes, and each name in it has to mean what it should.
+- **The keys and the screen.** A key has to act on the right question, choice or item. What's typed, picked or ticked has to be what gets recorded, and the screen has to show it all correctly, including the count of shelved answers.
+- **The files.** Each interview has to have a file of its own. That file and the folder's counter have to be read back, and survive a crash or a power cut. Only one run may use a folder at a time.
+
+### Which questions are asked
+- **It's proved** that the questions come in the questionnaire's order, that one applies just when its conditions hold, and that this is never out of date. A section repeats once for each item of its list, or for each ticked choice that isn't exclusive, with that one's own name, place and answers. Whether two texts count as equal is only tested.
+- **It's proved** that a condition, a quotation or a section reads the question that it names. If that's a repeated question, it reads the answer about the current item or choice, and never another's. It's only tested that the named question is always there, and that choices and lists are read out properly.
+
+### Corrections
+- **It's proved** that a shelved answer has no effect on which questions apply, or on the answers that wording and records are made from. Recording one reply changes no other, so unticking a choice doesn't erase what was said about it. A shelved answer is back once its question applies again and, if it's a choice, is still offered.
+- **It's proved** that when an answer or a refusal is replaced by another and saved, the form goes to the first gap, or to Finish if there's none. That doesn't cover a question that shows as unanswered, even if it was just cleared or has a shelved answer. Staying on a question after clearing it or editing its items is only tested.
+- **It's proved** that no two items of a list share their answers. A new item starts with none, renaming one changes only its name, and deleting one erases only what was said about it.
+- **It's proved** that Enter, with nothing typed, picked or ticked, changes no refusal. On a refused question it changes and saves nothing, so a finished interview stays finished. That it then moves on is only tested.
+
+### Choices
+- **It's proved** that ticking or unticking a choice saves nothing, and changes no other tick unless one of the two is exclusive, as "None of these" is. It's only tested that the form keeps the ticks from one key to the next, and turns a tick down just when it would pass the limit.
+- **It's checked** each time that ticks are stored or loaded that they're their own question's choices, each once: at least one, no more than the limit, and an exclusive one only by itself. It's proved that no others get past that check. That the form's ticks always pass it is only tested.
+- **It's proved** that when a question offers an earlier one's ticked choices, its answer is ticked at that moment, isn't exclusive, and is among those offered. It's only tested that it offers all the right choices and no others, and is skipped or waits when it should.
+- **It's proved** that text that's entered at a choice changes nothing, or else records an offered label that matches it, whatever is picked. It's only tested which choices are typed, that nothing is recorded before Enter, what counts as a match, and which of several matches is taken, if any.
+
+### Saving and exporting
+- **It's proved** that the form only takes a change as recorded once it has been saved. If the saved interview can be read back, it has the same answers, and is finished if it was. That it comes back with the same questionnaire is only tested.
+- **It's proved** that the screens change files only through a folder that's already open, and never by its name, which another folder could have taken. It's only tested that this is the run's own folder, and that interviews are read from it too.
+- **It's proved** that a new interview's number is one above the highest that was found in the folder's counter or among its files, and that the counter is saved first. That no number is ever given twice is only tested.
+- **It's proved** that a record has an entry for each question, in order, with its own name, items or choices, status and value. Only an answered one has a value, and one that's still waiting on a gap is "unanswered". Writing that as JSON text is only tested.
+- **It's proved** that an export has one record for each finished interview in the folder, in order, and no other. It only succeeds if it has read every file that was listed with a name like an interview's. Which names those are, and exporting during a run, are only tested.
+- **It's proved** that a new interview isn't finished, and that a finished one is reopened by any change, but not by the same reply again. Which keys finish an interview is only tested.
+
+The proofs don't say that the program never crashes. Four rules are checked on every call instead, and the program stops if one is broken: a question that's changed has to apply, its answer has to fit it, an item that's renamed or deleted has to be in its list, and no question is asked twice about the same items.
+
+### How the rest is tested
+- Random questionnaires, corrections, ticks and typed choices are compared with simple models of the rules, which are written apart from the program.
+- Interviews are started, finished, reopened and exported amid kills, power cuts and failing disks, while files are damaged or moved and folders are renamed.
+- Every word of a random question has to be readable on screens from 40 by 14 up. A damaged questionnaire has to be read or reported, and the time to read one has to grow no faster than its size.
+- Scripts type into the built program. They run the example above, check that its files are private, and try 6,000 questions, or 3,000 ticks that are each offered 3,000 times.
+
+## The keys
 The first screen lists the interviews: `n` starts one, Enter opens one, `e` exports to records.jsonl in the folder, and `q` quits. Each answer is saved as it's given, so it's safe to stop at any time.
 
 | In an interview | |
@@ -23,21 +126,8 @@ The first screen lists the interviews: `n` starts one, Enter opens one, `e` expo
 
 **Some choices are typed,** and show a line to type in and no keys. That's any `choice` that offers more than nine, or in which a label's first word is a whole number other than its own key, as on a scale from 0. Enter records the label that equals what's typed, or else the only one that begins with it and then a space, so `new` will do for New Zealand, but `Den` won't for Denmark. Case and surrounding spaces don't matter. If none or several match, a message says so, and the text stays. Tab and Enter choose too, but text that's typed after a pick outranks it.
 
-## The folder
-Each interview is a file, such as interview-2.json. A new one's number is one above the highest that the folder has given out or has a file for, so a file can be moved out and put back later. A crash or a failed save may pass over a number, but doesn't repeat one.
-
-**A misnamed interview stops the export,** as a damaged one does, until it's renamed or moved out. That's a file such as `interview-1 (1).json` or `Interview-03.JSON`, whose name begins with `interview-` and ends with `.json`, in any case, but isn't exactly an interview's. It's never changed, isn't listed and doesn't affect numbering.
-
-The folder remembers its highest number in counter.json, as in `{"last_number":2}`. If that can't be read, no interview can be started until it's mended, but the others still open and export.
-
-**A folder with no counter.json goes by the files that are there.** That's so if it was deleted, or if an earlier version of the program wrote the folder. It's made when the next interview starts, so put back any files that were moved out before then, or their numbers may be given again.
-
-**If the folder is renamed during a run, that run goes on in it,** under its new name, and leaves alone any folder that takes the old one. If the folder is deleted, or moved to another disk, the run says that it can't save. Start it again on the copy.
-
-Every file and folder that the program creates is private to the user who runs it (modes 600 and 700). Those that already exist keep their permissions, so a team can share them with `chmod`. That has to include counter.json and each new interview, since nobody can start an interview without reading and writing the first, or export without reading all of the second. If you send `export`'s output to a file, your shell sets that file's permissions.
-
 ## Questionnaires
-[examples/travel.survey](examples/travel.survey) is a longer one.
+This questionnaire has every kind of question, and [examples/travel.survey](examples/travel.survey) is a longer one.
 
     survey "Cars"                                   # a comment
     text name "What is your name?"
@@ -89,41 +179,23 @@ Each finished interview is one line of JSON, with every question in order. This 
 
 Only an answered question has a `value`. `about` names the items of the sections around it, each with its place in its list. A choice is named by its code and its place among all of its question's choices, ticked or not.
 
-## What's proved
-The *route* is an interview's list of questions, each with its status and answer. A repeated question is on it once for each item or choice. Conditions, wording and records get their answers only from the route.
+## The folder
+Each interview is a file, such as interview-2.json. A new one's number is one above the highest that the folder has given out or has a file for, so a file can be moved out and put back later. A crash or a failed save may pass over a number, but doesn't repeat one.
 
-Three jobs are only tested, and the rules below rely on them:
-- **Reading the questionnaire:** that its questions and conditions are the ones that the file describes, and that each name in it means what it should.
-- **The keys and the screen:** that a key acts on the question, choice or item that it should, that what's typed, picked or ticked is what gets recorded, and that the screen shows it all correctly, including the count of shelved answers.
-- **The files:** that each interview has a file of its own, that it and counter.json can be read back and survive a crash or a power cut, and that only one run uses a folder at a time.
+The folder remembers its highest number in counter.json, as in `{"last_number":2}`. If that can't be read, no interview can be started until it's mended, but the others still open and export.
 
-| | Proved | Only tested |
-|-|-|-|
-| Routing | The route has the questions in order. A section repeats once for each item, or each ticked choice that isn't exclusive. A question applies just when its conditions hold. The route is never out of date. | Whether two texts are equal |
-| Shelving | A shelved answer has no effect on the route. Recording one reply changes no other. A question that applies shows its own stored reply, so a shelved answer returns with its question. The exception is a `choice` with `from`, which is unanswered while its answer isn't offered. | |
-| Items | No two items share their answers. A new one starts with none, renaming one changes only its name, and deleting one erases only what was said about it. | |
-| A `for` over a `multi` | Each choice's section has that choice's own code, label, place and answers. Unticking the choice shelves those answers, and doesn't erase them. | |
-| Ticks | Recorded ticks are their own question's choices, each once: at least one, no more than the limit, and an exclusive one only by itself. That rests on a check of each answer as it's stored or loaded. Ticking or unticking a choice saves nothing, and changes no other tick unless one of the two is exclusive. | That the form keeps the ticks from one key to the next, that they always pass that check, and that a tick is turned down just when it would pass the limit |
-| A `choice` with `from` | Its answer is always ticked in its `multi` at that moment, isn't exclusive, and is among the choices offered. | That it's skipped or waits when it should, and that it offers all the right choices and no others |
-| A typed choice | Once a choice is given some text, it changes nothing, or else records an offered label that matches the text, whatever is picked. | Which choices are typed, that the text is only given on Enter, whether it matches a label, and which of several matches is taken, if any |
-| Mentions | A condition, a quotation or a `for` reads the question that it names. If that's a repeated one, it reads the answer about the current item or choice, and never another's. | That this question is always on the route, and how a choice, a `multi` or a list is read out |
-| Corrections | When an answer or a refusal is replaced by another and saved, the form goes to the first gap, or to Finish if there's none. This doesn't cover answering a question that shows as unanswered, even if it was just cleared or has a shelved answer. | That the form stays on the question when its reply is cleared or its items are edited |
-| Refusals | Enter, with nothing typed, picked or ticked, changes no refusal. On a refused question it changes and saves nothing, so a finished interview stays finished. | That it then moves on |
-| Records | A record has an entry for each question on the route, in order, with its own name, items or choices, status and value. Only an answered one has a value. One that's still waiting on a gap is "unanswered". | Writing that as JSON text |
-| Saving | The form only shows a change as recorded once it has been saved. If the saved interview can be read back, it has the same answers, and is finished if it was. | That it comes back with the same questionnaire |
-| A renamed folder | The screens change files only through a folder that's already open, and never by a path. | That it's the folder which the run has locked, and that interviews are read from it too |
-| Numbering | A new interview's number is one above the highest that was found in counter.json or among the files. The counter is saved before the interview's file is made. | That no number is ever given twice |
-| Export | It has one record for each finished interview in the folder, in order, and no other. It fails if an interview's file can't be read, and only succeeds if it has loaded every file that was listed with a name like an interview's. A new interview isn't finished. A finished one is reopened by any change, but not by the same reply again. | Which names are like an interview's, which keys finish an interview, and exporting during a run |
+**A folder with no counter.json goes by the files that are there.** That's so if it was deleted, or if an earlier version of the program wrote the folder. It's made when the next interview starts, so put back any files that were moved out before then, or their numbers may be given again.
 
-The proofs don't say that the program never crashes. Four rules are checked on every call instead, and the program stops if one is broken: a question that's changed has to apply, its answer has to fit it, an item that's renamed or deleted has to be in its list, and no question is asked twice about the same items.
+**A misnamed interview stops the export,** as a damaged one does, until it's renamed or moved out. That's a file such as `interview-1 (1).json` or `Interview-03.JSON`, whose name begins with `interview-` and ends with `.json`, in any case, but isn't exactly an interview's. It's never changed, isn't listed and doesn't affect numbering.
 
-## What's tested
-- Random corrections are compared with two models. One routes the sample by hand. The other reads drawn questionnaires, which repeat several times over one list and nest unrelated lists and `multi`s, and it checks the wording and the choices that are offered too.
-- Random keys at a `multi` are compared with a row of boxes, on the screen and in the saved file.
-- Drawn words and numbers are typed at drawn choices, and what's saved is compared with a model, before Enter and after it.
-- Drawn runs of starting, finishing, reopening and resuming, with kills, power cuts and a full disk, are typed in, and the export is compared with a plain list after each visit.
-- Interviews are started on a disk that fails and loses power, while files are moved out and in, and each number is compared with all that came before.
-- Folders are renamed between the jobs of several runs, and in the middle of one, and each run has to keep to its own.
-- Every word of a drawn question, and of its choices or items, has to be readable on screens from 40 by 14 up. Quoted text has to be read exactly or refused, and a CR is tried at every place in a questionnaire. The time to read a questionnaire has to grow no faster than its size.
-- All that a run creates has to be private, under a umask of 022 or 000, and what was shared has to stay so.
-- Other tests save on a failing disk, damage the files, export while an interview is being changed, and type into the built program, with up to 6,000 questions, or 3,000 ticks that are each offered 3,000 times.
+**If the folder is renamed during a run, that run goes on in it,** under its new name, and leaves alone any folder that takes the old one. If the folder is deleted, or moved to another disk, the run says that it can't save. Start it again on the copy.
+
+Every file and folder that the program creates is private to the user who runs it (modes 600 and 700). Those that already exist keep their permissions, so a team can share them with `chmod`. That has to include counter.json and each new interview, since nobody can start an interview without reading and writing the first, or export without reading all of the second. If you send `export`'s output to a file, your shell sets that file's permissions.
+
+## Known limits
+- A `#` inside a wording's braces, or after an unescaped quote, starts a comment. That can cut the question short, or be reported as a mistake on another line.
+- Without counter.json, a number may be given again, and a file that's put back over an open interview is lost at the next answer.
+- The export doesn't say how many interviews are unfinished.
+- records.jsonl keeps erased answers until the next `e`.
+- Two surveys can share a folder, and are exported together. Only each record's `survey` tells them apart.
+- Turkish dotted and dotless i don't match across case, so izmir isn't taken for İzmir.
