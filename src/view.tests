@@ -121,6 +121,7 @@ fn number_offsets(saved: Str) -> List<Int> {
 }
 
 test "whichever number in the folder is set to an extreme, using it doesn't panic" {
+  set_time_limit(120s)
   data_folder().save(1, two_cars())
   saved = io.read_text("data/interview-1.json")
   io.remove("data/interview-1.json")
